@@ -1,0 +1,3 @@
+# The Dessert Lift
+
+A card game for one to four waiters who share one small lift, played over plain TCP.

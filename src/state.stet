@@ -1,0 +1,54 @@
+// The hotels, which all connections share. A change runs on a draft, so if it fails or panics, the
+// hotel stays as it was and the other connections carry on.
+import shared_state { SharedState, Table, Visitor }
+import tasks
+import ./command { Name }
+import ./hotel { Hotel, Outbox }
+
+const hotel_changed = tasks.Notify.new()
+
+pub shared port Shared = SharedState<State>
+
+// A hotel exists only while somebody is in it, so the limit on connections limits these too.
+pub type State { hotels: Table<Name, Hotel> = Table() }
+
+fn State.visit_tables(edit self, edit visitor: Visitor) { @hotels.visit(edit visitor) }
+
+pub fn new() -> SharedState<State> { shared_state.new(State {}, State.visit_tables) }
+
+// A connection's place in a hotel. However the connection ends, this is dropped and the waiter
+// leaves.
+pub unique type Member { hotel: Name, waiter: Name } cleanup leave(hotel, waiter)
+
+pub fn join(hotel: Name, waiter: Name) -> Member {
+  shared_state.change(Shared, (state, tx) => {
+    state.hotels.get_or_insert(hotel, Hotel(hotel)).join(waiter)
+    tx.wake_all(hotel_changed.derive_from_text(hotel))
+  })
+
+  Member { hotel, waiter }
+}
+
+fn leave(hotel: Name, waiter: Name) {
+  shared_state.change(Shared, (state, tx) => {
+    state.hotels.at_to_edit(hotel).leave(waiter)
+    if state.hotels.at(hotel).is_empty() { state.hotels.remove(hotel) }
+    tx.wake_all(hotel_changed.derive_from_text(hotel))
+  })
+}
+
+// This is woken whenever the member may have been sent something.
+pub fn Member.mail_signal(self) -> tasks.Notify { hotel_changed.derive_from_text(@hotel) }
+
+pub fn Member.has_mail(self) -> Bool {
+  shared_state.read(Shared, state => state.hotels.at(@hotel).has_mail(@waiter))
+}
+
+pub fn Member.take_mail(self) -> Outbox {
+  shared_state.change(Shared, (state, _) => state.hotels.at_to_edit(@hotel).take_mail(@waiter))
+}
+
+// Replies go through the outbox too, which keeps them in order with the hotel's news.
+pub fn Member.tell(self, lines: Str) {
+  shared_state.change(Shared, (state, _) => state.hotels.at_to_edit(@hotel).tell(@waiter, lines))
+}

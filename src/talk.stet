@@ -1,0 +1,83 @@
+// Handles one connection: it reads the player's lines, and sends replies and the hotel's news.
+import net
+import tasks
+import server/listener { Connection }
+import ./command
+import ./state { Member }
+
+const max_line_size = 256
+
+pub const options: listener.Options = listener.Options {
+  idle_timeout: 30m,  // People read the rules, wait for friends and think.
+  read_timeout: 60s,
+  shutdown_timeout: 4s,
+  files_per_connection: 0,
+  memory_per_connection: 96 << 10,  // Most of this is for a full outbox.
+  limits: tasks.Limits { cpu: :per_slice(10s), memory: 2 << 20 },
+}
+
+const greeting = "Welcome to the Dessert Lift. Type join NAME to play."
+
+pub fn handle_connection(edit connection: Connection) {
+  connection.send("{greeting}\n")
+  if wait_for_join(edit connection) is some(member) { serve_member(edit connection, member) }
+}
+
+// Returns none if the player quits instead.
+fn wait_for_join(edit connection: Connection) -> Member? {
+  loop {
+    connection.mark_idle()
+    line = connection.read_line(max_line_size).utf8_lossy()
+    if line.is_blank() { continue }
+    reply = {
+      match command.parse(line) {
+        :join(waiter, hotel) => return state.join(hotel, waiter)
+        :quit => break
+      }
+    } catch e {
+      "Sorry: {e}"
+    }
+
+    connection.send("{reply}\n")
+  }
+
+  connection.send("Goodbye.\n")
+  none
+}
+
+fn serve_member(edit connection: Connection, member: Member) {
+  loop {
+    outbox = member.take_mail()
+    connection.send(outbox.text)
+    if outbox.is_last { return }
+
+    connection.mark_idle()
+    bytes = connection.read_line_or(max_line_size, member.mail_signal(), () => member.has_mail())
+      else continue
+    line = bytes.utf8_lossy()
+    if line.is_blank() { continue }
+    {
+      match command.parse(line) {
+        :join(_, _) => member.tell("Sorry: you've already joined.")
+        :quit => break
+      }
+    } catch e {
+      member.tell("Sorry: {e}")
+    }
+  }
+
+  connection.send("{member.take_mail().text}Goodbye.\n")
+}
+
+// The listener calls this whenever a connection ends, unless handle_connection returned normally.
+pub fn send_goodbye(socket: net.Conn, reason: listener.EndReason) {
+  why = match reason {
+    :full => "the server is full"
+    :draining => "the server is shutting down"
+    :idle => "you were silent for too long"
+    :too_long => "that line was too long"
+    :stopped(_) | :closed | :aborted => return
+  }
+
+  _ = Net.write(socket, "Goodbye: {why}.\n")
+}
