@@ -1,0 +1,47 @@
+// Deals a round: the guests, who are public, and each waiter's bell cards, which are secret.
+import random { Rng }
+import ./command { Name }
+import ./dessert { Dessert, Order }
+import ./hand { Hand }
+import ./lift { Floor, Minute, top_floor }
+
+pub const max_waiters = 4
+
+// A waiter's first card is from minutes 1 to 4, the next from 5 to 8, and so on. So nobody is dealt
+// only early cards or only late ones.
+const minutes_per_card = 4
+
+// A dish that gets off at a floor has just one guest to go to.
+pub type Guests = List<Order>
+  where every i, a in it {
+    every j, b in it { i == j or a.floor != b.floor }
+  }
+
+pub data Deal {
+  guests: Guests,
+  hands: List<Hand>,  // in the order that the waiters load the lift
+}
+
+// Every waiter's guests order the same desserts, so all have the same tips to win.
+pub fn deal(waiters: [Name], edit rng: Rng) -> Deal {
+  require 1 <= waiters.size <= max_waiters
+
+  guests_each = min(Dessert.all.size, top_floor / waiters.size)
+  menu = Dessert.all[..guests_each]
+  var free_floors: List<Floor> = List.filled_by(top_floor, i => i + 1)
+  rng.shuffle(edit free_floors)
+
+  var hands = List<Hand>()
+  for waiter in waiters {
+    var orders = List<Order>(), minutes = List<Minute>()
+    for i, dessert in menu {
+      floor = free_floors.pop() else panic("there's a floor for every guest")
+      orders.push(Order { waiter, dessert, floor })
+      minutes.push(i * minutes_per_card + rng.between(1, minutes_per_card))
+    }
+
+    hands.push(Hand(waiter, orders, minutes))
+  }
+
+  Deal { guests: hands.flat_map(hand => hand.orders), hands }
+}
