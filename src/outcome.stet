@@ -1,0 +1,82 @@
+// Turns the waiters' plans into a trip, and the trip into tips.
+import ./command { Name }
+import ./deal { Deal, Guests }
+import ./dessert { Dessert, Order }
+import ./hand { Hand }
+import ./trip { Delivery, Trip }
+
+pub const lift_capacity = 6
+pub const stray_tip = 1  // for a good dessert that somebody else ordered
+
+pub data Outcome {
+  guests: Guests,
+  load: List<Order>,     // what the lift set off with, frontmost first
+  kitchen: List<Order>,  // what wasn't offered to the lift, or didn't fit
+  trip: Trip,
+}
+
+// The waiters take turns: everybody's first dish, then everybody's second, and so on.
+fn loading_line(hands: [Hand]) -> List<Order> {
+  var line = List<Order>()
+  for turn in 0..Dessert.all.size { line.append(hands.filter_map(hand => hand.dishes.get(turn))) }
+  line
+}
+
+pub fn settle(deal: Deal) -> Outcome {
+  claim result.guests == deal.guests and result.load.size <= lift_capacity
+  claim result.trip == trip.run(result.load, deal.hands.flat_map(hand => hand.bells()))
+
+  // Every dessert ends the round in the kitchen, in the lift or on exactly one floor, and no other
+  // dessert turns up anywhere.
+  claim every dish: Order {
+    places(result, dish) == if deal.guests.has(dish) { 1 } else { 0 }
+  }
+
+  var kitchen: List<Order> = deal.guests, load = List<Order>()
+  for dish in loading_line(deal.hands).first_items(lift_capacity) {
+    invariant is_permutation(kitchen + load, deal.guests)
+
+    at = kitchen.find(dish) else panic("a waiter loads only their own orders, once each")
+    load.push(kitchen.remove(at))
+  }
+
+  bells = deal.hands.flat_map(hand => hand.bells())
+  Outcome { guests: deal.guests, trip: trip.run(load, bells), load, kitchen }
+}
+
+spec fn places(outcome: Outcome, dish: Order) -> Int {
+  outcome.kitchen.count_of(dish)
+    + outcome.trip.aboard.count_of(dish)
+    + outcome.trip.deliveries.map(delivery => delivery.dish).count_of(dish)
+}
+
+pub data Tip { waiter: Name, coins: Int }
+
+// A guest tips their own waiter, whoever loaded the dish.
+pub fn tip_for(delivery: Delivery, guests: Guests) -> Tip? {
+  claim (result is not none)
+    == (delivery.condition is :good and any guest in guests { guest.floor == delivery.floor })
+  claim if result is some(tip) {
+    every guest in guests {
+      if guest.floor == delivery.floor {
+        tip.waiter == guest.waiter
+          and tip.coins == if guest == delivery.dish { guest.dessert.tip } else { stray_tip }
+      }
+    }
+  }
+
+  // A dish never costs a waiter coins, and never earns more than its own guest would have given.
+  claim if result is some(tip) { 1 <= tip.coins <= delivery.dish.dessert.tip }
+
+  if delivery.condition is not :good { return none }
+  guest = try guests.first_where(order => order.floor == delivery.floor)
+  coins = if guest == delivery.dish { guest.dessert.tip } else { stray_tip }
+  Tip { waiter: guest.waiter, coins }
+}
+
+pub fn Outcome.tips(self, waiter: Name) -> Int {
+  @trip.deliveries
+    .filter_map(delivery => tip_for(delivery, @guests))
+    .filter(tip => tip.waiter == waiter)
+    .sum(tip => tip.coins)
+}
