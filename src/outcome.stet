@@ -10,6 +10,7 @@ pub const stray_tip = 1  // for a good dessert that somebody else ordered
 
 pub data Outcome {
   guests: Guests,
+  hands: List<Hand>,     // the plans, which are no longer secret
   load: List<Order>,     // what the lift set off with, frontmost first
   kitchen: List<Order>,  // what wasn't offered to the lift, or didn't fit
   trip: Trip,
@@ -41,7 +42,7 @@ pub fn settle(deal: Deal) -> Outcome {
   }
 
   bells = deal.hands.flat_map(hand => hand.bells())
-  Outcome { guests: deal.guests, trip: trip.run(load, bells), load, kitchen }
+  Outcome { guests: deal.guests, hands: deal.hands, trip: trip.run(load, bells), load, kitchen }
 }
 
 spec fn places(outcome: Outcome, dish: Order) -> Int {

@@ -1,18 +1,6 @@
 import random
-import ./lift { Bell, Floor, Minute }
-
-// A hand whose guests want an ice, a souffle and a cake on these floors.
-fn planned(waiter: Name, floors: [Floor], load: [Dessert], rings: [(Minute, Floor)]) -> Hand {
-  orders = List.filled_by(3, i => Order { waiter, dessert: Dessert.all[i], floor: floors[i] })
-  var hand = Hand(waiter, orders, rings.map(ring => ring.0))
-  hand.load(load)
-  for (minute, floor) in rings { hand.ring(Bell { floor, minute }) }
-  hand
-}
-
-fn settled(hands: [Hand]) -> Outcome {
-  settle(Deal { guests: hands.flat_map(hand => hand.orders), hands })
-}
+import ./helpers { planned, settled }
+import ./lift { Bell }
 
 test "waiters load in turns, and what doesn't fit stays in the kitchen" {
   outcome = settled([

@@ -39,7 +39,7 @@ pub fn run(load: [Order], bells: [Bell]) -> Trip {
 }
 
 // The lift sets off upward, so it has reversed if it has ever headed down.
-pub fn has_reversed(steps: [Step]) -> Bool { steps.any(step => step.heading is :down) }
+fn has_reversed(steps: [Step]) -> Bool { steps.any(step => step.heading is :down) }
 
 spec fn stop_count(steps: [Step]) -> Int { steps.count(step => step.action is :stop) }
 
