@@ -1,0 +1,100 @@
+// A game of several rounds: who is playing, their secret hands, and the tips that they've earned.
+import random { Rng }
+import ./command { Name }
+import ./deal { Deal, max_waiters }
+import ./dessert { Dessert, Order }
+import ./hand { Hand }
+import ./lift { Bell }
+import ./outcome { Outcome }
+
+const min_rounds = 3
+
+pub data Player { name: Name, tips: Int = 0, is_ready: Bool = false }
+
+pub type Game {
+  pub readonly players: List<Player>,  // in this round's loading order
+  pub readonly round: Int = 1,
+  pub readonly round_count: Int,
+  deal: Deal,  // private, since it has everybody's cards and plans
+}
+
+pub fn Game.new(waiters: [Name], edit rng: Rng) -> Game {
+  require 1 <= waiters.size <= max_waiters
+
+  Game {
+    players: waiters.map(name => Player { name }),
+    round_count: min_rounds.round_up(waiters.size),  // so that all load first equally often
+    deal: deal.deal(waiters, edit rng),
+  }
+}
+
+pub fn Game.guests(self) -> [Order] { @deal.guests }
+
+pub fn Game.hand_of(self, waiter: Name) -> read Hand {
+  claim result.waiter == waiter
+
+  @deal.hands.first_where(hand => hand.waiter == waiter) else panic("every player has a hand")
+}
+
+pub type PlanChange = load(List<Dessert>) | ring(Bell) | clear
+
+pub fn Game.change_plan(edit self, waiter: Name, change: PlanChange) {
+  // Nothing that the other waiters can see changes, and nor does any of their hands.
+  claim @players == old @players and @round == old @round and @deal.guests == old @deal.guests
+  claim @deal.hands.size == old @deal.hands.size
+    and every at, hand in old @deal.hands { hand.waiter == waiter or @deal.hands[at] == hand }
+
+  edit own =
+    @deal.hands.first_where(hand => hand.waiter == waiter) else panic("every player has a hand")
+  match change {
+    :load(desserts) => own.load(desserts)
+    :ring(bell) => own.ring(bell)
+    :clear => own.clear()
+  }
+}
+
+pub fn Game.mark_ready(edit self, waiter: Name) {
+  for edit player in @players {
+    if player.name == waiter { player.is_ready = true }
+  }
+}
+
+// The players whom the lift is waiting for.
+pub fn Game.unready(self) -> List<Name> {
+  @players.filter(player => not player.is_ready).map(player => player.name)
+}
+
+pub fn Game.is_over(self) -> Bool { @round > @round_count }
+
+// Runs the lift with the plans as they stand, pays the tips, and deals the next round if any.
+pub fn Game.finish_round(edit self, edit rng: Rng) -> Outcome {
+  require not @is_over()
+
+  // Each player gains exactly this round's tips.
+  claim result == outcome.settle(old @deal)
+  claim every player in @players {
+    any before in old @players {
+      before.name == player.name and player.tips == before.tips + result.tips(player.name)
+    }
+  }
+
+  settled = outcome.settle(@deal)
+  paid = @players.map(player => {
+    Player { name: player.name, tips: player.tips + settled.tips(player.name) }
+  })
+
+  @players = paid[1..] + paid[..1]
+  @round += 1
+  if not @is_over() {
+    @deal = deal.deal(@players.map(player => player.name), edit rng)
+  }
+
+  settled
+}
+
+// Those with the most tips. A tie is shared.
+pub fn Game.leaders(self) -> List<Name> {
+  @players
+    .filter(player => @players.all(other => other.tips <= player.tips))
+    .map(player => player.name)
+}

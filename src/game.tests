@@ -1,0 +1,41 @@
+const names: List<Name> = ["ann", "bob", "cy", "di"]
+
+// Sends the waiter's ice to its guest with their first card. Returns the tip, if nobody interferes.
+fn Game.send_ice(edit self, waiter: Name) -> Int {
+  hand = @hand_of(waiter)
+  bell = Bell { floor: hand.orders[0].floor, minute: hand.cards[0].minute }
+  @change_plan(waiter, :load([:ice]))
+  @change_plan(waiter, :ring(bell))
+  if bell.minute + bell.floor <= 10 { 5 } else { 0 }
+}
+
+test "everybody loads first equally often" {
+  (count, expected) =
+    each((1, "ann ann ann"), (2, "ann bob ann bob"), (3, "ann bob cy"), (4, "ann bob cy di"))
+  var rng = random.new(1), game = Game(names[..count], edit rng), firsts = List<Text>()
+  while not game.is_over() { firsts.push(game.finish_round(edit rng).hands[0].waiter) }
+  expect firsts.join(" ") == expected
+}
+
+test "tips add up over the rounds, and the most tips win" (seed: Int) {
+  var rng = random.new(seed), game = Game(names[..3], edit rng), total = 0
+  while not game.is_over() {
+    expect not game.hand_of("bob").has_plan()
+    total += game.send_ice("bob")
+    _ = game.finish_round(edit rng)
+  }
+
+  expect game.players.map(player => player.tips) == [0, total, 0]
+  expect game.leaders() == if total > 0 { names[1..2] } else { names[..3] }
+}
+
+test "the lift waits for each player in each round" {
+  var rng = random.new(1), game = Game(names[..2], edit rng)
+  game.mark_ready("bob")
+  game.mark_ready("bob")
+  expect game.unready() == ["ann"]
+  game.mark_ready("ann")
+  expect game.unready() == []
+  _ = game.finish_round(edit rng)
+  expect game.unready() == ["bob", "ann"]
+}
