@@ -1,6 +1,6 @@
 // Deals a round: the guests, who are public, and each waiter's bell cards, which are secret.
 import random { Rng }
-import ./command { Name }
+import ./name { Name }
 import ./dessert { Dessert, Order }
 import ./hand { Hand }
 import ./lift { Floor, Minute, top_floor }

@@ -1,5 +1,5 @@
 // The menu, and what the journey does to each dessert.
-import ./command { Name }
+import ./name { Name }
 import ./lift { Floor, Minute }
 
 pub const ice_keeps_until = 10

@@ -1,6 +1,6 @@
 // A game of several rounds: who is playing, their secret hands, and the tips that they've earned.
 import random { Rng }
-import ./command { Name }
+import ./name { Name }
 import ./deal { Deal, max_waiters }
 import ./dessert { Dessert, Order }
 import ./hand { Hand }

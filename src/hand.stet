@@ -1,5 +1,5 @@
 // What one waiter holds in a round, and the secret plan that they make with it.
-import ./command { Name }
+import ./name { Name }
 import ./dessert { Dessert, Order }
 import ./lift { Bell, Floor, Minute }
 

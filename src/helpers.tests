@@ -1,5 +1,5 @@
 // Builds rounds by hand, for tests.
-import ./command { Name }
+import ./name { Name }
 import ./deal { Deal }
 import ./dessert { Dessert, Order }
 import ./hand { Hand }

@@ -1,5 +1,5 @@
 // One hotel: the waiters who play together, and what each of them has yet to be told.
-import ./command { Name }
+import ./name { Name }
 
 const max_waiters = 4
 const max_outbox_size = 64 << 10  // A player who falls further behind than this is disconnected.

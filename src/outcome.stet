@@ -1,5 +1,5 @@
 // Turns the waiters' plans into a trip, and the trip into tips.
-import ./command { Name }
+import ./name { Name }
 import ./deal { Deal, Guests }
 import ./dessert { Dessert, Order }
 import ./hand { Hand }

@@ -2,7 +2,7 @@
 // hotel stays as it was and the other connections carry on.
 import shared_state { SharedState, Table, Visitor }
 import tasks
-import ./command { Name }
+import ./name { Name }
 import ./hotel { Hotel, Outbox }
 
 const hotel_changed = tasks.Notify.new()
