@@ -13,3 +13,14 @@ test "a name is short and plain" {
 }
 
 expect parse("dance") fails :unknown_command
+
+test "load lists desserts, with or without the accent" {
+  expect parse("load Cake soufflé ice") == :play(:plan(:load([:cake, :souffle, :ice])))
+  expect parse(each("load", "load ice pie")) fails :bad_load
+}
+
+test "ring takes a guest's floor and a minute of the round" {
+  expect parse("ring 9 at 1") == :play(:plan(:ring(Bell { floor: 9, minute: 1 })))
+  rest = each("", "3", "3 2", "0 at 1", "10 at 1", "3 at 0", "3 at 21", "3 at 99999999999999999999")
+  expect parse("ring {rest}") fails :bad_ring
+}

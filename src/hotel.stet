@@ -1,7 +1,11 @@
 // One hotel: the waiters who play together, and what each of them has yet to be told.
+import random
+import ./command { Move }
+import ./deal { max_waiters }
+import ./game { Game, PlanChange }
 import ./name { Name }
+import ./view
 
-const max_waiters = 4
 const max_outbox_size = 64 << 10  // A player who falls further behind than this is disconnected.
 
 // What a player has yet to be sent. If `is_last` is set, their connection ends after that.
@@ -17,6 +21,9 @@ fn Outbox.add(edit self, lines: Str) {
 pub table Refusal | advice: Str {
   name_taken      | "somebody in that hotel has that name."
   hotel_full      | "that hotel has four waiters. Pick another with join NAME HOTEL."
+  hotel_busy      | "that hotel is in the middle of a game. Pick another with join NAME HOTEL."
+  already_started | "the game has already started."
+  not_started     | "no game is running. Type start when everybody is here."
 }
 
 pub Refusal is Shown {
@@ -26,6 +33,7 @@ pub Refusal is Shown {
 pub type Hotel {
   name: Name,
   outboxes: Map<Name, Outbox> = Map(),  // one for each waiter who is here, in order of arrival
+  game: Game? = none,
 }
 
 pub fn Hotel.new(name: Name) -> Hotel { Hotel { name } }
@@ -45,13 +53,50 @@ fn Hotel.tell_everyone(edit self, lines: Str) {
 }
 
 pub fn Hotel.join(edit self, waiter: Name) {
+  if @game is not none { fail Refusal.hotel_busy }
   if @outboxes.has(waiter) { fail Refusal.name_taken }
   if @outboxes.size >= max_waiters { fail Refusal.hotel_full }
   @outboxes[waiter] = Outbox {}
   @tell_everyone("{waiter} joins the staff of hotel {@name}: {@outboxes.keys().join(", ")}.")
+  @tell(waiter, "Type start when everybody is here.")
 }
 
 pub fn Hotel.leave(edit self, waiter: Name) {
   @outboxes.retain((name, _) => name != waiter)
   @tell_everyone("{waiter} has left.")
+}
+
+pub fn Hotel.play(edit self, waiter: Name, move: Move) {
+  match move {
+    :start => @start(waiter)
+    :look => @look(waiter)
+    :plan(change) => @change_plan(waiter, change)
+  }
+}
+
+// Each deal has a seed of its own, so that earlier deals give away nothing about it.
+fn fresh_rng() -> random.Rng { random.new(Random.bytes(8).load_le64(0)) }
+
+fn Hotel.start(edit self, waiter: Name) {
+  if @game is not none { fail Refusal.already_started }
+  var rng = fresh_rng()
+  @game = Game(@outboxes.keys(), edit rng)
+  @tell_everyone("{waiter} starts the game.")
+  @announce_round()
+}
+
+fn Hotel.announce_round(edit self) {
+  @tell_everyone("")
+  for waiter in @outboxes.keys() { @look(waiter) }
+}
+
+fn Hotel.look(edit self, waiter: Name) {
+  game = @game else fail Refusal.not_started
+  @tell(waiter, view.describe_round(game, waiter))
+}
+
+fn Hotel.change_plan(edit self, waiter: Name, change: PlanChange) {
+  edit game = @game else fail Refusal.not_started
+  game.change_plan(waiter, change)
+  @tell(waiter, view.describe_plan(game.hand_of(waiter)))
 }

@@ -76,3 +76,57 @@ test "a shutdown says goodbye, and doesn't wait for idle players" with scenarios
     expect receive("ann") == "Goodbye: the server is shutting down.\n"
   })
 }
+
+// What a player reads off the screen when a round is dealt.
+data Dealt { ice_floor: Int, first_minute: Int }
+
+fn read_deal(player: Str, screen: Str) -> Dealt {
+  lines = screen.lines()
+  row = lines.last_where(line => line.starts_with("  {player} ")) else panic("no row: {screen}")
+  cards = lines.last_where(line => line.starts_with("Your bell cards:")) else panic("no cards")
+  Dealt {
+    ice_floor: row.words().list()[1].to_int() else panic("no floor"),
+    first_minute: cards.words().list()[6].trim_suffix(",").to_int() else panic("no minute"),
+  }
+}
+
+test "a waiter makes a plan, and the others hear nothing of it" with scenarios {
+  with_server(() => {
+    join_all(["ann", "bob"])
+    screen = send("ann", "start")
+    expect screen.starts_with("ann starts the game.\n\n== Round 1 of 4 ==\n")
+    expect receive("bob").contains("== Round 1 of 4 ==")
+
+    Dealt { ice_floor, first_minute } = read_deal("ann", screen)
+    expect send("ann", "load ice").starts_with("Your load: ice (for {ice_floor}).\n")
+    expect send("ann", "ring 7 at {first_minute}")
+      .contains("cards: ring 7 at {first_minute}, ring _")
+    expect send("ann", "ring 7 at 13") == "Sorry: you have no bell card for that minute.\n"
+    expect send("ann", "load cake cake") == "Sorry: you have only one of each dessert.\n"
+    expect send("ann", "look").contains("Your load: ice")
+    expect receive("bob") == ""
+    expect send("bob", "look").contains("Your load: nothing.")
+    expect screen.contains(send("ann", "clear"))
+  })
+}
+
+test "commands that come too early or too late are refused" with scenarios {
+  with_server(() => {
+    expect send("ann", "start").ends_with("Sorry: type join NAME first.\n")
+    join_all(["ann"])
+    expect send("ann", "load ice").starts_with("Sorry: no game is running.")
+    _ = send("ann", "start")
+    expect send("ann", "start") == "Sorry: the game has already started.\n"
+    expect send("bob", "join bob").contains("Sorry: that hotel is in the middle of a game.")
+  })
+}
+
+test "waiters who start at once get one game" with scenarios {
+  with_server(() => {
+    players = ["ann", "bob", "cy"]
+    join_all(players)
+    replies = simulate(only: [], () => tasks.map(players, player => send(player, "start")))
+    expect replies.all(reply => reply.count("== Round 1 of 3 ==") == 1)
+    expect replies.count(reply => reply.contains("already started")) == 2
+  })
+}

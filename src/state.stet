@@ -3,6 +3,7 @@
 import shared_state { SharedState, Table, Visitor }
 import tasks
 import ./name { Name }
+import ./command { Move }
 import ./hotel { Hotel, Outbox }
 
 const hotel_changed = tasks.Notify.new()
@@ -34,6 +35,13 @@ fn leave(hotel: Name, waiter: Name) {
     state.hotels.at_to_edit(hotel).leave(waiter)
     if state.hotels.at(hotel).is_empty() { state.hotels.remove(hotel) }
     tx.wake_all(hotel_changed.derive_from_text(hotel))
+  })
+}
+
+pub fn Member.play(self, move: Move) {
+  shared_state.change(Shared, (state, tx) => {
+    state.hotels.at_to_edit(@hotel).play(@waiter, move)
+    tx.wake_all(hotel_changed.derive_from_text(@hotel))
   })
 }
 

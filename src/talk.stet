@@ -32,6 +32,7 @@ fn wait_for_join(edit connection: Connection) -> Member? {
     reply = {
       match command.parse(line) {
         :join(waiter, hotel) => return state.join(hotel, waiter)
+        :play(_) => "Sorry: type join NAME first."
         :quit => break
       }
     } catch e {
@@ -59,6 +60,7 @@ fn serve_member(edit connection: Connection, member: Member) {
     {
       match command.parse(line) {
         :join(_, _) => member.tell("Sorry: you've already joined.")
+        :play(move) => member.play(move)
         :quit => break
       }
     } catch e {

@@ -1,0 +1,49 @@
+// What a waiter is shown of a game in progress.
+import unicode
+import ./dessert { Dessert }
+import ./game { Game }
+import ./hand { Card, Hand }
+import ./name { Name }
+
+// The public table, and then the waiter's own cards and plan.
+pub fn describe_round(game: Game, waiter: Name) -> Text {
+  [
+    "== Round {game.round} of {game.round_count} ==",
+    "The floors that ordered, with the waiters in loading order:",
+    describe_orders(game),
+    describe_plan(game.hand_of(waiter)),
+  ].join("\n")
+}
+
+fn describe_orders(game: Game) -> Text {
+  menu = Dessert.all.filter(dessert => game.guests().any(guest => guest.dessert == dessert))
+  var rows: List<List<Text>> = [["waiter"]]
+  for dessert in menu { rows[0].push(dessert.name) }
+  rows[0].push("tips")
+  for player in game.players {
+    var row: List<Text> = [player.name]
+    for guest in game.guests().filter(guest => guest.waiter == player.name) {
+      row.push("{guest.floor}")
+    }
+
+    row.push("{player.tips}")
+    if player.is_ready { row.push("ready") }
+    rows.push(row)
+  }
+
+  unicode.format_table(rows, []).lines().map(line => "  {line}").join("\n")
+}
+
+pub fn describe_plan(hand: Hand) -> Text {
+  dishes = hand.dishes.map(dish => "{dish.dessert.name} (for {dish.floor})")
+  load = if dishes.is_empty() { "nothing" } else { dishes.join(", then ") }
+  "Your load: {load}.\nYour bell cards: {hand.cards.map(describe_card).join(", ")}."
+}
+
+fn describe_card(card: Card) -> Text {
+  if card.floor is some(floor) {
+    "ring {floor} at {card.minute}"
+  } else {
+    "ring _ at {card.minute}"
+  }
+}
