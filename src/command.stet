@@ -9,7 +9,7 @@ const default_hotel: Name = "grand"
 pub type Command = join(waiter: Name, hotel: Name) | play(Move) | quit
 
 // What a waiter can do once they're in a hotel.
-pub type Move = start | look | plan(PlanChange)
+pub type Move = start | look | plan(PlanChange) | ready | pass
 
 pub table Mistake | advice: Str {
   unknown_command | "that isn't a command."
@@ -49,6 +49,8 @@ pub fn parse(line: Str) -> Command {
     }
     ["ring", ..] => fail Mistake.bad_ring
     ["clear"] => :play(:plan(:clear))
+    ["ready"] => :play(:ready)
+    ["pass"] => :play(:pass)
     ["quit"] => :quit
     else => fail Mistake.unknown_command
   }

@@ -4,6 +4,7 @@ import ./command { Move }
 import ./deal { max_waiters }
 import ./game { Game, PlanChange }
 import ./name { Name }
+import ./trip_log
 import ./view
 
 const max_outbox_size = 64 << 10  // A player who falls further behind than this is disconnected.
@@ -24,6 +25,7 @@ pub table Refusal | advice: Str {
   hotel_busy      | "that hotel is in the middle of a game. Pick another with join NAME HOTEL."
   already_started | "the game has already started."
   not_started     | "no game is running. Type start when everybody is here."
+  empty_plan      | "your plan for this round is empty. Use load and ring, or type pass."
 }
 
 pub Refusal is Shown {
@@ -71,6 +73,8 @@ pub fn Hotel.play(edit self, waiter: Name, move: Move) {
     :start => @start(waiter)
     :look => @look(waiter)
     :plan(change) => @change_plan(waiter, change)
+    :ready => @ready(waiter)
+    :pass => @pass(waiter)
   }
 }
 
@@ -99,4 +103,50 @@ fn Hotel.change_plan(edit self, waiter: Name, change: PlanChange) {
   edit game = @game else fail Refusal.not_started
   game.change_plan(waiter, change)
   @tell(waiter, view.describe_plan(game.hand_of(waiter)))
+}
+
+// An empty plan is refused, so that a `ready` which arrives just after its round has ended doesn't
+// throw away the next one.
+fn Hotel.ready(edit self, waiter: Name) {
+  game = @game else fail Refusal.not_started
+  if not game.hand_of(waiter).has_plan() { fail Refusal.empty_plan }
+  @mark_ready(waiter)
+}
+
+// To the others, this looks just like `ready`.
+fn Hotel.pass(edit self, waiter: Name) {
+  @change_plan(waiter, :clear)
+  @mark_ready(waiter)
+}
+
+fn Hotel.mark_ready(edit self, waiter: Name) {
+  edit game = @game else fail Refusal.not_started
+  is_news = game.unready().has(waiter)
+  game.mark_ready(waiter)
+  unready = game.unready()
+  if unready.is_empty() {
+    @tell_everyone("{waiter} is ready.")
+    return @run_lift()
+  }
+
+  line = "{waiter} is ready. Waiting for {unready.join(", ")}."
+  if is_news { @tell_everyone(line) } else { @tell(waiter, line) }
+}
+
+fn Hotel.run_lift(edit self) {
+  var game = @game.take() else panic("the lift only runs in a game")
+  var rng = fresh_rng()
+  round = game.round
+  outcome = game.finish_round(edit rng)
+  @tell_everyone("\n== Trip log for round {round} ==\n{trip_log.describe(outcome)}")
+  for waiter in @outboxes.keys() {
+    @tell(waiter, "Your tips this round: {outcome.tips(waiter).with_noun("coin", "coins")}.")
+  }
+
+  if game.is_over() {
+    @tell_everyone("\n{view.describe_result(game)}\nType start to play again.")
+  } else {
+    @game = game
+    @announce_round()
+  }
 }

@@ -130,3 +130,71 @@ test "waiters who start at once get one game" with scenarios {
     expect replies.count(reply => reply.contains("already started")) == 2
   })
 }
+
+// Sends the player's ice to its guest with their first card. Returns the tip, if nobody interferes.
+fn plan_ice(player: Str) -> Int {
+  Dealt { ice_floor, first_minute } = read_deal(player, send(player, "look"))
+  _ = send(player, "load ice\nring {ice_floor} at {first_minute}")
+  if first_minute + ice_floor <= 10 { 5 } else { 0 }
+}
+
+test "two waiters play a whole game, and can start another" with scenarios {
+  with_server(() => {
+    join_all(["ann", "bob"])
+    _ = send("ann", "start")
+    var total = 0, screen = ""
+    for round in 1..=4 {
+      tip = plan_ice("ann")
+      total += tip
+      expect send("ann", "ready") == "ann is ready. Waiting for bob.\n"
+      expect send("bob", "pass").contains("Your tips this round: 0 coins.")
+      screen = receive("ann")
+      expect screen.contains("== Trip log for round {round} ==\nLoaded, front first: ann's ice.")
+      expect screen.contains("Your tips this round: {tip} coins.")
+    }
+
+    verdict = if total > 0 { "ann wins!" } else { "ann and bob share the win!" }
+    expect screen.contains("== Game over ==\nTips: ann {total}, bob 0.\n{verdict}\n")
+    expect send("cy", "join cy").contains("cy joins")
+    expect send("bob", "start").contains("== Round 1 of 3 ==")
+  })
+}
+
+test "a ready waiter may still change their plan" with scenarios {
+  with_server(() => {
+    join_all(["ann", "bob"])
+    _ = send("ann", "start\nload ice\nready")
+    expect receive("bob").ends_with("ann is ready. Waiting for bob.\n")
+    expect send("ann", "load cake\nready").ends_with("ann is ready. Waiting for bob.\n")
+    expect receive("bob") == ""
+    expect send("bob", "load ice\npass").contains("Loaded, front first: ann's cake.")
+  })
+}
+
+test "a second ready doesn't throw away the next round" with scenarios {
+  with_server(() => {
+    join_all(["ann"])
+    screen = send("ann", "start\nload ice\nready\nready")
+    expect screen.count("== Trip log") == 1
+    expect screen.contains("Sorry: your plan for this round is empty.")
+  })
+}
+
+test "waiters who are ready at once get one trip, and the same log" with scenarios {
+  with_server(() => {
+    players = ["ann", "bob", "cy"]
+    join_all(players)
+    _ = send("ann", "start")
+    for player in players { _ = plan_ice(player) }
+    replies = simulate(only: [], () => tasks.map(players, player => send(player, "ready")))
+    var logs = Set<Text>()
+    for i, player in players {
+      screen = replies[i] + receive(player)
+      expect screen.count("== Trip log") == 1 and screen.count("== Round 2 of 3 ==") == 1
+      logs.add((screen.cut_text("== Trip log").1 else "").cut_text("Your tips").0)
+    }
+
+    expect logs.size == 1
+    expect logs.keys()[0].contains("Loaded, front first: ann's ice, bob's ice, cy's ice.")
+  })
+}

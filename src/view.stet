@@ -1,4 +1,4 @@
-// What a waiter is shown of a game in progress.
+// What a waiter is shown of a game.
 import unicode
 import ./dessert { Dessert }
 import ./game { Game }
@@ -46,4 +46,12 @@ fn describe_card(card: Card) -> Text {
   } else {
     "ring _ at {card.minute}"
   }
+}
+
+pub fn describe_result(game: Game) -> Text {
+  ranked = game.players.sorted_by(player => -player.tips)
+  totals = ranked.map(player => "{player.name} {player.tips}").join(", ")
+  leaders = game.leaders()
+  verdict = if leaders.size == 1 { "wins" } else { "share the win" }
+  "== Game over ==\nTips: {totals}.\n{leaders.join(" and ")} {verdict}!"
 }

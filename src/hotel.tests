@@ -1,0 +1,45 @@
+import ./dessert { Dessert }
+import ./lift { Bell, Floor }
+
+fn started(waiters: [Name]) -> Hotel {
+  var hotel = Hotel("grand")
+  for waiter in waiters { hotel.join(waiter) }
+  hotel.play(waiters[0], :start)
+  for waiter in waiters { _ = hotel.take_mail(waiter) }
+  hotel
+}
+
+type Card = Int where 0 <= it < 3
+type Secret = load(List<Dessert>) | ring(Card, Floor) | clear | look
+
+test "what bob sees doesn't depend on ann's plan" (secrets: List<Secret>) {
+  var quiet = started(["ann", "bob"])
+  var busy = copy quiet
+  cards = (quiet.game else panic("it has started")).hand_of("ann").cards
+  for secret in secrets {
+    move: Move = match secret {
+      :load(desserts) => :plan(:load(desserts))
+      :ring(card, floor) => :plan(:ring(Bell { floor, minute: cards[card].minute }))
+      :clear => :plan(:clear)
+      :look => :look
+    }
+
+    busy.play("ann", move) catch e { expect "{e}" == "you have only one of each dessert." }
+  }
+
+  busy.play("ann", :plan(:load([:cake])))
+  busy.play("ann", :ready)
+  quiet.play("ann", :pass)
+
+  busy.play("bob", :look)
+  quiet.play("bob", :look)
+  expect busy.take_mail("bob") == quiet.take_mail("bob")
+}
+
+test "a waiter who never reads their mail is cut off" {
+  var hotel = started(["ann"])
+  for _ in 0..1000 { hotel.play("ann", :look) }
+  outbox = hotel.take_mail("ann")
+  expect outbox.is_last and outbox.text.ends_with("\nGoodbye: you fell too far behind.\n")
+  expect outbox.text.size <= max_outbox_size + 40
+}
