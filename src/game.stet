@@ -9,7 +9,7 @@ import ./outcome { Outcome }
 
 const min_rounds = 3
 
-pub data Player { name: Name, tips: Int = 0, is_ready: Bool = false }
+pub data Player { name: Name, tips: Int = 0, is_ready: Bool = false, has_left: Bool = false }
 
 pub type Game {
   pub readonly players: List<Player>,  // in this round's loading order
@@ -59,18 +59,29 @@ pub fn Game.mark_ready(edit self, waiter: Name) {
   }
 }
 
-// The players whom the lift is waiting for.
-pub fn Game.unready(self) -> List<Name> {
-  @players.filter(player => not player.is_ready).map(player => player.name)
+// The waiter's plan stands for this round, and they aren't dealt into the next.
+pub fn Game.mark_left(edit self, waiter: Name) {
+  for edit player in @players {
+    if player.name == waiter { player.has_left = true }
+  }
 }
 
-pub fn Game.is_over(self) -> Bool { @round > @round_count }
+// The players whom the lift is waiting for.
+pub fn Game.unready(self) -> List<Name> {
+  claim every name in result {
+    any player in @players { player.name == name and not player.has_left }
+  }
+
+  @players.filter(player => not player.is_ready and not player.has_left).map(player => player.name)
+}
+
+pub fn Game.is_over(self) -> Bool { @round > @round_count or @players.is_empty() }
 
 // Runs the lift with the plans as they stand, pays the tips, and deals the next round if any.
 pub fn Game.finish_round(edit self, edit rng: Rng) -> Outcome {
   require not @is_over()
 
-  // Each player gains exactly this round's tips.
+  // Each player who stays gains exactly this round's tips.
   claim result == outcome.settle(old @deal)
   claim every player in @players {
     any before in old @players {
@@ -78,12 +89,16 @@ pub fn Game.finish_round(edit self, edit rng: Rng) -> Outcome {
     }
   }
 
+  claim every before in old @players {
+    before.has_left or any player in @players { player.name == before.name }
+  }
+
   settled = outcome.settle(@deal)
-  paid = @players.map(player => {
+  staying = (@players[1..] + @players[..1]).filter(player => not player.has_left)
+  @players = staying.map(player => {
     Player { name: player.name, tips: player.tips + settled.tips(player.name) }
   })
 
-  @players = paid[1..] + paid[..1]
   @round += 1
   if not @is_over() {
     @deal = deal.deal(@players.map(player => player.name), edit rng)

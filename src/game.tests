@@ -39,3 +39,13 @@ test "the lift waits for each player in each round" {
   _ = game.finish_round(edit rng)
   expect game.unready() == ["bob", "ann"]
 }
+
+test "a player who leaves isn't waited for or dealt in again, but their plan stands" {
+  var rng = random.new(1), game = Game(names, edit rng)
+  _ = game.send_ice("bob")
+  game.mark_left("bob")
+  expect game.unready() == ["ann", "cy", "di"]
+  expect game.finish_round(edit rng).load.map(dish => dish.waiter) == ["bob"]
+  expect game.unready() == ["cy", "di", "ann"]
+  expect not game.guests().any(guest => guest.waiter == "bob")
+}

@@ -8,6 +8,7 @@ import ./trip_log
 import ./view
 
 const max_outbox_size = 64 << 10  // A player who falls further behind than this is disconnected.
+const reminder_time = 30s         // This long before the lift leaves, the unready are reminded.
 
 // What a player has yet to be sent. If `is_last` is set, their connection ends after that.
 pub data Outbox { text: Text = "", is_last: Bool = false }
@@ -32,13 +33,17 @@ pub Refusal is Shown {
   fn text(self) -> Text { @advice }
 }
 
+data Countdown { ends: MonotonicTime, needs_reminder: Bool }
+
 pub type Hotel {
   name: Name,
+  planning_time: Duration,
   outboxes: Map<Name, Outbox> = Map(),  // one for each waiter who is here, in order of arrival
   game: Game? = none,
+  countdown: Countdown? = none,  // for the round that's being planned
 }
 
-pub fn Hotel.new(name: Name) -> Hotel { Hotel { name } }
+pub fn Hotel.new(name: Name, planning_time: Duration) -> Hotel { Hotel { name, planning_time } }
 
 pub fn Hotel.is_empty(self) -> Bool { @outboxes.is_empty() }
 
@@ -66,6 +71,9 @@ pub fn Hotel.join(edit self, waiter: Name) {
 pub fn Hotel.leave(edit self, waiter: Name) {
   @outboxes.retain((name, _) => name != waiter)
   @tell_everyone("{waiter} has left.")
+  edit game = @game else return
+  game.mark_left(waiter)
+  if game.unready().is_empty() { @run_lift() }
 }
 
 pub fn Hotel.play(edit self, waiter: Name, move: Move) {
@@ -86,17 +94,30 @@ fn Hotel.start(edit self, waiter: Name) {
   var rng = fresh_rng()
   @game = Game(@outboxes.keys(), edit rng)
   @tell_everyone("{waiter} starts the game.")
-  @announce_round()
+  @begin_round()
 }
 
-fn Hotel.announce_round(edit self) {
+fn Hotel.begin_round(edit self) {
+  // A waiter who is alone holds nobody up, and can take their time.
+  if @outboxes.size > 1 {
+    ends = Clock.monotonic() + @planning_time
+    @countdown = Countdown { ends, needs_reminder: @planning_time > reminder_time }
+  }
+
   @tell_everyone("")
-  for waiter in @outboxes.keys() { @look(waiter) }
+  for waiter in @outboxes.keys() { @show_round(waiter) }
 }
 
 fn Hotel.look(edit self, waiter: Name) {
-  game = @game else fail Refusal.not_started
+  if @game is none { fail Refusal.not_started }
+  @show_round(waiter)
+}
+
+fn Hotel.show_round(edit self, waiter: Name) {
+  game = @game else panic("there's only a round in a game")
   @tell(waiter, view.describe_round(game, waiter))
+  time_left = @countdown.map(countdown => countdown.ends - Clock.monotonic())
+  @tell(waiter, view.describe_departure(time_left))
 }
 
 fn Hotel.change_plan(edit self, waiter: Name, change: PlanChange) {
@@ -135,6 +156,7 @@ fn Hotel.mark_ready(edit self, waiter: Name) {
 
 fn Hotel.run_lift(edit self) {
   var game = @game.take() else panic("the lift only runs in a game")
+  @countdown = none
   var rng = fresh_rng()
   round = game.round
   outcome = game.finish_round(edit rng)
@@ -147,6 +169,26 @@ fn Hotel.run_lift(edit self) {
     @tell_everyone("\n{view.describe_result(game)}\nType start to play again.")
   } else {
     @game = game
-    @announce_round()
+    @begin_round()
   }
+}
+
+// Whether `tick` has anything to do.
+pub fn Hotel.is_due(self, now: MonotonicTime) -> Bool {
+  countdown = @countdown else return false
+  now >= countdown.ends or (countdown.needs_reminder and now >= countdown.ends - reminder_time)
+}
+
+pub fn Hotel.tick(edit self, now: MonotonicTime) {
+  if not @is_due(now) { return }
+  edit countdown = @countdown else panic("a hotel that's due has a countdown")
+  if now >= countdown.ends {
+    @tell_everyone("Time is up. The lift leaves with the plans as they stand.")
+    return @run_lift()
+  }
+
+  countdown.needs_reminder = false
+  reminder = "Hurry! {view.describe_departure(countdown.ends - now)}"
+  game = @game else panic("a countdown only runs in a game")
+  for waiter in game.unready() { @tell(waiter, reminder) }
 }

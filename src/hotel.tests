@@ -2,7 +2,7 @@ import ./dessert { Dessert }
 import ./lift { Bell, Floor }
 
 fn started(waiters: [Name]) -> Hotel {
-  var hotel = Hotel("grand")
+  var hotel = Hotel("grand", 3m)
   for waiter in waiters { hotel.join(waiter) }
   hotel.play(waiters[0], :start)
   for waiter in waiters { _ = hotel.take_mail(waiter) }

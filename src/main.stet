@@ -7,14 +7,18 @@ import server/listener
 import ./state { Shared }
 import ./talk
 
+// The longest is well inside the idle timeout, so a waiter who's ready isn't dropped as they wait.
+type PlanningSeconds = Int where 1 <= it <= 1200
+
 data Options is cli.Cli {
-  listen: net.Address,  // where players connect
+  listen: net.Address,                      // where players connect
+  planning_seconds: PlanningSeconds = 180,  // how long waiters have to plan each round
 }
 
 // The exit code is 2 for a bad option, and 1 for any other failure.
 fn main() {
-  Options { listen: address } = cli.read<Options>("dessert-lift")
-  with Shared = state.new() {
+  Options { listen: address, planning_seconds } = cli.read<Options>("dessert-lift")
+  with Shared = state.new(Duration.from_seconds(planning_seconds)) {
     has_listened = listener.serve(
       address.host,
       address.port,
@@ -22,6 +26,7 @@ fn main() {
       port => Console.line("listening on {address.line_with_port(port)}"),
       connection => talk.handle_connection(edit connection),
       talk.send_goodbye,
+      background: state.keep_time,
     )
     if not has_listened { tasks.quit(1) }
   }

@@ -198,3 +198,91 @@ test "waiters who are ready at once get one trip, and the same log" with scenari
     expect logs.keys()[0].contains("Loaded, front first: ann's ice, bob's ice, cy's ice.")
   })
 }
+
+test "the lift leaves when the last unready waiter drops out, and nobody gets their seat"
+    with scenarios {
+  with_server(() => {
+    join_all(["ann", "bob"])
+    _ = send("ann", "start\npass")
+    _ = send("bob", "load cake")
+    close("bob")
+    screen = receive("ann")
+    expect screen.starts_with(
+      "bob has left.\n\n== Trip log for round 1 ==\nLoaded, front first: bob's cake."
+    )
+    expect screen.contains("== Round 2 of 4 ==") and not screen.contains("\n  bob ")
+    expect send("thief", "join bob").contains("in the middle of a game")
+  })
+}
+
+test "a hotel is free again when everybody leaves at once in mid-game" with scenarios {
+  with_server(() => {
+    players = ["ann", "bob", "cy"]
+    join_all(players)
+    _ = send("ann", "start\npass")
+    replies = simulate(only: [], () => tasks.map(players, player => send(player, "quit")))
+    expect replies.all(reply => reply.ends_with("Goodbye.\n"))
+    expect send("di", "join di").contains("di joins the staff of hotel grand: di.")
+  })
+}
+
+test "a waiter who stalls is reminded, and then the lift leaves with their plan so far"
+    with scenarios {
+  with_server(() => {
+    join_all(["ann", "bob"])
+    expect send("ann", "start\npass").contains("or in 180 seconds.")
+    _ = send("bob", "load cake")
+    wait(145s)
+    expect receive("bob") == ""
+    wait(10s)
+    expect receive("bob").starts_with("Hurry! The lift leaves when all have typed ready, or in ")
+    wait(20s)
+    expect receive("ann") == "" and receive("bob") == ""
+    wait(5s)
+    screen = receive("ann")
+    expect screen.starts_with("Time is up.") and screen.contains("front first: bob's cake.")
+    expect screen.contains("== Round 2 of 4 ==")
+
+    wait(10m)
+    screen_later = receive("ann")
+    expect screen_later.count("Time is up.") == 3
+    expect screen_later.ends_with("Type start to play again.\n")
+  })
+}
+
+test "a round that ends early doesn't shorten the next" with scenarios {
+  with_server(() => {
+    join_all(["ann", "bob"])
+    _ = send("ann", "start\npass")
+    wait(170s)
+    _ = send("bob", "pass")
+    _ = send("ann", "pass")
+    wait(170s)
+    expect receive("ann") == ""
+  })
+}
+
+test "a waiter who is alone has no deadline, short of the idle timeout" with scenarios {
+  with_server(() => {
+    join_all(["ann"])
+    expect send("ann", "start").contains("The lift leaves when you type ready.")
+    wait(29m)
+    expect receive("ann") == ""
+    wait(5m)
+    expect receive("ann") == "Goodbye: you were silent for too long.\n"
+  })
+}
+
+test "a last ready that races the deadline runs the lift once" with scenarios {
+  settings: List<Text> = ["--listen", "127.0.0.1:8090", "--planning-seconds", "10"]
+  scenarios.run(main, settings: settings, () => {
+    join_all(["ann", "bob"])
+    _ = send("ann", "start\npass")
+    _ = send("bob", "load cake")
+    wait(9s + 100ms * each(0..20))
+    _ = send("bob", "ready")
+    screen = receive("ann")
+    expect screen.count("== Trip log") == 1 and screen.contains("front first: bob's cake.")
+    expect not send("bob", "look").contains("  ready")
+  })
+}

@@ -48,6 +48,12 @@ fn describe_card(card: Card) -> Text {
   }
 }
 
+pub fn describe_departure(time_left: Duration?) -> Text {
+  left = time_left else return "The lift leaves when you type ready."
+  seconds = max(left.ms().ceil_div(1000), 0)  // The lift may be a moment overdue.
+  "The lift leaves when all have typed ready, or in {seconds.with_noun("second", "seconds")}."
+}
+
 pub fn describe_result(game: Game) -> Text {
   ranked = game.players.sorted_by(player => -player.tips)
   totals = ranked.map(player => "{player.name} {player.tips}").join(", ")
