@@ -6,13 +6,13 @@ import ./name { Name }
 
 const default_hotel: Name = "grand"
 
-pub type Command = join(waiter: Name, hotel: Name) | play(Move) | quit
+pub type Command = join(waiter: Name, hotel: Name) | play(Move) | help | rules | quit
 
 // What a waiter can do once they're in a hotel.
 pub type Move = start | look | plan(PlanChange) | ready | pass
 
 pub table Mistake | advice: Str {
-  unknown_command | "that isn't a command."
+  unknown_command | "that isn't a command. Type help for a list."
   bad_join        | "type join NAME, or join NAME HOTEL."
   bad_name        | "a name has 1 to 16 letters (a to z), digits, - or _."
   bad_load        | "type load and your desserts, front first, as in load ice cake."
@@ -51,6 +51,8 @@ pub fn parse(line: Str) -> Command {
     ["clear"] => :play(:plan(:clear))
     ["ready"] => :play(:ready)
     ["pass"] => :play(:pass)
+    ["help"] => :help
+    ["rules"] => :rules
     ["quit"] => :quit
     else => fail Mistake.unknown_command
   }

@@ -3,6 +3,7 @@ import random
 import ./command { Move }
 import ./deal { max_waiters }
 import ./game { Game, PlanChange }
+import ./help
 import ./name { Name }
 import ./trip_log
 import ./view
@@ -95,6 +96,7 @@ fn Hotel.start(edit self, waiter: Name) {
   @game = Game(@outboxes.keys(), edit rng)
   @tell_everyone("{waiter} starts the game.")
   @begin_round()
+  @tell_everyone(help.first_steps)
 }
 
 fn Hotel.begin_round(edit self) {

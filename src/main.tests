@@ -23,7 +23,7 @@ fn join_all(players: [Str]) {
 
 test "waiters hear who joins and leaves their own hotel, and no other" with scenarios {
   with_server(() => {
-    expect receive("ann").starts_with("Welcome to the Dessert Lift.")
+    expect receive("ann").starts_with("Welcome to the Dessert Lift,")
     expect send("ann", "join ann").starts_with("ann joins the staff of hotel grand: ann.")
     expect send("cy", "join ann ritz").contains("ann joins the staff of hotel ritz: ann.")
     expect send("bob", "join bob\r").contains("bob joins the staff of hotel grand: ann, bob.")
@@ -284,5 +284,18 @@ test "a last ready that races the deadline runs the lift once" with scenarios {
     screen = receive("ann")
     expect screen.count("== Trip log") == 1 and screen.contains("front first: bob's cake.")
     expect not send("bob", "look").contains("  ready")
+  })
+}
+
+test "help and the rules are there before and after joining, and fit a terminal" with scenarios {
+  with_server(() => {
+    _ = receive("ann")
+    commands = send("ann", "help")
+    rules = send("ann", "rules")
+    expect commands.contains("ring FLOOR at MINUTE") and rules.contains("melts after minute 10")
+    expect (commands + rules).lines().all(line => line.size <= 80)
+
+    join_all(["ann"])
+    expect send("ann", "help") == commands and send("ann", "rules") == rules
   })
 }

@@ -3,6 +3,7 @@ import net
 import tasks
 import server/listener { Connection }
 import ./command
+import ./help
 import ./state { Member }
 
 const max_line_size = 256
@@ -16,10 +17,8 @@ pub const options: listener.Options = listener.Options {
   limits: tasks.Limits { cpu: :per_slice(10s), memory: 2 << 20 },
 }
 
-const greeting = "Welcome to the Dessert Lift. Type join NAME to play."
-
 pub fn handle_connection(edit connection: Connection) {
-  connection.send("{greeting}\n")
+  connection.send("{help.greeting}\n")
   if wait_for_join(edit connection) is some(member) { serve_member(edit connection, member) }
 }
 
@@ -33,6 +32,8 @@ fn wait_for_join(edit connection: Connection) -> Member? {
       match command.parse(line) {
         :join(waiter, hotel) => return state.join(hotel, waiter)
         :play(_) => "Sorry: type join NAME first."
+        :help => help.commands
+        :rules => help.rules
         :quit => break
       }
     } catch e {
@@ -61,6 +62,8 @@ fn serve_member(edit connection: Connection, member: Member) {
       match command.parse(line) {
         :join(_, _) => member.tell("Sorry: you've already joined.")
         :play(move) => member.play(move)
+        :help => member.tell(help.commands)
+        :rules => member.tell(help.rules)
         :quit => break
       }
     } catch e {
