@@ -7,9 +7,19 @@ import ./lift { Floor, Minute, top_floor }
 
 pub const max_waiters = 4
 
-// A waiter's first card is from minutes 1 to 4, the next from 5 to 8, and so on. So nobody is dealt
-// only early cards or only late ones.
-const minutes_per_card = 4
+// Each of a waiter's cards comes from a different part of the round, so that no hand is all early
+// or all late.
+table Period | first: Minute | last: Minute {
+  early      | 1             | 4
+  middle     | 5             | 8
+  late       | 9             | 12
+}
+
+// With three cards each, a crowd would keep the lift climbing until it was empty. It would seldom
+// reverse, and late cards wouldn't matter.
+fn card_periods(waiter_count: Int) -> List<Period> {
+  if waiter_count <= 2 { [:early, :middle, :late] } else { [:early, :late] }
+}
 
 // A dish that gets off at a floor has just one guest to go to.
 pub type Guests = List<Order>
@@ -33,13 +43,14 @@ pub fn deal(waiters: [Name], edit rng: Rng) -> Deal {
 
   var hands = List<Hand>()
   for waiter in waiters {
-    var orders = List<Order>(), minutes = List<Minute>()
-    for i, dessert in menu {
+    var orders = List<Order>()
+    for dessert in menu {
       floor = free_floors.pop() else panic("there's a floor for every guest")
       orders.push(Order { waiter, dessert, floor })
-      minutes.push(i * minutes_per_card + rng.between(1, minutes_per_card))
     }
 
+    minutes: List<Minute> =
+      card_periods(waiters.size).map(period => rng.between(period.first, period.last))
     hands.push(Hand(waiter, orders, minutes))
   }
 

@@ -1,17 +1,18 @@
 const names: List<Name> = ["ann", "bob", "cy", "di"]
 
-test "every waiter is dealt the same orders, and a card for each" (seed: Int) {
+test "every waiter is dealt the same orders, and cards from the same periods" (seed: Int) {
   var rng = random.new(seed)
   for count in 1..=4 {
     dealt = deal(names[..count], edit rng)
     menu: List<Dessert> = if count == 4 { [:ice, :souffle] } else { [:ice, :souffle, :cake] }
+    earliest: List<Int> = if count <= 2 { [1, 5, 9] } else { [1, 9] }
     expect dealt.hands.map(hand => hand.waiter) == names[..count]
     expect Set.of(dealt.guests.map(guest => guest.floor)).size == count * menu.size
     for hand in dealt.hands {
       expect hand.orders == dealt.guests.filter(guest => guest.waiter == hand.waiter)
       expect hand.orders.map(order => order.dessert) == menu
-      expect hand.cards.size == menu.size and not hand.has_plan()
-      for i, card in hand.cards { expect [1, 5, 9][i] <= card.minute <= [4, 8, 12][i] }
+      expect hand.cards.size == earliest.size and not hand.has_plan()
+      for i, card in hand.cards { expect earliest[i] <= card.minute <= earliest[i] + 3 }
     }
   }
 }
