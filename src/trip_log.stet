@@ -71,15 +71,17 @@ fn draw_shaft(step: Step, calls: [Floor]) -> Text {
 }
 
 fn describe_delivery(delivery: Delivery, round: Outcome) -> Text {
+  is_astray = delivery.floor != delivery.dish.floor
   verdict = match (delivery.condition, tip_for(delivery, round.guests)) {
     (:melted, _) => "melted"
     (:sunk, _) => "sunk"
     (:good, none) => "nobody there"
     (:good, some(tip)) => {
-      guest = if delivery.floor == delivery.dish.floor { "as ordered" } else { "wrong guest" }
+      guest = if is_astray { "wrong guest" } else { "as ordered" }
       "{guest}, {tip.waiter} +{tip.coins}"
     }
   }
 
-  "{name_dish(delivery.dish)} to {delivery.floor}: {verdict}."
+  meant_for = if is_astray { " (for {delivery.dish.floor})" } else { "" }
+  "{name_dish(delivery.dish)}{meant_for} to {delivery.floor}: {verdict}."
 }

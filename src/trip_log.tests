@@ -14,12 +14,12 @@ test "the log shows every bell, turn and delivery, and ends when the lift is emp
       4  . . . > * . . . . .   bob rings 4.
       5  . . . O * . . . . .   ann's ice to 3: as ordered, ann +5.
       6  . . . . > . . . . .
-      7  . . . . O . . . . .   bob's cake to 4: nobody there.
+      7  . . . . O . . . . .   bob's cake (for 2) to 4: nobody there.
       8  . * * < . . . . . .   ann rings 1. bob rings 2. The lift reverses with a jolt.
       9  . * < . . . . . . .
-     10  . * O . . . . . . .   ann's souffle to 2: sunk.
+     10  . * O . . . . . . .   ann's souffle (for 1) to 2: sunk.
      11  . < . . . . . . . .
-     12  . O . . . . . . . *   ann rings 9. bob's ice to 1: melted.
+     12  . O . . . . . . . *   ann rings 9. bob's ice (for 7) to 1: melted.
     Still in the lift: nothing.
     Still in the kitchen: ann's cake, bob's souffle.
     """
@@ -29,7 +29,7 @@ test "the log ends when the lift rests for good, and says what's still in it" {
   round = settled([planned("ann", [3, 1, 9], [:cake, :ice], [(1, 1)])])
   expect describe(round).lines()[2..] == [
     "  1  . > . . . . . . . .   ann rings 1.",
-    "  2  . O . . . . . . . .   ann's cake to 1: wrong guest, ann +1.",
+    "  2  . O . . . . . . . .   ann's cake (for 9) to 1: wrong guest, ann +1.",
     "Still in the lift: ann's ice.",
     "Still in the kitchen: ann's souffle.",
   ]
