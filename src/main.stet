@@ -7,8 +7,9 @@ import server/listener
 import ./state { Shared }
 import ./talk
 
-// The longest is well inside the idle timeout, so a waiter who's ready isn't dropped as they wait.
-type PlanningSeconds = Int where 1 <= it <= 1200
+// A waiter who is first to be ready in one round and last in the next is silent for two of these,
+// which has to fit in the idle timeout.
+type PlanningSeconds = Int where 1 <= it <= 600
 
 data Options is cli.Cli {
   listen: net.Address,                      // where players connect

@@ -299,3 +299,13 @@ test "help and the rules are there before and after joining, and fit a terminal"
     expect send("ann", "help") == commands and send("ann", "rules") == rules
   })
 }
+
+test "the longest planning time never outlasts the idle timeout" with scenarios {
+  settings: List<Text> = ["--listen", "127.0.0.1:8090", "--planning-seconds", "600"]
+  scenarios.run(main, settings: settings, () => {
+    join_all(["ann", "bob"])
+    _ = send("ann", "start\npass")
+    wait(1190s)
+    expect send("ann", "pass").ends_with("ann is ready. Waiting for bob.\n")
+  })
+}
