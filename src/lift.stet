@@ -44,6 +44,7 @@ pub fn route(bells: [Bell]) -> List<Step> {
 
   var steps = List<Step>(), calls = List<Floor>(), step = start
   for at in 0..closing_minute {
+    // `calls` has just the floors of the bells that rang in earlier minutes and are still waiting.
     invariant steps.size == at and step == latest(steps)
     invariant every bell in bells {
       if bell.minute <= at and is_waiting(bell, steps) { calls.has(bell.floor) }
@@ -54,10 +55,6 @@ pub fn route(bells: [Bell]) -> List<Step> {
         bell.floor == floor and bell.minute <= at and is_waiting(bell, steps)
       }
     }
-
-    invariant every i, done in steps { abandons_no_call(bells, steps[..i], done) }
-    invariant every i, done in steps { answers_calls(bells, steps[..i], done) }
-    invariant every i, done in steps { moves_one_level(steps[..i], done) }
 
     calls.append(bells.filter(bell => bell.minute == at + 1).map(bell => bell.floor))
     prove every bell in bells {

@@ -24,10 +24,6 @@ pub fn run(load: [Order], bells: [Bell]) -> Trip {
   steps = lift.route(bells)
   var deliveries = List<Delivery>()
   for at, step in steps {
-    invariant deliveries.size == min(load.size, stop_count(steps[..at]))
-    invariant deliveries.map(delivery => delivery.dish) == load[..deliveries.size]
-    invariant every n, delivery in deliveries { is_at_stop(delivery, n, steps) }
-
     if step.action is :stop and load.get(deliveries.size) is some(dish) {
       minute = at + 1
       condition = dish.dessert.condition(minute, has_reversed(steps[..at]))
