@@ -33,6 +33,10 @@ pub fn Hand.new(waiter: Name, orders: [Order], minutes: [Minute]) -> Hand {
 
 // Replaces the dishes to load.
 pub fn Hand.load(edit self, desserts: [Dessert]) {
+  claim succeeds == every at, dessert in desserts {
+    @orders.any(order => order.dessert == dessert) and not desserts[..at].has(dessert)
+  }
+
   claim if succeeds { @dishes.map(dish => dish.dessert) == desserts }
   claim identical(self, if fails { old self } else { Hand { ..old self, dishes: @dishes } })
 
@@ -62,6 +66,13 @@ pub fn Hand.clear(edit self) {
 }
 
 pub fn Hand.bells(self) -> List<Bell> {
+  // Every card that's played rings, and nothing else does.
+  claim every card in @cards {
+    if card.floor is some(floor) { result.has(Bell { floor, minute: card.minute }) }
+  }
+
+  claim every bell in result { @cards.has(Card { minute: bell.minute, floor: bell.floor }) }
+
   @cards.filter_map(card => Bell { floor: try card.floor, minute: card.minute })
 }
 
