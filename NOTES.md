@@ -19,3 +19,21 @@ SPEC.md is a short brief, so these were decided here. The owner may want them ot
 4. I'm tipped for whatever reaches my guests in good condition, and for nothing else.
 5. Nobody learns my cards or my plan before the lift runs, and nobody else can change them.
 6. A waiter who stalls or walks out can't hold up the game for the rest of us.
+
+## Other rules that a player would notice
+
+- A name has 1 to 16 letters (a to z), digits, `-` or `_`, and is unique within its hotel. Case is
+  ignored in names and commands. The default hotel is `grand`.
+- Anybody may join any hotel that has room and isn't in mid-game, and anybody in it may start.
+- `ready` is refused while the plan is empty, so that one which arrives late doesn't throw away the
+  next round. `pass` sits a round out, and looks the same as `ready` to the others.
+- A waiter who is ready can still change their plan until the lift leaves.
+- At the deadline, the lift leaves with the plans as they stand. The unready are reminded 30 seconds
+  before, if the planning time is longer than that. A round that's dealt to one waiter has no
+  deadline.
+- A waiter who leaves loses their tips. Their plan stands for that round, and the game's remaining
+  rounds are dealt without them, so the others may not load first equally often.
+- A tie for the most tips is a shared win.
+- The trip log stops once the lift is empty or has come to rest for good.
+- A line that isn't a command gets advice. The connection is closed after a line of over 256 bytes,
+  30 minutes of silence, a minute's pause within a line, or 64 KiB of news that can't be sent.

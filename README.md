@@ -1,3 +1,98 @@
 # The Dessert Lift
 
-A card game for one to four waiters who share one small lift, played over plain TCP.
+A card game for one to four waiters who share one small lift, played over plain TCP. Everybody
+secretly loads desserts for their own guests and plays timed bell cards. Then the lift follows its
+habits, and the frontmost dish gets off at every stop, whoever ordered it. The most tips win.
+
+## Running it
+
+    stet build
+    tmp/main --listen 127.0.0.1:7000
+
+A round ends when all are ready, or after `--planning-seconds` (180 by default, 600 at most).
+Nothing is saved, and nothing is encrypted.
+
+Each player connects with a line-by-line client, such as `nc 127.0.0.1 7000`, and types:
+
+    join ann
+    start
+    load ice souffle
+    ring 6 at 2
+    ready
+
+In place of `6` and `2`, use the floor that you want and the minute on one of your cards. Wait for
+your friends before `start`, or play alone to practice. `join ann ritz` joins another hotel, which
+has a game of its own. `help` lists all the commands.
+
+## The rules
+
+- **The deal.** The hotel has nine floors above its kitchen, with at most one guest on each. Your
+  three guests order an ice, a souffle and a cake (with four waiters, there's no cake). Everybody
+  sees all the orders. Only you see your bell cards: one from minutes 1 to 4, one from 9 to 12 and,
+  with one or two waiters, one from 5 to 8.
+- **Your plan.** Choose which of your desserts to load, and in what order. Each card can call the
+  lift to any one floor, at the start of its minute. You needn't use everything.
+- **Loading.** The waiters take turns: everybody's first dish, then everybody's second, and so on.
+  The lift holds six, and the rest stay in the kitchen.
+- **The lift** sets off upward, and takes a minute to move a floor or to stop. It stops wherever a
+  call is waiting, never reverses while there's a call ahead, and rests when there are none. Bells
+  that are waiting at the same floor share a stop. Service ends after minute 20.
+- **Tips.** A guest tips their own waiter for a dessert in good condition: in full for the very dish
+  that they ordered, and 1 coin for any other.
+
+  | Dessert | Full tip | It's spoiled |
+  |-|-|-|
+  | ice | 5 | after minute 10 |
+  | souffle | 4 | after minute 15, or once the lift has reversed |
+  | cake | 3 | never |
+- **A game** has three rounds for one or three waiters, and four for two or four, so that everybody
+  loads first equally often.
+
+After each round, everybody gets the trip log:
+
+    Loaded, front first: ann's ice, bob's cake, ann's souffle, bob's ice.
+    min  K 1 2 3 4 5 6 7 8 9   > < moving   O stop   = resting   * call
+      1  = . . . . . . . . .
+      2  . > . * . . . . . .   ann rings 3.
+      3  . . > * . . . . . .
+      4  . . . > * . . . . .   bob rings 4.
+      5  . . . O * . . . . .   ann's ice to 3: as ordered, ann +5.
+      6  . . . . > . . . . .
+      7  . . . . O . . . . .   bob's cake (for 2) to 4: nobody there.
+      8  . * * < . . . . . .   ann rings 1. bob rings 2. The lift reverses with a jolt.
+      9  . * < . . . . . . .
+     10  . * O . . . . . . .   ann's souffle (for 1) to 2: sunk.
+     11  . < . . . . . . . .
+     12  . O . . . . . . . *   ann rings 9. bob's ice (for 7) to 1: melted.
+    Still in the lift: nothing.
+    Still in the kitchen: ann's cake, bob's souffle.
+
+## What's proved, and what's tested
+
+These are proved of the trip and the tips that the server works out. They don't cover a crash.
+
+- The lift never reverses while a call is waiting ahead. It stops exactly where a call is waiting,
+  and rests only when none is. The bells that ring are just the cards that were played.
+- Dishes leave in the order they were loaded, one at each stop until the lift is empty.
+- Every dessert ends the round in the kitchen, in the lift or on exactly one floor.
+- A dish earns a tip exactly when it reaches a guest in good condition. The tip goes to that guest's
+  waiter, and is the full one only if that guest ordered the dish.
+- Changing one waiter's plan changes no other waiter's cards or plan.
+
+It's checked on every deal that no two guests share a floor, and on every loading that each dish is
+still in the kitchen.
+
+The rest is only tested:
+
+- The loading turns, when desserts spoil, and adding up a round's tips, by examples and by random
+  rounds against a separate model.
+- That a plan stays secret, by comparing what a rival is sent under different plans.
+- The deal, the commands, the text of the trip log, deadlines, leaving, and players who act at once.
+  Whole conversations run on a simulated network, and test/run.stet plays 100 full games at once
+  against the built server.
+
+## The code
+
+In src/, the rules are lift, dessert, trip, hand, deal, outcome and game, none of which does any
+input or output. command reads a line, and view, trip_log and help write the text. hotel runs one
+group's games, state shares the hotels among connections, and talk handles each connection.
