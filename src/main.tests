@@ -1,7 +1,13 @@
 // These tests run the real main on a simulated network and clock, so a wait takes no time and a
 // race can be repeated.
+import random
+import sim
 import tasks
 import server/scenarios { checkpoint, close, send_sigterm, wait, write_bytes }
+import ./deal
+import ./dessert { Dessert }
+import ./lift { Floor }
+import ./name { Name }
 
 fn with_server(scenario: fn()) {
   scenarios.run(main, settings: ["--listen", "127.0.0.1:8090"], scenario)
@@ -308,4 +314,161 @@ test "the longest planning time never outlasts the idle timeout" with scenarios 
     wait(1190s)
     expect send("ann", "pass").ends_with("ann is ready. Waiting for bob.\n")
   })
+}
+
+// The rest of this file plays a round in two worlds, which differ only in what ann mustn't know.
+
+const staff: List<Name> = ["bob", "ann", "cy", "di"]
+
+// Chooses the server's deals, in order.
+shared type Seeds { coming: List<u64> }
+
+Seeds is Random {
+  fn bytes(edit self, n: Int) -> List<u8> {
+    seed = if @coming.is_empty() { 0 } else { @coming.remove(0) }
+    seed.le_bytes()[..n]
+  }
+
+  forward below
+}
+
+// Searches for two seeds that deal the same guests and the same cards to ann, while every other
+// card differs. It takes a few thousand deals.
+fn twin_seeds(waiters: [Name], first_seed: u32) -> [u64; 2] {
+  var seen = Map<List<Int>, (u64, List<Int>)>()
+  for offset in 0..100_000 {
+    seed = u64(Int(first_seed) + offset)
+    var rng = random.new(seed), known = List<Int>(), hidden = List<Int>()
+    for hand in deal.deal(waiters, edit rng).hands {
+      for order in hand.orders { known.push(order.floor) }
+      for card in hand.cards {
+        if hand.waiter == "ann" { known.push(card.minute) } else { hidden.push(card.minute) }
+      }
+    }
+
+    if seen.get(known) is some((twin, other))
+        and every at, minute in hidden { other[at] != minute } {
+      return [twin, seed]
+    }
+
+    seen[known] = (seed, hidden)
+  }
+
+  panic("the guests and ann's own cards give away a rival's card")
+}
+
+// A line that's answered to its sender alone. `ring` plays the card from one of the three periods.
+type Period = Int where 0 <= it < 3
+type Desserts = List<Dessert> where it.size <= 3
+type Secret = load(Desserts) | ring(Floor, Period) | clear | look
+
+fn Secret.lines(self) -> Text {
+  match self {
+    :load(desserts) => "load {desserts.map(dessert => dessert.name).join(" ")}"
+    :ring(floor, period) =>
+      List.filled_by(4, at => "ring {floor} at {period * 4 + at + 1}").join("\n")
+    :clear => "clear"
+    :look => "look"
+  }
+}
+
+type Word = ready | pass | start | help | rules
+type Rival = bob | cy | di
+
+// An array has what happens in each world.
+type Event =
+  | ann_plans(Secret)
+  | ann_says(Word)
+  | ann_pries
+  | rival_plans(Rival, [Secret; 2])
+  | rival_is_ready(Rival, by_passing: [Bool; 2])
+  | rival_quits(Rival)
+  | time_passes
+
+type Events = List<Event> where it.size <= 16
+
+// Everything that ann, or a friend outside the game, could try in the hope of a telling reply.
+fn pry() -> Text {
+  var lines = "look\nload ice\nload souffle\nload cake\n"
+  for minute in 1..=12 {
+    for floor in 1..=9 { lines.add("ring {floor} at {minute}\n") }
+  }
+
+  send("ann", "{lines}look\nclear\nready\njoin bob") + send("friend", "join bob\nlook")
+}
+
+// Returns what ann and her friend read as it happens.
+fn Event.happen(self, world: Int) -> Text {
+  match self {
+    :ann_plans(secret) => return send("ann", secret.lines())
+    :ann_says(word) => return send("ann", word.name)
+    :ann_pries => return pry()
+    :rival_plans(rival, secrets) => _ = send(rival.name, secrets[world].lines())
+    :rival_is_ready(rival, by_passing) => {
+      _ = send(rival.name, if by_passing[world] { "pass" } else { "load ice\nready" })
+    }
+    :rival_quits(rival) => _ = send(rival.name, "quit")
+    :time_passes => wait(75s)
+  }
+
+  receive("ann")
+}
+
+// Everybody passes until `round`, whose cards differ. Returns all that ann and her friend are sent
+// before that round's trip log, which has to be the same in both worlds.
+fn heard_in_both_worlds(waiters: [Name], round: Int, first_seed: u32, events: [Event]) -> Text {
+  loads_first = (round - 1) % waiters.size
+  twins = twin_seeds(waiters[loads_first..] + waiters[..loads_first], first_seed)
+  var heard: List<Text> = ["", ""], seen_by_bob = Set<Text>()
+  for world, seed in twins {
+    coming = List.filled(round - 1, u64(0)) + [seed]
+    scenarios.run(
+      () => with Random = Seeds { coming } { main() },
+      settings: ["--listen", "127.0.0.1:8090"],
+      () => {
+        join_all(waiters.map(waiter => waiter[..]))
+        var screen = send("ann", "start")
+        for _ in 1..round {
+          for waiter in waiters {
+            reply = send(waiter, "pass")
+            if waiter == "ann" { screen.add(reply) }
+          }
+        }
+
+        seen_by_bob.add(receive("bob"))
+        for event in events { screen.add(event.happen(world)) }
+        heard[world] = (screen + receive("ann")).cut_text("== Trip log for round {round}").0
+      },
+    )
+  }
+
+  expect seen_by_bob.size == 2 and heard[0].contains("== Round {round} of")
+  expect heard[0] == heard[1]
+  heard[0]
+}
+
+test "ann can't pry into a rival's cards or plan, or read them in the news" with scenarios {
+  heard = heard_in_both_worlds(staff[..each(2..=4)], each(1..=3), 1, [
+    :rival_plans(:bob, [:load([:souffle, :ice]), :load([:ice, :ice])]),
+    :rival_plans(:bob, [:ring(3, 0), :ring(8, 2)]),
+    :ann_pries,
+    :rival_is_ready(:bob, [false, true]),
+    :ann_pries,
+    :rival_plans(:bob, [:ring(5, 2), :look]),
+    :rival_quits(:bob),
+    :ann_pries,
+    :time_passes,
+    :time_passes,
+    :time_passes,
+  ])
+  for news in ["no bell card", "bob is ready.", "bob has left.", "Hurry!", "Time is up."] {
+    expect heard.contains(news)
+  }
+}
+
+test "whatever happens before the lift runs, ann hears nothing of a rival's cards or plan" (
+  first_seed: u32,
+  events: Events,
+) with scenarios {
+  _ = heard_in_both_worlds(staff[..2 + Sim.below(3)], 1 + Sim.below(3), first_seed, events)
 }
