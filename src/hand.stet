@@ -27,6 +27,9 @@ pub type Hand {
     @orders.has(dish) and @dishes.count(other => other == dish) == 1
   }
 
+  // So three turns of loading reach every dish.
+  claim @dishes.size <= 3
+
 pub fn Hand.new(waiter: Name, orders: [Order], minutes: [Minute]) -> Hand {
   Hand { waiter, orders, cards: minutes.map(minute => Card { minute }) }
 }

@@ -18,6 +18,15 @@ pub data Outcome {
 
 // The waiters take turns: everybody's first dish, then everybody's second, and so on.
 fn loading_line(hands: [Hand]) -> List<Order> {
+  claim result == in_turns(hands)
+  claim every dish in result {
+    any hand in hands { hand.dishes.has(dish) }
+  }
+
+  claim every hand in hands {
+    every dish in hand.dishes { result.has(dish) }
+  }
+
   var line = List<Order>()
   for turn in 0..Dessert.all.size { line.append(hands.filter_map(hand => hand.dishes.get(turn))) }
   line
@@ -25,7 +34,21 @@ fn loading_line(hands: [Hand]) -> List<Order> {
 
 pub fn settle(deal: Deal) -> Outcome {
   claim result.guests == deal.guests and result.load.size <= lift_capacity
+  claim result.hands == deal.hands
   claim result.trip == trip.run(result.load, deal.hands.flat_map(hand => hand.bells()))
+
+  // The lift is loaded from the plans, in turns, and the dishes leave in that order.
+  claim result.load == in_turns(deal.hands).first_items(6)
+  claim result.trip.deliveries.map(delivery => delivery.dish) + result.trip.aboard == result.load
+
+  // No dish is loaded against its waiter's wishes, and none is left behind while there's room.
+  claim every dish in result.load {
+    any hand in deal.hands { hand.dishes.has(dish) }
+  }
+
+  claim result.load.size == 6 or every hand in deal.hands {
+    every dish in hand.dishes { result.load.has(dish) }
+  }
 
   // Every dessert ends the round in the kitchen, in the lift or on exactly one floor, and no other
   // dessert turns up anywhere.
@@ -41,8 +64,25 @@ pub fn settle(deal: Deal) -> Outcome {
     load.push(kitchen.remove(at))
   }
 
+  prove every dish: Order {
+    deal.guests.count_of(dish) == if deal.guests.has(dish) { 1 } else { 0 }
+  }
+
+  prove every dish: Order {
+    kitchen.count_of(dish) + load.count_of(dish) == deal.guests.count_of(dish)
+  }
+
   bells = deal.hands.flat_map(hand => hand.bells())
   Outcome { guests: deal.guests, hands: deal.hands, trip: trip.run(load, bells), load, kitchen }
+}
+
+spec fn in_turns(hands: [Hand]) -> [Order] {
+  offered(hands, 0) + offered(hands, 1) + offered(hands, 2)
+}
+
+// The dish at this place in each plan that's long enough, in the waiters' order.
+spec fn offered(hands: [Hand], place: Int) -> [Order] {
+  hands.filter_map(hand => hand.dishes.get(place))
 }
 
 spec fn places(outcome: Outcome, dish: Order) -> Int {
