@@ -36,6 +36,8 @@ pub data Deal {
 pub fn deal(waiters: [Name], edit rng: Rng) -> Deal {
   require 1 <= waiters.size <= max_waiters
 
+  claim result.hands.map(hand => hand.waiter) == waiters
+
   guests_each = min(Dessert.all.size, top_floor / waiters.size)
   menu = Dessert.all[..guests_each]
   var free_floors: List<Floor> = List.filled_by(top_floor, i => i + 1)

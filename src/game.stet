@@ -3,7 +3,7 @@ import random { Rng }
 import ./name { Name }
 import ./deal { Deal, max_waiters }
 import ./dessert { Dessert, Order }
-import ./hand { Hand }
+import ./hand { Card, Hand }
 import ./lift { Bell }
 import ./outcome { Outcome }
 
@@ -17,9 +17,14 @@ pub type Game {
   pub readonly round_count: Int,
   deal: Deal,  // private, since it has everybody's cards and plans
 }
+  // Each player has one hand, and the hands are loaded in the order that the players are shown.
+  claim @players.all_distinct(player => player.name)
+  claim has_ended(@round, @round_count, @players)
+    or @deal.hands.map(hand => hand.waiter) == @players.map(player => player.name)
 
 pub fn Game.new(waiters: [Name], edit rng: Rng) -> Game {
   require 1 <= waiters.size <= max_waiters
+  proved require waiters.all_distinct(name => name)
 
   Game {
     players: waiters.map(name => Player { name }),
@@ -31,18 +36,51 @@ pub fn Game.new(waiters: [Name], edit rng: Rng) -> Game {
 pub fn Game.guests(self) -> [Order] { @deal.guests }
 
 pub fn Game.hand_of(self, waiter: Name) -> read Hand {
-  claim result.waiter == waiter
+  claim result.waiter == waiter and @deal.hands.has(result)
 
   @deal.hands.first_where(hand => hand.waiter == waiter) else panic("every player has a hand")
 }
 
 pub type PlanChange = load(List<Dessert>) | ring(Bell) | clear
 
+// Whether a change asks only for desserts and cards that are in the hand, and for nothing twice.
+spec fn is_allowed(change: PlanChange, hand: Hand) -> Bool {
+  match change {
+    :load(desserts) => every at, dessert in desserts {
+      hand.orders.any(order => order.dessert == dessert) and not desserts[..at].has(dessert)
+    }
+    :ring(bell) => hand.cards.any(card => card.minute == bell.minute)
+    :clear => true
+  }
+}
+
+// Whether `after` has just what was asked for, and is otherwise the same as `before`.
+spec fn is_carried_out(change: PlanChange, before: Hand, after: Hand) -> Bool {
+  after.waiter == before.waiter and after.orders == before.orders and match change {
+    :load(desserts) =>
+      after.dishes.map(dish => dish.dessert) == desserts and after.cards == before.cards
+    :ring(bell) => after.dishes == before.dishes
+      and after.cards == before.cards.map(card => {
+        if card.minute == bell.minute { Card { ..card, floor: bell.floor } } else { card }
+      })
+    :clear => after.dishes.is_empty()
+      and after.cards == before.cards.map(card => Card { ..card, floor: none })
+  }
+}
+
 pub fn Game.change_plan(edit self, waiter: Name, change: PlanChange) {
   // Nothing that the other waiters can see changes, and nor does any of their hands.
   claim @players == old @players and @round == old @round and @deal.guests == old @deal.guests
   claim @deal.hands.size == old @deal.hands.size
     and every at, hand in old @deal.hands { hand.waiter == waiter or @deal.hands[at] == hand }
+
+  // The waiter's own plan becomes what they asked for, or else it's refused and nothing changes.
+  claim succeeds == is_allowed(change, (old self).hand_of(waiter))
+  claim if succeeds {
+    is_carried_out(change, (old self).hand_of(waiter), @hand_of(waiter))
+  }
+
+  claim if fails { self == old self }
 
   edit own =
     @deal.hands.first_where(hand => hand.waiter == waiter) else panic("every player has a hand")
@@ -75,7 +113,11 @@ pub fn Game.unready(self) -> List<Name> {
   @players.filter(player => not player.is_ready and not player.has_left).map(player => player.name)
 }
 
-pub fn Game.is_over(self) -> Bool { @round > @round_count or @players.is_empty() }
+fn has_ended(round: Int, round_count: Int, players: [Player]) -> Bool {
+  round > round_count or players.is_empty()
+}
+
+pub fn Game.is_over(self) -> Bool { has_ended(@round, @round_count, @players) }
 
 // Runs the lift with the plans as they stand, pays the tips, and deals the next round if any.
 pub fn Game.finish_round(edit self, edit rng: Rng) -> Outcome {
@@ -100,7 +142,7 @@ pub fn Game.finish_round(edit self, edit rng: Rng) -> Outcome {
   })
 
   @round += 1
-  if not @is_over() {
+  if not has_ended(@round, @round_count, @players) {
     @deal = deal.deal(@players.map(player => player.name), edit rng)
   }
 

@@ -30,7 +30,12 @@ pub type Hand {
   // So three turns of loading reach every dish.
   claim @dishes.size <= 3
 
+  // A minute is enough to say which card is meant.
+  claim @cards.all_distinct(card => card.minute)
+
 pub fn Hand.new(waiter: Name, orders: [Order], minutes: [Minute]) -> Hand {
+  proved require minutes.all_distinct(minute => minute)
+
   Hand { waiter, orders, cards: minutes.map(minute => Card { minute }) }
 }
 
@@ -58,12 +63,17 @@ pub fn Hand.ring(edit self, bell: Bell) {
   claim succeeds == (old @cards).any(card => card.minute == bell.minute)
   claim if succeeds { @cards.has(Card { minute: bell.minute, floor: bell.floor }) }
   claim @cards.map(card => card.minute) == (old @cards).map(card => card.minute)
+  claim every at, card in old @cards { card.minute == bell.minute or @cards[at] == card }
+  claim identical(self, if fails { old self } else { Hand { ..old self, cards: @cards } })
 
   at = @cards.find_where(card => card.minute == bell.minute) else fail PlanError.no_such_card
   @cards[at].floor = bell.floor
 }
 
 pub fn Hand.clear(edit self) {
+  claim @dishes.is_empty() and @cards == (old @cards).map(card => Card { minute: card.minute })
+  claim @waiter == old @waiter and @orders == old @orders
+
   @dishes.clear()
   for edit card in @cards { card.floor = none }
 }
