@@ -22,6 +22,18 @@ pub type Game {
   claim has_ended(@round, @round_count, @players)
     or @deal.hands.map(hand => hand.waiter) == @players.map(player => player.name)
 
+  // Being ready, leaving and any method that's added later all leave the cards and plans alone.
+  claim every method except [change_plan, finish_round] {
+    @deal == old @deal and @round == old @round and @round_count == old @round_count
+  }
+
+// Whether it's the same round as `before`, and every hand is as it was, except perhaps `planner`'s.
+pub spec fn Game.keeps_hands(self, before: Game, planner: Name?) -> Bool {
+  @round == before.round
+    and @deal.hands.size == before.deal.hands.size
+    and every at, hand in before.deal.hands { hand.waiter == planner or @deal.hands[at] == hand }
+}
+
 pub fn Game.new(waiters: [Name], edit rng: Rng) -> Game {
   require 1 <= waiters.size <= max_waiters
   proved require waiters.all_distinct(name => name)
@@ -44,8 +56,8 @@ pub fn Game.hand_of(self, waiter: Name) -> read Hand {
 pub type PlanChange = load(List<Dessert>) | ring(Bell) | clear
 
 // Whether a change asks only for desserts and cards that are in the hand, and for nothing twice.
-spec fn is_allowed(change: PlanChange, hand: Hand) -> Bool {
-  match change {
+pub spec fn PlanChange.is_allowed(self, hand: Hand) -> Bool {
+  match self {
     :load(desserts) => every at, dessert in desserts {
       hand.orders.any(order => order.dessert == dessert) and not desserts[..at].has(dessert)
     }
@@ -55,8 +67,8 @@ spec fn is_allowed(change: PlanChange, hand: Hand) -> Bool {
 }
 
 // Whether `after` has just what was asked for, and is otherwise the same as `before`.
-spec fn is_carried_out(change: PlanChange, before: Hand, after: Hand) -> Bool {
-  after.waiter == before.waiter and after.orders == before.orders and match change {
+pub spec fn PlanChange.is_carried_out(self, before: Hand, after: Hand) -> Bool {
+  after.waiter == before.waiter and after.orders == before.orders and match self {
     :load(desserts) =>
       after.dishes.map(dish => dish.dessert) == desserts and after.cards == before.cards
     :ring(bell) => after.dishes == before.dishes
@@ -75,9 +87,9 @@ pub fn Game.change_plan(edit self, waiter: Name, change: PlanChange) {
     and every at, hand in old @deal.hands { hand.waiter == waiter or @deal.hands[at] == hand }
 
   // The waiter's own plan becomes what they asked for, or else it's refused and nothing changes.
-  claim succeeds == is_allowed(change, (old self).hand_of(waiter))
+  claim succeeds == change.is_allowed((old self).hand_of(waiter))
   claim if succeeds {
-    is_carried_out(change, (old self).hand_of(waiter), @hand_of(waiter))
+    change.is_carried_out((old self).hand_of(waiter), @hand_of(waiter))
   }
 
   claim if fails { self == old self }
@@ -92,6 +104,10 @@ pub fn Game.change_plan(edit self, waiter: Name, change: PlanChange) {
 }
 
 pub fn Game.mark_ready(edit self, waiter: Name) {
+  claim @players == (old @players).map(player => {
+    Player { ..player, is_ready: player.is_ready or player.name == waiter }
+  })
+
   for edit player in @players {
     if player.name == waiter { player.is_ready = true }
   }
@@ -99,6 +115,10 @@ pub fn Game.mark_ready(edit self, waiter: Name) {
 
 // The waiter's plan stands for this round, and they aren't dealt into the next.
 pub fn Game.mark_left(edit self, waiter: Name) {
+  claim @players == (old @players).map(player => {
+    Player { ..player, has_left: player.has_left or player.name == waiter }
+  })
+
   for edit player in @players {
     if player.name == waiter { player.has_left = true }
   }

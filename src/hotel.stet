@@ -43,6 +43,20 @@ pub type Hotel {
   game: Game? = none,
   countdown: Countdown? = none,  // for the round that's being planned
 }
+  // Only these three change the game, and each says what it does to the hands.
+  claim every pub method except [play, leave, tick] { @game == old @game }
+
+// Whether the round that was being planned `before`, if any, still is, with every hand as it was,
+// except perhaps `planner`'s.
+spec fn keeps_hands(before: Hotel, after: Hotel, planner: Name?) -> Bool {
+  was = before.game else return true
+  after.game is some(game) and game.keeps_hands(was, planner)
+}
+
+// The one waiter, if any, whose hand a move may change.
+spec fn planner_of(move: Move, waiter: Name) -> Name? {
+  if move is :plan(_) | :pass { waiter } else { none }
+}
 
 pub fn Hotel.new(name: Name, planning_time: Duration) -> Hotel { Hotel { name, planning_time } }
 
@@ -70,6 +84,9 @@ pub fn Hotel.join(edit self, waiter: Name) {
 }
 
 pub fn Hotel.leave(edit self, waiter: Name) {
+  claim before Hotel.run_lift(hotel) { keeps_hands(old self, hotel, none) }
+  claim Hotel.run_lift called or keeps_hands(old self, self, none)
+
   @outboxes.retain((name, _) => name != waiter)
   @tell_everyone("{waiter} has left.")
   edit game = @game else return
@@ -78,6 +95,17 @@ pub fn Hotel.leave(edit self, waiter: Name) {
 }
 
 pub fn Hotel.play(edit self, waiter: Name, move: Move) {
+  claim before Hotel.run_lift(hotel) { keeps_hands(old self, hotel, planner_of(move, waiter)) }
+  claim Hotel.run_lift called or keeps_hands(old self, self, planner_of(move, waiter))
+  claim if move is :plan(change) and old @game is some(was) and @game is some(game) {
+    hand = was.hand_of(waiter)
+    if change.is_allowed(hand) {
+      succeeds and change.is_carried_out(hand, game.hand_of(waiter))
+    } else {
+      fails and game == was
+    }
+  }
+
   match move {
     :start => @start(waiter)
     :look => @look(waiter)
@@ -157,6 +185,10 @@ fn Hotel.mark_ready(edit self, waiter: Name) {
 }
 
 fn Hotel.run_lift(edit self) {
+  // The lift runs once, with the plans as they stand.
+  claim before Game.finish_round(settled, _) { settled == old @game }
+  claim Game.finish_round.calls.size == 1
+
   var game = @game.take() else panic("the lift only runs in a game")
   @countdown = none
   var rng = fresh_rng()
@@ -182,6 +214,9 @@ pub fn Hotel.is_due(self, now: MonotonicTime) -> Bool {
 }
 
 pub fn Hotel.tick(edit self, now: MonotonicTime) {
+  claim before Hotel.run_lift(hotel) { keeps_hands(old self, hotel, none) }
+  claim Hotel.run_lift called or keeps_hands(old self, self, none)
+
   if not @is_due(now) { return }
   edit countdown = @countdown else panic("a hotel that's due has a countdown")
   if now >= countdown.ends {

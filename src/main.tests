@@ -177,6 +177,26 @@ test "a ready waiter may still change their plan" with scenarios {
   })
 }
 
+test "a plan stands while rivals plan, get ready and leave at once" with scenarios {
+  with_server(() => {
+    join_all(["ann", "bob", "cy", "di"])
+    Dealt { ice_floor, first_minute } = read_deal("ann", send("ann", "start"))
+    _ = send("ann", "load souffle ice")
+    plan = send("ann", "ring {ice_floor} at {first_minute}")
+    rivals = [
+      ("bob", "ring 9 at {first_minute}\nclear\nload ice\nready"),
+      ("cy", "load ice\npass"),
+      ("di", "quit"),
+    ]
+    _ = simulate(only: [], () => tasks.map(rivals, ((rival, lines)) => send(rival, lines)))
+    expect send("ann", "look").contains(plan)
+
+    log = send("ann", "ready")
+    expect log.contains("Loaded, front first: ann's souffle, bob's ice, ann's ice.")
+    expect log.contains("ann rings {ice_floor}.") and log.count(" rings ") == 1
+  })
+}
+
 test "a second ready doesn't throw away the next round" with scenarios {
   with_server(() => {
     join_all(["ann"])
