@@ -20,6 +20,9 @@ pub data Order { waiter: Name, dessert: Dessert, floor: Floor }
 
 // `is_jolted` says that the lift has reversed with the dessert aboard.
 pub fn Dessert.condition(self, minute: Minute, is_jolted: Bool) -> Condition {
+  claim (result is :melted) == (self is :ice and minute > 10)
+  claim (result is :sunk) == (self is :souffle and (is_jolted or minute > 15))
+
   match self {
     :ice => if minute > ice_keeps_until { :melted } else { :good }
     :souffle => if is_jolted or minute > souffle_keeps_until { :sunk } else { :good }

@@ -38,6 +38,10 @@ pub fn Game.new(waiters: [Name], edit rng: Rng) -> Game {
   require 1 <= waiters.size <= max_waiters
   proved require waiters.all_distinct(name => name)
 
+  claim result.round == 1
+    and result.players
+      == waiters.map(name => { Player { name, tips: 0, is_ready: false, has_left: false } })
+
   Game {
     players: waiters.map(name => Player { name }),
     round_count: min_rounds.round_up(waiters.size),  // so that all load first equally often
@@ -171,6 +175,14 @@ pub fn Game.finish_round(edit self, edit rng: Rng) -> Outcome {
 
 // Those with the most tips. A tie is shared.
 pub fn Game.leaders(self) -> List<Name> {
+  claim every player in @players {
+    result.has(player.name) == not any other in @players { other.tips > player.tips }
+  }
+
+  claim every name in result {
+    any player in @players { player.name == name }
+  }
+
   @players
     .filter(player => @players.all(other => other.tips <= player.tips))
     .map(player => player.name)

@@ -115,9 +115,26 @@ pub fn tip_for(delivery: Delivery, guests: Guests) -> Tip? {
   Tip { waiter: guest.waiter, coins }
 }
 
+// What one delivery is worth to a waiter, by README.md's numbers.
+spec fn worth(delivery: Delivery, waiter: Name, guests: Guests) -> Int {
+  is_my_guest = any guest in guests { guest.floor == delivery.floor and guest.waiter == waiter }
+  if delivery.condition is not :good or not is_my_guest { return 0 }
+  if delivery.floor != delivery.dish.floor or not guests.has(delivery.dish) { return 1 }
+  match delivery.dish.dessert {
+    :ice => 5
+    :souffle => 4
+    :cake => 3
+  }
+}
+
 pub fn Outcome.tips(self, waiter: Name) -> Int {
-  @trip.deliveries
-    .filter_map(delivery => tip_for(delivery, @guests))
-    .filter(tip => tip.waiter == waiter)
-    .sum(tip => tip.coins)
+  claim result == @trip.deliveries.sum(delivery => worth(delivery, waiter, @guests))
+
+  // A round never costs a waiter coins, and pays nothing to one who has no guests in it.
+  claim result >= 0
+  claim result == 0 or any guest in @guests { guest.waiter == waiter }
+
+  @trip.deliveries.sum(delivery => {
+    if tip_for(delivery, @guests) is some(tip) and tip.waiter == waiter { tip.coins } else { 0 }
+  })
 }
