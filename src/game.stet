@@ -128,11 +128,15 @@ pub fn Game.mark_left(edit self, waiter: Name) {
   }
 }
 
+pub spec fn Player.is_awaited(self) -> Bool { not (@is_ready or @has_left) }
+
 // The players whom the lift is waiting for.
 pub fn Game.unready(self) -> List<Name> {
   claim every name in result {
-    any player in @players { player.name == name and not player.has_left }
+    any player in @players { player.name == name and player.is_awaited() }
   }
+
+  claim every player in @players { result.has(player.name) == player.is_awaited() }
 
   @players.filter(player => not player.is_ready and not player.has_left).map(player => player.name)
 }
@@ -156,8 +160,13 @@ pub fn Game.finish_round(edit self, edit rng: Rng) -> Outcome {
   }
 
   claim every before in old @players {
-    before.has_left or any player in @players { player.name == before.name }
+    before.has_left != any player in @players { player.name == before.name }
   }
+
+  claim every player in @players { player.is_awaited() }
+
+  // Every trip brings the end of the game nearer.
+  claim @round == old @round + 1 and @round_count == old @round_count
 
   settled = outcome.settle(@deal)
   staying = (@players[1..] + @players[..1]).filter(player => not player.has_left)

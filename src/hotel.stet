@@ -46,6 +46,39 @@ pub type Hotel {
   // Only these three change the game, and each says what it does to the hands.
   claim every pub method except [play, leave, tick] { @game == old @game }
 
+  // This isn't a plain claim, because the private methods run partway through a change.
+  claim every pub method {
+    if cannot_stall(old self) { cannot_stall(self) }
+  }
+
+  // Nothing puts off a round's deadline.
+  claim every pub method {
+    old @game is none or Hotel.run_lift called or @countdown?.ends == (old @countdown)?.ends
+  }
+
+  claim every method { @planning_time == old @planning_time }
+
+// A round only stays open for a waiter who is here and isn't ready, and it has a deadline unless
+// they're alone.
+spec fn cannot_stall(hotel: Hotel) -> Bool {
+  game = hotel.game else return hotel.countdown is none
+  not game.is_over()
+    and has_its_players(hotel)
+    and (any player in game.players { player.is_awaited() })
+    and (hotel.outboxes.size <= 1 or hotel.countdown is not none)
+}
+
+spec fn has_its_players(hotel: Hotel) -> Bool {
+  game = hotel.game else return true
+  every player in game.players { player.has_left or hotel.outboxes.has(player.name) }
+}
+
+// Whether the lift is waiting for nobody, or for this waiter alone.
+spec fn awaits_only(hotel: Hotel, waiter: Name) -> Bool {
+  hotel.game is some(game)
+    and every player in game.players { player.name == waiter or not player.is_awaited() }
+}
+
 // Whether the round that was being planned `before`, if any, still is, with every hand as it was,
 // except perhaps `planner`'s.
 spec fn keeps_hands(before: Hotel, after: Hotel, planner: Name?) -> Bool {
@@ -58,7 +91,11 @@ spec fn planner_of(move: Move, waiter: Name) -> Name? {
   if move is :plan(_) | :pass { waiter } else { none }
 }
 
-pub fn Hotel.new(name: Name, planning_time: Duration) -> Hotel { Hotel { name, planning_time } }
+pub fn Hotel.new(name: Name, planning_time: Duration) -> Hotel {
+  claim cannot_stall(result)
+
+  Hotel { name, planning_time }
+}
 
 pub fn Hotel.is_empty(self) -> Bool { @outboxes.is_empty() }
 
@@ -68,9 +105,15 @@ pub fn Hotel.take_mail(edit self, waiter: Name) -> Outbox {
   replace(edit @outboxes[waiter], Outbox {})
 }
 
-pub fn Hotel.tell(edit self, waiter: Name, lines: Str) { @outboxes[waiter].add(lines) }
+pub fn Hotel.tell(edit self, waiter: Name, lines: Str) {
+  claim @outboxes.keys() == old @outboxes.keys()
+
+  @outboxes[waiter].add(lines)
+}
 
 fn Hotel.tell_everyone(edit self, lines: Str) {
+  claim @outboxes.keys() == old @outboxes.keys()
+
   for waiter in @outboxes.keys() { @tell(waiter, lines) }
 }
 
@@ -84,6 +127,8 @@ pub fn Hotel.join(edit self, waiter: Name) {
 }
 
 pub fn Hotel.leave(edit self, waiter: Name) {
+  claim not @outboxes.has(waiter)
+  claim before Hotel.run_lift(_) { awaits_only(old self, waiter) }
   claim before Hotel.run_lift(hotel) { keeps_hands(old self, hotel, none) }
   claim Hotel.run_lift called or keeps_hands(old self, self, none)
 
@@ -95,6 +140,7 @@ pub fn Hotel.leave(edit self, waiter: Name) {
 }
 
 pub fn Hotel.play(edit self, waiter: Name, move: Move) {
+  claim before Hotel.run_lift(_) { move is :ready | :pass and awaits_only(old self, waiter) }
   claim before Hotel.run_lift(hotel) { keeps_hands(old self, hotel, planner_of(move, waiter)) }
   claim Hotel.run_lift called or keeps_hands(old self, self, planner_of(move, waiter))
   claim if move is :plan(change) and old @game is some(was) and @game is some(game) {
@@ -119,6 +165,8 @@ pub fn Hotel.play(edit self, waiter: Name, move: Move) {
 fn fresh_rng() -> random.Rng { random.new(Random.bytes(8).load_le64(0)) }
 
 fn Hotel.start(edit self, waiter: Name) {
+  claim if cannot_stall(old self) { cannot_stall(self) }
+
   if @game is not none { fail Refusal.already_started }
   var rng = fresh_rng()
   @game = Game(@outboxes.keys(), edit rng)
@@ -128,6 +176,12 @@ fn Hotel.start(edit self, waiter: Name) {
 }
 
 fn Hotel.begin_round(edit self) {
+  claim @outboxes.keys() == old @outboxes.keys()
+  claim @outboxes.size <= 1 or @countdown is not none
+  claim if @outboxes.size > 1 {
+    any Clock.monotonic returned now { @countdown?.ends == now + @planning_time }
+  }
+
   // A waiter who is alone holds nobody up, and can take their time.
   if @outboxes.size > 1 {
     ends = Clock.monotonic() + @planning_time
@@ -151,6 +205,8 @@ fn Hotel.show_round(edit self, waiter: Name) {
 }
 
 fn Hotel.change_plan(edit self, waiter: Name, change: PlanChange) {
+  claim if cannot_stall(old self) { cannot_stall(self) }
+
   edit game = @game else fail Refusal.not_started
   game.change_plan(waiter, change)
   @tell(waiter, view.describe_plan(game.hand_of(waiter)))
@@ -171,6 +227,8 @@ fn Hotel.pass(edit self, waiter: Name) {
 }
 
 fn Hotel.mark_ready(edit self, waiter: Name) {
+  claim if cannot_stall(old self) { cannot_stall(self) }
+
   edit game = @game else fail Refusal.not_started
   is_news = game.unready().has(waiter)
   game.mark_ready(waiter)
@@ -188,6 +246,7 @@ fn Hotel.run_lift(edit self) {
   // The lift runs once, with the plans as they stand.
   claim before Game.finish_round(settled, _) { settled == old @game }
   claim Game.finish_round.calls.size == 1
+  claim if has_its_players(old self) { cannot_stall(self) }
 
   var game = @game.take() else panic("the lift only runs in a game")
   @countdown = none
@@ -196,6 +255,8 @@ fn Hotel.run_lift(edit self) {
   outcome = game.finish_round(edit rng)
   @tell_everyone("\n== Trip log for round {round} ==\n{trip_log.describe(outcome)}")
   for waiter in @outboxes.keys() {
+    invariant @outboxes.keys() == old @outboxes.keys()
+
     @tell(waiter, "Your tips this round: {outcome.tips(waiter).with_noun("coin", "coins")}.")
   }
 
@@ -207,13 +268,20 @@ fn Hotel.run_lift(edit self) {
   }
 }
 
+spec fn is_overdue(hotel: Hotel, now: MonotonicTime) -> Bool {
+  hotel.countdown is some(countdown) and now >= countdown.ends
+}
+
 // Whether `tick` has anything to do.
 pub fn Hotel.is_due(self, now: MonotonicTime) -> Bool {
+  claim if is_overdue(self, now) { result }
+
   countdown = @countdown else return false
   now >= countdown.ends or (countdown.needs_reminder and now >= countdown.ends - reminder_time)
 }
 
 pub fn Hotel.tick(edit self, now: MonotonicTime) {
+  claim (Hotel.run_lift called) == is_overdue(old self, now)
   claim before Hotel.run_lift(hotel) { keeps_hands(old self, hotel, none) }
   claim Hotel.run_lift called or keeps_hands(old self, self, none)
 
