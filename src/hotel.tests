@@ -1,4 +1,5 @@
 import ./dessert { Dessert }
+import ./helpers { plan_at_random }
 import ./lift { Bell, Floor }
 
 fn started(waiters: [Name]) -> Hotel {
@@ -42,4 +43,41 @@ test "a waiter who never reads their mail is cut off" {
   outbox = hotel.take_mail("ann")
   expect outbox.is_last and outbox.text.ends_with("\nGoodbye: you fell too far behind.\n")
   expect outbox.text.size <= max_outbox_size + 40
+}
+
+type Waiter = ann | bob | cy | di
+type Visit = plays(Waiter, Move) | plans(Waiter, seed: Int) | comes_or_goes(Waiter) | time_is_up
+
+// The proofs don't cover a panic, and one at the end of a round would hold the game up for good.
+test "whatever has happened in a hotel, one waiter and the clock can finish the game" (
+  visits: List<Visit>,
+) {
+  var hotel = started(Waiter.all[..each(1..=4)].map(waiter => Name(waiter.name)))
+  for visit in visits {
+    match visit {
+      :plays(waiter, move) => if hotel.outboxes.has(waiter.name) {
+        hotel.play(waiter.name, move) catch _ {}  // Many moves are rightly refused.
+      }
+      :plans(waiter, seed) => if hotel.outboxes.has(waiter.name) and edit hotel.game is some(game) {
+        var rng = random.new(seed)
+        plan_at_random(edit game, waiter.name, edit rng)
+      }
+      :comes_or_goes(waiter) => if hotel.outboxes.has(waiter.name) {
+        hotel.leave(waiter.name)
+      } else {
+        hotel.join(waiter.name) catch :hotel_busy { expect hotel.game is not none }
+      }
+      :time_is_up => hotel.tick(Clock.monotonic() + 3m)
+    }
+  }
+
+  for _ in 0..4 {
+    if hotel.game is none { break }
+    match hotel.outboxes.keys() {
+      [alone] => hotel.play(alone, :pass)
+      else => hotel.tick(Clock.monotonic() + 3m)
+    }
+  }
+
+  expect hotel.game is none
 }

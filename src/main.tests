@@ -120,7 +120,10 @@ test "commands that come too early or too late are refused" with scenarios {
   with_server(() => {
     expect send("ann", "start").ends_with("Sorry: type join NAME first.\n")
     join_all(["ann"])
-    expect send("ann", "load ice").starts_with("Sorry: no game is running.")
+    for line in ["load ice", "look", "ready", "pass"] {
+      expect send("ann", line).starts_with("Sorry: no game is running.")
+    }
+
     _ = send("ann", "start")
     expect send("ann", "start") == "Sorry: the game has already started.\n"
     expect send("bob", "join bob").contains("Sorry: that hotel is in the middle of a game.")
@@ -273,6 +276,53 @@ test "a waiter who stalls is reminded, and then the lift leaves with their plan 
     screen_later = receive("ann")
     expect screen_later.count("Time is up.") == 3
     expect screen_later.ends_with("Type start to play again.\n")
+  })
+}
+
+test "no chatter puts off the deadline, however many are playing" with scenarios {
+  players = ["ann", "bob", "cy", "di"][..each(2..=4)]
+  with_server(() => {
+    join_all(players)
+    _ = send("cal", "join cal ritz")
+    _ = send("dot", "join dot ritz\nstart")
+    _ = send("ann", "start")
+    for _ in 0..8 {
+      wait(21s)
+      _ = send("ann", "pass\nload ice\nready")
+      _ = send("bob", "load ice\nlook\nclear\nstart\nhelp")
+    }
+
+    expect not receive("ann").contains("Time is up.")
+    wait(12s)
+    expect receive("ann").contains("Time is up.") and receive("cal").contains("Time is up.")
+  })
+}
+
+// Asks for more than the connection can hold, so that the server has to wait to send it.
+fn stop_reading(player: Str) { _ = write_bytes(player, "rules\n".repeat(300), 0s) }
+
+test "a waiter who stops reading doesn't hold up the others" with scenarios {
+  with_server(() => {
+    join_all(["ann", "bob"])
+    _ = send("ann", "start")
+    stop_reading("bob")
+    expect send("ann", "pass").ends_with("ann is ready. Waiting for bob.\n")
+    wait(2m)
+    expect receive("ann").starts_with("bob has left.\n\n== Trip log for round 1 ==")
+  })
+}
+
+test "a waiter who falls too far behind the news is told so, and leaves" with scenarios {
+  with_server(() => {
+    join_all(["bob"])
+    stop_reading("bob")
+    for i in 0..700 {
+      _ = write_bytes("p{i}", "join a-very-long-name\nquit\n", 20ms)
+    }
+
+    reply = write_bytes("bob", "", 1s)
+    expect reply.bytes().ends_with("\nGoodbye: you fell too far behind.\n") and reply.is_closed()
+    expect send("ann", "join ann").contains("hotel grand: ann.")
   })
 }
 
