@@ -3,7 +3,7 @@ import random { Rng }
 import ./name { Name }
 import ./deal { Deal, max_waiters }
 import ./dessert { Dessert, Order }
-import ./hand { Card, Hand }
+import ./hand { Card, Hand, PlanError }
 import ./lift { Bell }
 import ./outcome { Outcome }
 
@@ -34,6 +34,45 @@ pub spec fn Game.keeps_hands(self, before: Game, planner: Name?) -> Bool {
     and every at, hand in before.deal.hands { hand.waiter == planner or @deal.hands[at] == hand }
 }
 
+// Whether nothing has changed since `before` but the plan of `planner`.
+pub spec fn Game.is_replanned(self, before: Game, planner: Name) -> Bool {
+  @keeps_hands(before, planner)
+    and @players == before.players
+    and @round_count == before.round_count
+    and @deal.guests == before.deal.guests
+    and every at, hand in before.deal.hands { @deal.hands[at].waiter == hand.waiter }
+}
+
+// Whether two games differ only in the hands of waiters other than `viewer`.
+pub spec fn Game.looks_like(self, other: Game, viewer: Name) -> Bool {
+  not @is_over()
+    and @players == other.players
+    and @round == other.round
+    and @round_count == other.round_count
+    and @deal.guests == other.deal.guests
+    and @deal.hands.size == other.deal.hands.size
+    and every at, hand in @deal.hands {
+      hand.waiter == other.deal.hands[at].waiter
+        and (hand.waiter != viewer or hand == other.deal.hands[at])
+    }
+}
+
+pub proof fn same_plan_looks_alike(
+  was_a: Game,
+  was_b: Game,
+  a: Game,
+  b: Game,
+  viewer: Name,
+  own: Hand,
+) {
+  require was_a.looks_like(was_b, viewer),
+    a.is_replanned(was_a, viewer),
+    b.is_replanned(was_b, viewer)
+  require a.hand_of(viewer) == own, b.hand_of(viewer) == own
+
+  claim a.looks_like(b, viewer)
+}
+
 pub fn Game.new(waiters: [Name], edit rng: Rng) -> Game {
   require 1 <= waiters.size <= max_waiters
   proved require waiters.all_distinct(name => name)
@@ -53,6 +92,7 @@ pub fn Game.guests(self) -> [Order] { @deal.guests }
 
 pub fn Game.hand_of(self, waiter: Name) -> read Hand {
   claim result.waiter == waiter and @deal.hands.has(result)
+  claim @is_over() or every hand in @deal.hands { hand.waiter != waiter or hand == result }
 
   @deal.hands.first_where(hand => hand.waiter == waiter) else panic("every player has a hand")
 }
@@ -84,9 +124,27 @@ pub spec fn PlanChange.is_carried_out(self, before: Hand, after: Hand) -> Bool {
   }
 }
 
+fn PlanChange.apply(self, edit hand: Hand) {
+  match self {
+    :load(desserts) => hand.load(desserts)
+    :ring(bell) => hand.ring(bell)
+    :clear => hand.clear()
+  }
+}
+
+// Why `apply` would fail, in a form that claims can call.
+pub fn PlanChange.refusal(self, hand: Hand) -> PlanError? {
+  claim (result is none) == @is_allowed(hand)
+
+  var draft = copy hand
+  @apply(edit draft) catch why { return why }
+  none
+}
+
 pub fn Game.change_plan(edit self, waiter: Name, change: PlanChange) {
   // Nothing that the other waiters can see changes, and nor does any of their hands.
   claim @players == old @players and @round == old @round and @deal.guests == old @deal.guests
+  claim @round_count == old @round_count
   claim @deal.hands.size == old @deal.hands.size
     and every at, hand in old @deal.hands { hand.waiter == waiter or @deal.hands[at] == hand }
 
@@ -97,14 +155,12 @@ pub fn Game.change_plan(edit self, waiter: Name, change: PlanChange) {
   }
 
   claim if fails { self == old self }
+  claim if fails PlanError(why) { why == change.refusal((old self).hand_of(waiter)) }
+  claim every at, hand in old @deal.hands { @deal.hands[at].waiter == hand.waiter }
 
   edit own =
     @deal.hands.first_where(hand => hand.waiter == waiter) else panic("every player has a hand")
-  match change {
-    :load(desserts) => own.load(desserts)
-    :ring(bell) => own.ring(bell)
-    :clear => own.clear()
-  }
+  change.apply(edit own)
 }
 
 pub fn Game.mark_ready(edit self, waiter: Name) {
@@ -115,6 +171,13 @@ pub fn Game.mark_ready(edit self, waiter: Name) {
   for edit player in @players {
     if player.name == waiter { player.is_ready = true }
   }
+}
+
+// This is `mark_ready` in a form that claims can call.
+pub fn Game.after_ready(self, waiter: Name) -> Game {
+  var game = copy self
+  game.mark_ready(waiter)
+  game
 }
 
 // The waiter's plan stands for this round, and they aren't dealt into the next.
@@ -130,6 +193,10 @@ pub fn Game.mark_left(edit self, waiter: Name) {
 
 pub spec fn Player.is_awaited(self) -> Bool { not (@is_ready or @has_left) }
 
+pub spec fn awaited(players: [Player]) -> [Name] {
+  players.filter(player => player.is_awaited()).map(player => player.name)
+}
+
 // The players whom the lift is waiting for.
 pub fn Game.unready(self) -> List<Name> {
   claim every name in result {
@@ -137,6 +204,7 @@ pub fn Game.unready(self) -> List<Name> {
   }
 
   claim every player in @players { result.has(player.name) == player.is_awaited() }
+  claim result == awaited(@players) and result.all_distinct(name => name)
 
   @players.filter(player => not player.is_ready and not player.has_left).map(player => player.name)
 }

@@ -30,11 +30,11 @@ pub type Hand {
   // So three turns of loading reach every dish.
   claim @dishes.size <= 3
 
-  // A minute is enough to say which card is meant.
-  claim @cards.all_distinct(card => card.minute)
+  // A minute is enough to say which card is meant, and a dessert to say which order.
+  claim @cards.all_distinct(card => card.minute) and @orders.all_distinct(order => order.dessert)
 
 pub fn Hand.new(waiter: Name, orders: [Order], minutes: [Minute]) -> Hand {
-  proved require minutes.all_distinct(minute => minute)
+  proved require minutes.all_distinct(minute => minute), orders.all_distinct(order => order.dessert)
 
   Hand { waiter, orders, cards: minutes.map(minute => Card { minute }) }
 }

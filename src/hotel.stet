@@ -1,8 +1,11 @@
 // One hotel: the waiters who play together, and what each of them has yet to be told.
+part secrecy
+
 import random
 import ./command { Move }
 import ./deal { max_waiters }
-import ./game { Game, PlanChange }
+import ./game { Game, PlanChange, awaited }
+import ./hand { Hand, PlanError }
 import ./help
 import ./name { Name }
 import ./trip_log
@@ -19,6 +22,13 @@ fn Outbox.add(edit self, lines: Str) {
   @is_last = @text.size + lines.size > max_outbox_size
   @text.add(if @is_last { "Goodbye: you fell too far behind." } else { lines })
   @text.add("\n")
+}
+
+// This is `add` in a form that claims can call.
+fn Outbox.after(self, lines: Str) -> Outbox {
+  var outbox = copy self
+  outbox.add(lines)
+  outbox
 }
 
 pub table Refusal | advice: Str {
@@ -107,14 +117,37 @@ pub fn Hotel.take_mail(edit self, waiter: Name) -> Outbox {
 
 pub fn Hotel.tell(edit self, waiter: Name, lines: Str) {
   claim @outboxes.keys() == old @outboxes.keys()
+  claim @outboxes[waiter] == (old @outboxes[waiter]).after(lines)
+  claim every other: Name {
+    other == waiter or @outboxes.get(other) == (old @outboxes).get(other)
+  }
 
   @outboxes[waiter].add(lines)
 }
 
-fn Hotel.tell_everyone(edit self, lines: Str) {
-  claim @outboxes.keys() == old @outboxes.keys()
+fn Hotel.tell_each(edit self, waiters: [Name], lines: Str) {
+  proved require waiters.all_distinct(name => name)
 
-  for waiter in @outboxes.keys() { @tell(waiter, lines) }
+  claim were_told(old self, self, waiters, lines)
+
+  for at, waiter in waiters {
+    invariant were_told(old self, self, waiters[..at], lines)
+
+    @tell(waiter, lines)
+  }
+}
+
+// Whether `lines` were added to these waiters' mail, and nothing was added to anybody else's.
+spec fn were_told(before: Hotel, after: Hotel, waiters: [Name], lines: Str) -> Bool {
+  after.outboxes.keys() == before.outboxes.keys() and every name, outbox in before.outboxes {
+    after.outboxes.get(name) == if waiters.has(name) { outbox.after(lines) } else { outbox }
+  }
+}
+
+fn Hotel.tell_everyone(edit self, lines: Str) {
+  claim were_told(old self, self, old @outboxes.keys(), lines)
+
+  @tell_each(@outboxes.keys(), lines)
 }
 
 pub fn Hotel.join(edit self, waiter: Name) {
@@ -127,16 +160,20 @@ pub fn Hotel.join(edit self, waiter: Name) {
 }
 
 pub fn Hotel.leave(edit self, waiter: Name) {
-  claim not @outboxes.has(waiter)
+  claim @outboxes.keys() == (old @outboxes.keys()).filter(name => name != waiter)
   claim before Hotel.run_lift(_) { awaits_only(old self, waiter) }
   claim before Hotel.run_lift(hotel) { keeps_hands(old self, hotel, none) }
   claim Hotel.run_lift called or keeps_hands(old self, self, none)
 
   @outboxes.retain((name, _) => name != waiter)
+  prove @outboxes.keys() == (old @outboxes.keys()).filter(name => name != waiter)
   @tell_everyone("{waiter} has left.")
   edit game = @game else return
   game.mark_left(waiter)
-  if game.unready().is_empty() { @run_lift() }
+  unready = game.unready()
+  prove if cannot_stall(old self) { has_its_players(self) }
+  prove @outboxes.size <= old @outboxes.size
+  if unready.is_empty() { @run_lift() }
 }
 
 pub fn Hotel.play(edit self, waiter: Name, move: Move) {
@@ -145,11 +182,12 @@ pub fn Hotel.play(edit self, waiter: Name, move: Move) {
   claim Hotel.run_lift called or keeps_hands(old self, self, planner_of(move, waiter))
   claim if move is :plan(change) and old @game is some(was) and @game is some(game) {
     hand = was.hand_of(waiter)
-    if change.is_allowed(hand) {
-      succeeds and change.is_carried_out(hand, game.hand_of(waiter))
-    } else {
-      fails and game == was
-    }
+    game.is_replanned(was, waiter)
+      and if change.is_allowed(hand) {
+        succeeds and change.is_carried_out(hand, game.hand_of(waiter))
+      } else {
+        fails and game == was
+      }
   }
 
   match move {
@@ -205,6 +243,27 @@ fn Hotel.show_round(edit self, waiter: Name) {
 }
 
 fn Hotel.change_plan(edit self, waiter: Name, change: PlanChange) {
+  claim if old @game is some(was) {
+    succeeds or (fails PlanError(why) and why == change.refusal(was.hand_of(waiter)))
+  }
+
+  claim if succeeds and @game is some(game) {
+    were_told(old self, self, [waiter], view.describe_plan(game.hand_of(waiter)))
+  }
+
+  claim identical(
+    self,
+    if fails { old self } else { Hotel { ..old self, game: @game, outboxes: @outboxes } },
+  )
+  claim if old @game is some(was) {
+    @game is some(game)
+      and game.is_replanned(was, waiter)
+      and (succeeds or change is not :clear)
+      and every viewer: Name {
+        viewer == waiter or was.is_over() or was.looks_like(game, viewer)
+      }
+  }
+
   claim if cannot_stall(old self) { cannot_stall(self) }
 
   edit game = @game else fail Refusal.not_started
@@ -212,9 +271,25 @@ fn Hotel.change_plan(edit self, waiter: Name, change: PlanChange) {
   @tell(waiter, view.describe_plan(game.hand_of(waiter)))
 }
 
+// Whether the others were told that `waiter` is ready, if that's news, and were told nothing else.
+// It doesn't apply if the lift has run.
+spec fn others_heard_ready(before: Hotel, after: Hotel, waiter: Name) -> Bool {
+  was = before.game else return true
+  game = after.game else return true
+  if game.round != was.round { return true }
+  is_news = awaited(was.players).has(waiter)
+  after.outboxes.keys() == before.outboxes.keys() and every name, outbox in before.outboxes {
+    name == waiter
+      or after.outboxes.get(name)
+        == if is_news { outbox.after(view.describe_ready(waiter, game.unready())) } else { outbox }
+  }
+}
+
 // An empty plan is refused, so that a `ready` which arrives just after its round has ended doesn't
 // throw away the next one.
 fn Hotel.ready(edit self, waiter: Name) {
+  claim if succeeds { others_heard_ready(old self, self, waiter) }
+
   game = @game else fail Refusal.not_started
   if not game.hand_of(waiter).has_plan() { fail Refusal.empty_plan }
   @mark_ready(waiter)
@@ -222,11 +297,27 @@ fn Hotel.ready(edit self, waiter: Name) {
 
 // To the others, this looks just like `ready`.
 fn Hotel.pass(edit self, waiter: Name) {
+  claim if succeeds { others_heard_ready(old self, self, waiter) }
+
   @change_plan(waiter, :clear)
   @mark_ready(waiter)
 }
 
 fn Hotel.mark_ready(edit self, waiter: Name) {
+  claim if old @game is some(was) {
+    succeeds and (@game?.round != was.round) == awaits_only(old self, waiter)
+  }
+
+  claim if old @game is some(was) and @game is some(game) and game.round == was.round {
+    game == was.after_ready(waiter)
+      and identical(self, Hotel { ..old self, game: @game, outboxes: @outboxes })
+  }
+
+  claim if old @game is some(was) and @game is some(game) and game.round == was.round {
+    listeners = if awaited(was.players).has(waiter) { @outboxes.keys() } else { [waiter] }
+    were_told(old self, self, listeners, view.describe_ready(waiter, game.unready()))
+  }
+
   claim if cannot_stall(old self) { cannot_stall(self) }
 
   edit game = @game else fail Refusal.not_started
@@ -238,7 +329,7 @@ fn Hotel.mark_ready(edit self, waiter: Name) {
     return @run_lift()
   }
 
-  line = "{waiter} is ready. Waiting for {unready.join(", ")}."
+  line = view.describe_ready(waiter, unready)
   if is_news { @tell_everyone(line) } else { @tell(waiter, line) }
 }
 
@@ -246,6 +337,8 @@ fn Hotel.run_lift(edit self) {
   // The lift runs once, with the plans as they stand.
   claim before Game.finish_round(settled, _) { settled == old @game }
   claim Game.finish_round.calls.size == 1
+  claim @outboxes.keys() == old @outboxes.keys()
+  claim @game?.round != (old @game)?.round
   claim if has_its_players(old self) { cannot_stall(self) }
 
   var game = @game.take() else panic("the lift only runs in a game")
@@ -295,5 +388,5 @@ pub fn Hotel.tick(edit self, now: MonotonicTime) {
   countdown.needs_reminder = false
   reminder = "Hurry! {view.describe_departure(countdown.ends - now)}"
   game = @game else panic("a countdown only runs in a game")
-  for waiter in game.unready() { @tell(waiter, reminder) }
+  @tell_each(game.unready(), reminder)
 }

@@ -15,6 +15,13 @@ pub fn describe_round(game: Game, waiter: Name) -> Text {
   ].join("\n")
 }
 
+// That screen is the same whatever cards and plans the other waiters have.
+pub proof fn round_hides_rivals(a: Game, b: Game, viewer: Name) {
+  require a.looks_like(b, viewer)
+
+  claim describe_round(a, viewer) == describe_round(b, viewer)
+}
+
 fn describe_orders(game: Game) -> Text {
   menu = Dessert.all.filter(dessert => game.guests().any(guest => guest.dessert == dessert))
   var rows: List<List<Text>> = [["waiter"]]
@@ -46,6 +53,10 @@ fn describe_card(card: Card) -> Text {
   } else {
     "ring _ at {card.minute}"
   }
+}
+
+pub fn describe_ready(waiter: Name, unready: [Name]) -> Text {
+  "{waiter} is ready. Waiting for {unready.join(", ")}."
 }
 
 pub fn describe_departure(time_left: Duration?) -> Text {

@@ -1,0 +1,264 @@
+// Proves that a hotel tells a waiter nothing of a rival's cards or plan until the lift runs. Two
+// hotels that differ only in those secrets still do after each thing that can happen in a round,
+// so the waiter's mail is the same in both. Nothing calls this code.
+part of hotel
+
+// Whether two hotels in mid-round differ only in the hands and mail of waiters other than `viewer`.
+spec fn look_alike(a: Hotel, b: Hotel, viewer: Name) -> Bool {
+  a.game is some(game)
+    and b.game is some(other)
+    and game.looks_like(other, viewer)
+    and a.name == b.name
+    and a.planning_time == b.planning_time
+    and a.countdown == b.countdown
+    and a.outboxes.keys() == b.outboxes.keys()
+    and a.outboxes.get(viewer) == b.outboxes.get(viewer)
+}
+
+// Whether the lift has run in both hotels, or else they still look alike.
+spec fn stay_alike(a: Hotel, b: Hotel, viewer: Name, round: Int?) -> Bool {
+  (a.game?.round != round and b.game?.round != round) or look_alike(a, b, viewer)
+}
+
+// Returns the words of the refusal, if the move is refused.
+inline fn Hotel.try_move(edit self, waiter: Name, move: Move) -> Text? {
+  @play(waiter, move) catch refusal { return "{refusal}" }
+  none
+}
+
+fn Hotel.running_game(self) -> Game { @game else panic("it's in mid-round") }
+
+// Of a rival's moves, the viewer only notices a `ready` or a `pass` that's accepted.
+pub fn planning_is_unseen(
+  edit hotel: Hotel,
+  viewer: Name,
+  rival: Name,
+  move: Move,
+) -> ProofOnly<Bool> fails nothing {
+  proved require hotel.game is some(game) and not game.is_over() and viewer != rival
+  claim result
+
+  before = copy hotel
+  is_accepted = hotel.try_move(rival, move) is none
+  proof_only((is_accepted and move is :ready | :pass) or look_alike(before, hotel, viewer))
+}
+
+// Those two look the same, whatever the rival's hand.
+pub fn ready_tells_nothing(
+  edit a: Hotel,
+  edit b: Hotel,
+  viewer: Name,
+  rival: Name,
+  passes_in_a: Bool,
+  passes_in_b: Bool,
+) -> ProofOnly<Bool> fails nothing {
+  proved require look_alike(a, b, viewer) and viewer != rival
+  claim result
+
+  spec round = a.game?.round
+  spec was_a = a
+  spec was_b = b
+  a.play(rival, if passes_in_a { :pass } else { :ready }) catch _ { return proof_only(true) }
+  b.play(rival, if passes_in_b { :pass } else { :ready }) catch _ { return proof_only(true) }
+  prove (a.game?.round == round) == (b.game?.round == round)
+  prove if a.game?.round == round {
+    a.game is some(game) and b.game is some(other) and game.looks_like(other, viewer)
+  }
+
+  prove if a.game?.round == round and a.game is some(game) and b.game is some(other) {
+    game.unready() == other.unready()
+  }
+
+  prove if a.game?.round == round { others_heard_ready(was_a, a, rival) }
+  prove if a.game?.round == round { others_heard_ready(was_b, b, rival) }
+  prove if a.game?.round == round { a.outboxes.get(viewer) == b.outboxes.get(viewer) }
+  proof_only(stay_alike(a, b, viewer, round))
+}
+
+// Says all that a change of plan does, so that the next proof needn't look inside `play`.
+fn Hotel.try_plan(edit self, waiter: Name, change: PlanChange) -> PlanError? {
+  proved require @game is not none
+
+  claim succeeds and result == change.refusal((old self).running_game().hand_of(waiter))
+  claim @game is some(game) and old @game is some(was) and game.is_replanned(was, waiter)
+  claim identical(self, Hotel { ..old self, game: @game, outboxes: @outboxes })
+  claim if succeeds and old @game is some(was) and @game is some(game) {
+    if result is none {
+      change.is_carried_out(was.hand_of(waiter), game.hand_of(waiter))
+        and were_told(old self, self, [waiter], view.describe_plan(game.hand_of(waiter)))
+    } else {
+      identical(self, old self)
+    }
+  }
+
+  @play(waiter, :plan(change)) catch PlanError(why) { return why }
+  none
+}
+
+proof fn has_one_outcome(change: PlanChange, before: Hand, a: Hand, b: Hand) {
+  claim if change.is_carried_out(before, a) and change.is_carried_out(before, b) { a == b }
+
+  if change is :load(desserts)
+      and change.is_carried_out(before, a)
+      and change.is_carried_out(before, b) {
+    prove a.dishes.size == desserts.size and b.dishes.size == desserts.size
+    prove every at, dessert in desserts {
+      a.dishes[at].dessert == dessert and b.dishes[at].dessert == dessert
+    }
+
+    prove every at, dish in a.dishes { before.orders.has(dish) and before.orders.has(b.dishes[at]) }
+    prove every at, dish in a.dishes { dish == b.dishes[at] }
+  }
+}
+
+// The viewer can't pry with a move of their own: its reply or refusal is the same in both hotels.
+pub fn own_plan_tells_nothing(
+  edit a: Hotel,
+  edit b: Hotel,
+  viewer: Name,
+  change: PlanChange,
+) -> ProofOnly<Bool> {
+  proved require look_alike(a, b, viewer)
+  claim succeeds and result
+
+  (was_a, was_b) = (a.running_game(), b.running_game())
+  (held_a, held_b) = (was_a.hand_of(viewer), was_b.hand_of(viewer))
+  prove held_a == held_b
+  in_a = a.try_plan(viewer, change)
+  in_b = b.try_plan(viewer, change)
+  prove in_a == in_b
+  (game_a, game_b) = (a.running_game(), b.running_game())
+  (hand_a, hand_b) = (game_a.hand_of(viewer), game_b.hand_of(viewer))
+  proof has_one_outcome(change, held_a, hand_a, hand_b)
+  prove hand_a == hand_b
+  proof game.same_plan_looks_alike(was_a, was_b, game_a, game_b, viewer, hand_a)
+  prove a.outboxes.get(viewer) == b.outboxes.get(viewer)
+  proof_only(in_a == in_b and look_alike(a, b, viewer))
+}
+
+pub fn own_ready_tells_nothing(edit a: Hotel, edit b: Hotel, viewer: Name) -> ProofOnly<Bool>
+    fails nothing {
+  proved require look_alike(a, b, viewer)
+  claim result
+
+  spec round = a.game?.round
+  (hand_a, hand_b) = (a.running_game().hand_of(viewer), b.running_game().hand_of(viewer))
+  prove hand_a == hand_b
+  in_a = a.try_move(viewer, :ready)
+  in_b = b.try_move(viewer, :ready)
+  prove in_a == in_b
+  prove (a.game?.round == round) == (b.game?.round == round)
+  prove if a.game?.round == round {
+    a.game is some(game) and b.game is some(other) and game.looks_like(other, viewer)
+  }
+
+  prove if a.game?.round == round and a.game is some(game) and b.game is some(other) {
+    game.unready() == other.unready()
+  }
+
+  prove if a.game?.round == round { a.outboxes.get(viewer) == b.outboxes.get(viewer) }
+  proof_only(in_a == in_b and stay_alike(a, b, viewer, round))
+}
+
+pub fn own_pass_tells_nothing(edit a: Hotel, edit b: Hotel, viewer: Name) -> ProofOnly<Bool> {
+  proved require look_alike(a, b, viewer)
+  claim succeeds and result
+
+  spec round = a.game?.round
+  (hand_a, hand_b) = (a.running_game().hand_of(viewer), b.running_game().hand_of(viewer))
+  prove hand_a == hand_b
+  a.play(viewer, :pass)
+  b.play(viewer, :pass)
+  prove (a.game?.round == round) == (b.game?.round == round)
+  prove if a.game?.round == round {
+    a.game is some(game) and b.game is some(other) and game.looks_like(other, viewer)
+  }
+
+  prove if a.game?.round == round and a.game is some(game) and b.game is some(other) {
+    game.unready() == other.unready()
+  }
+
+  prove if a.game?.round == round { a.outboxes.get(viewer) == b.outboxes.get(viewer) }
+  proof_only(stay_alike(a, b, viewer, round))
+}
+
+// `look` shows the time left, so both hotels are asked at the same moment.
+pub fn looking_tells_nothing(
+  edit a: Hotel,
+  edit b: Hotel,
+  viewer: Name,
+  now: MonotonicTime,
+) -> ProofOnly<Bool> {
+  proved require look_alike(a, b, viewer)
+  claim succeeds
+  claim if every Clock.monotonic returned time { time == now } { succeeds and result }
+
+  a.play(viewer, :look)
+  b.play(viewer, :look)
+  proof_only(look_alike(a, b, viewer))
+}
+
+// Asking to start or to join in mid-round changes nothing, and each has just one refusal.
+pub fn latecomers_learn_nothing(edit hotel: Hotel, waiter: Name) -> ProofOnly<Bool> {
+  proved require hotel.game is not none
+  claim succeeds and result
+
+  before = copy hotel
+  hotel.play(waiter, :start) catch Refusal.already_started {}
+  hotel.join(waiter) catch :hotel_busy {}
+  proof_only(identical(hotel, before))
+}
+
+pub fn leaving_tells_nothing(
+  edit a: Hotel,
+  edit b: Hotel,
+  viewer: Name,
+  waiter: Name,
+) -> ProofOnly<Bool> fails nothing {
+  proved require look_alike(a, b, viewer)
+  claim result
+
+  spec round = a.game?.round
+  a.leave(waiter)
+  b.leave(waiter)
+  prove (a.game?.round == round) == (b.game?.round == round)
+  prove if a.game?.round == round { a.name == b.name and a.countdown == b.countdown }
+  prove if a.game?.round == round { a.outboxes.keys() == b.outboxes.keys() }
+  prove if a.game?.round == round {
+    a.game is some(game) and b.game is some(other) and game.looks_like(other, viewer)
+  }
+
+  prove if a.game?.round == round and a.game is some(game) and b.game is some(other) {
+    game.unready() == other.unready()
+  }
+
+  prove if a.game?.round == round { a.outboxes.get(viewer) == b.outboxes.get(viewer) }
+  proof_only(stay_alike(a, b, viewer, round))
+}
+
+pub fn reminder_tells_nothing(
+  edit a: Hotel,
+  edit b: Hotel,
+  viewer: Name,
+  now: MonotonicTime,
+) -> ProofOnly<Bool> fails nothing {
+  proved require look_alike(a, b, viewer)
+  claim result
+
+  spec round = a.game?.round
+  a.tick(now)
+  b.tick(now)
+  prove (a.game?.round == round) == (b.game?.round == round)
+  prove if a.game?.round == round { a.name == b.name and a.countdown == b.countdown }
+  prove if a.game?.round == round { a.outboxes.keys() == b.outboxes.keys() }
+  prove if a.game?.round == round {
+    a.game is some(game) and b.game is some(other) and game.looks_like(other, viewer)
+  }
+
+  prove if a.game?.round == round and a.game is some(game) and b.game is some(other) {
+    game.unready() == other.unready()
+  }
+
+  prove if a.game?.round == round { a.outboxes.get(viewer) == b.outboxes.get(viewer) }
+  proof_only(stay_alike(a, b, viewer, round))
+}
