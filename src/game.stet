@@ -57,22 +57,6 @@ pub spec fn Game.looks_like(self, other: Game, viewer: Name) -> Bool {
     }
 }
 
-pub proof fn same_plan_looks_alike(
-  was_a: Game,
-  was_b: Game,
-  a: Game,
-  b: Game,
-  viewer: Name,
-  own: Hand,
-) {
-  require was_a.looks_like(was_b, viewer),
-    a.is_replanned(was_a, viewer),
-    b.is_replanned(was_b, viewer)
-  require a.hand_of(viewer) == own, b.hand_of(viewer) == own
-
-  claim a.looks_like(b, viewer)
-}
-
 pub fn Game.new(waiters: [Name], edit rng: Rng) -> Game {
   require 1 <= waiters.size <= max_waiters
   proved require waiters.all_distinct(name => name)

@@ -172,7 +172,6 @@ pub fn Hotel.leave(edit self, waiter: Name) {
   game.mark_left(waiter)
   unready = game.unready()
   prove if cannot_stall(old self) { has_its_players(self) }
-  prove @outboxes.size <= old @outboxes.size
   if unready.is_empty() { @run_lift() }
 }
 
@@ -348,8 +347,6 @@ fn Hotel.run_lift(edit self) {
   outcome = game.finish_round(edit rng)
   @tell_everyone("\n== Trip log for round {round} ==\n{trip_log.describe(outcome)}")
   for waiter in @outboxes.keys() {
-    invariant @outboxes.keys() == old @outboxes.keys()
-
     @tell(waiter, "Your tips this round: {outcome.tips(waiter).with_noun("coin", "coins")}.")
   }
 

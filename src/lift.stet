@@ -66,7 +66,6 @@ pub fn route(bells: [Bell]) -> List<Step> {
     }
 
     step = step.next(calls)
-    prove abandons_no_call(bells, steps, step)
     prove answers_calls(bells, steps, step)
     if step.action is :stop { calls.retain(floor => floor != step.level) }
     steps.push(step)

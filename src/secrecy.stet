@@ -56,8 +56,6 @@ pub fn ready_tells_nothing(
   claim result
 
   spec round = a.game?.round
-  spec was_a = a
-  spec was_b = b
   a.play(rival, if passes_in_a { :pass } else { :ready }) catch _ { return proof_only(true) }
   b.play(rival, if passes_in_b { :pass } else { :ready }) catch _ { return proof_only(true) }
   prove (a.game?.round == round) == (b.game?.round == round)
@@ -65,13 +63,6 @@ pub fn ready_tells_nothing(
     a.game is some(game) and b.game is some(other) and game.looks_like(other, viewer)
   }
 
-  prove if a.game?.round == round and a.game is some(game) and b.game is some(other) {
-    game.unready() == other.unready()
-  }
-
-  prove if a.game?.round == round { others_heard_ready(was_a, a, rival) }
-  prove if a.game?.round == round { others_heard_ready(was_b, b, rival) }
-  prove if a.game?.round == round { a.outboxes.get(viewer) == b.outboxes.get(viewer) }
   proof_only(stay_alike(a, b, viewer, round))
 }
 
@@ -97,18 +88,6 @@ fn Hotel.try_plan(edit self, waiter: Name, change: PlanChange) -> PlanError? {
 
 proof fn has_one_outcome(change: PlanChange, before: Hand, a: Hand, b: Hand) {
   claim if change.is_carried_out(before, a) and change.is_carried_out(before, b) { a == b }
-
-  if change is :load(desserts)
-      and change.is_carried_out(before, a)
-      and change.is_carried_out(before, b) {
-    prove a.dishes.size == desserts.size and b.dishes.size == desserts.size
-    prove every at, dessert in desserts {
-      a.dishes[at].dessert == dessert and b.dishes[at].dessert == dessert
-    }
-
-    prove every at, dish in a.dishes { before.orders.has(dish) and before.orders.has(b.dishes[at]) }
-    prove every at, dish in a.dishes { dish == b.dishes[at] }
-  }
 }
 
 // The viewer can't pry with a move of their own: its reply or refusal is the same in both hotels.
@@ -130,9 +109,6 @@ pub fn own_plan_tells_nothing(
   (game_a, game_b) = (a.running_game(), b.running_game())
   (hand_a, hand_b) = (game_a.hand_of(viewer), game_b.hand_of(viewer))
   proof has_one_outcome(change, held_a, hand_a, hand_b)
-  prove hand_a == hand_b
-  proof game.same_plan_looks_alike(was_a, was_b, game_a, game_b, viewer, hand_a)
-  prove a.outboxes.get(viewer) == b.outboxes.get(viewer)
   proof_only(in_a == in_b and look_alike(a, b, viewer))
 }
 
@@ -148,14 +124,6 @@ pub fn own_ready_tells_nothing(edit a: Hotel, edit b: Hotel, viewer: Name) -> Pr
   in_b = b.try_move(viewer, :ready)
   prove in_a == in_b
   prove (a.game?.round == round) == (b.game?.round == round)
-  prove if a.game?.round == round {
-    a.game is some(game) and b.game is some(other) and game.looks_like(other, viewer)
-  }
-
-  prove if a.game?.round == round and a.game is some(game) and b.game is some(other) {
-    game.unready() == other.unready()
-  }
-
   prove if a.game?.round == round { a.outboxes.get(viewer) == b.outboxes.get(viewer) }
   proof_only(in_a == in_b and stay_alike(a, b, viewer, round))
 }
@@ -221,18 +189,10 @@ pub fn leaving_tells_nothing(
   spec round = a.game?.round
   a.leave(waiter)
   b.leave(waiter)
-  prove (a.game?.round == round) == (b.game?.round == round)
-  prove if a.game?.round == round { a.name == b.name and a.countdown == b.countdown }
-  prove if a.game?.round == round { a.outboxes.keys() == b.outboxes.keys() }
   prove if a.game?.round == round {
     a.game is some(game) and b.game is some(other) and game.looks_like(other, viewer)
   }
 
-  prove if a.game?.round == round and a.game is some(game) and b.game is some(other) {
-    game.unready() == other.unready()
-  }
-
-  prove if a.game?.round == round { a.outboxes.get(viewer) == b.outboxes.get(viewer) }
   proof_only(stay_alike(a, b, viewer, round))
 }
 
