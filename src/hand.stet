@@ -89,4 +89,8 @@ pub fn Hand.bells(self) -> List<Bell> {
   @cards.filter_map(card => Bell { floor: try card.floor, minute: card.minute })
 }
 
-pub fn Hand.has_plan(self) -> Bool { not @dishes.is_empty() or not @bells().is_empty() }
+pub fn Hand.has_plan(self) -> Bool {
+  claim result == (@dishes.size > 0 or any card in @cards { card.floor is not none })
+
+  not @dishes.is_empty() or not @bells().is_empty()
+}

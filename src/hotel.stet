@@ -161,6 +161,8 @@ pub fn Hotel.join(edit self, waiter: Name) {
 
 pub fn Hotel.leave(edit self, waiter: Name) {
   claim @outboxes.keys() == (old @outboxes.keys()).filter(name => name != waiter)
+
+  // Leaving can't send the lift before the others are ready, or change any hand.
   claim before Hotel.run_lift(_) { awaits_only(old self, waiter) }
   claim before Hotel.run_lift(hotel) { keeps_hands(old self, hotel, none) }
   claim Hotel.run_lift called or keeps_hands(old self, self, none)
@@ -176,9 +178,12 @@ pub fn Hotel.leave(edit self, waiter: Name) {
 }
 
 pub fn Hotel.play(edit self, waiter: Name, move: Move) {
+  // A move can't send the lift before the others are ready, or change their hands.
   claim before Hotel.run_lift(_) { move is :ready | :pass and awaits_only(old self, waiter) }
   claim before Hotel.run_lift(hotel) { keeps_hands(old self, hotel, planner_of(move, waiter)) }
   claim Hotel.run_lift called or keeps_hands(old self, self, planner_of(move, waiter))
+
+  // The waiter's own plan becomes what they asked for, if their hand allows it.
   claim if move is :plan(change) and old @game is some(was) and @game is some(game) {
     hand = was.hand_of(waiter)
     game.is_replanned(was, waiter)
@@ -187,6 +192,12 @@ pub fn Hotel.play(edit self, waiter: Name, move: Move) {
       } else {
         fails and game == was
       }
+  }
+
+  // A waiter can always be ready, by passing if they have no plan, and the last one sends the lift.
+  claim if move is :ready | :pass and old @game is some(was) {
+    succeeds == (move is :pass or was.hand_of(waiter).has_plan())
+      and (@game?.round != was.round) == (succeeds and awaits_only(old self, waiter))
   }
 
   match move {
