@@ -27,36 +27,6 @@ pub type Game {
     @deal == old @deal and @round == old @round and @round_count == old @round_count
   }
 
-// Whether it's the same round as `before`, and every hand is as it was, except perhaps `planner`'s.
-pub spec fn Game.keeps_hands(self, before: Game, planner: Name?) -> Bool {
-  @round == before.round
-    and @deal.hands.size == before.deal.hands.size
-    and every at, hand in before.deal.hands { hand.waiter == planner or @deal.hands[at] == hand }
-}
-
-// Whether nothing has changed since `before` but the plan of `planner`.
-pub spec fn Game.is_replanned(self, before: Game, planner: Name) -> Bool {
-  @keeps_hands(before, planner)
-    and @players == before.players
-    and @round_count == before.round_count
-    and @deal.guests == before.deal.guests
-    and every at, hand in before.deal.hands { @deal.hands[at].waiter == hand.waiter }
-}
-
-// Whether two games differ only in the hands of waiters other than `viewer`.
-pub spec fn Game.looks_like(self, other: Game, viewer: Name) -> Bool {
-  not @is_over()
-    and @players == other.players
-    and @round == other.round
-    and @round_count == other.round_count
-    and @deal.guests == other.deal.guests
-    and @deal.hands.size == other.deal.hands.size
-    and every at, hand in @deal.hands {
-      hand.waiter == other.deal.hands[at].waiter
-        and (hand.waiter != viewer or hand == other.deal.hands[at])
-    }
-}
-
 pub fn Game.new(waiters: [Name], edit rng: Rng) -> Game {
   require 1 <= waiters.size <= max_waiters
   proved require waiters.all_distinct(name => name)
@@ -83,46 +53,12 @@ pub fn Game.hand_of(self, waiter: Name) -> read Hand {
 
 pub type PlanChange = load(List<Dessert>) | ring(Bell) | clear
 
-// Whether a change asks only for desserts and cards that are in the hand, and for nothing twice.
-pub spec fn PlanChange.is_allowed(self, hand: Hand) -> Bool {
-  match self {
-    :load(desserts) => every at, dessert in desserts {
-      hand.orders.any(order => order.dessert == dessert) and not desserts[..at].has(dessert)
-    }
-    :ring(bell) => hand.cards.any(card => card.minute == bell.minute)
-    :clear => true
-  }
-}
-
-// Whether `after` has just what was asked for, and is otherwise the same as `before`.
-pub spec fn PlanChange.is_carried_out(self, before: Hand, after: Hand) -> Bool {
-  after.waiter == before.waiter and after.orders == before.orders and match self {
-    :load(desserts) =>
-      after.dishes.map(dish => dish.dessert) == desserts and after.cards == before.cards
-    :ring(bell) => after.dishes == before.dishes
-      and after.cards == before.cards.map(card => {
-        if card.minute == bell.minute { Card { ..card, floor: bell.floor } } else { card }
-      })
-    :clear => after.dishes.is_empty()
-      and after.cards == before.cards.map(card => Card { ..card, floor: none })
-  }
-}
-
 fn PlanChange.apply(self, edit hand: Hand) {
   match self {
     :load(desserts) => hand.load(desserts)
     :ring(bell) => hand.ring(bell)
     :clear => hand.clear()
   }
-}
-
-// Why `apply` would fail, in a form that claims can call.
-pub fn PlanChange.refusal(self, hand: Hand) -> PlanError? {
-  claim (result is none) == @is_allowed(hand)
-
-  var draft = copy hand
-  @apply(edit draft) catch why { return why }
-  none
 }
 
 pub fn Game.change_plan(edit self, waiter: Name, change: PlanChange) {
@@ -157,13 +93,6 @@ pub fn Game.mark_ready(edit self, waiter: Name) {
   }
 }
 
-// This is `mark_ready` in a form that claims can call.
-pub fn Game.after_ready(self, waiter: Name) -> Game {
-  var game = copy self
-  game.mark_ready(waiter)
-  game
-}
-
 // The waiter's plan stands for this round, and they aren't dealt into the next.
 pub fn Game.mark_left(edit self, waiter: Name) {
   claim @players == (old @players).map(player => {
@@ -173,12 +102,6 @@ pub fn Game.mark_left(edit self, waiter: Name) {
   for edit player in @players {
     if player.name == waiter { player.has_left = true }
   }
-}
-
-pub spec fn Player.is_awaited(self) -> Bool { not (@is_ready or @has_left) }
-
-pub spec fn awaited(players: [Player]) -> [Name] {
-  players.filter(player => player.is_awaited()).map(player => player.name)
 }
 
 // The players whom the lift is waiting for.
@@ -247,4 +170,83 @@ pub fn Game.leaders(self) -> List<Name> {
   @players
     .filter(player => @players.all(other => other.tips <= player.tips))
     .map(player => player.name)
+}
+
+// The rest of this file defines the terms that the claims use.
+
+// Whether it's the same round as `before`, and every hand is as it was, except perhaps `planner`'s.
+pub spec fn Game.keeps_hands(self, before: Game, planner: Name?) -> Bool {
+  @round == before.round
+    and @deal.hands.size == before.deal.hands.size
+    and every at, hand in before.deal.hands { hand.waiter == planner or @deal.hands[at] == hand }
+}
+
+// Whether nothing has changed since `before` but the plan of `planner`.
+pub spec fn Game.is_replanned(self, before: Game, planner: Name) -> Bool {
+  @keeps_hands(before, planner)
+    and @players == before.players
+    and @round_count == before.round_count
+    and @deal.guests == before.deal.guests
+    and every at, hand in before.deal.hands { @deal.hands[at].waiter == hand.waiter }
+}
+
+// Whether two games differ only in the hands of waiters other than `viewer`.
+pub spec fn Game.looks_like(self, other: Game, viewer: Name) -> Bool {
+  not @is_over()
+    and @players == other.players
+    and @round == other.round
+    and @round_count == other.round_count
+    and @deal.guests == other.deal.guests
+    and @deal.hands.size == other.deal.hands.size
+    and every at, hand in @deal.hands {
+      hand.waiter == other.deal.hands[at].waiter
+        and (hand.waiter != viewer or hand == other.deal.hands[at])
+    }
+}
+
+// Whether a change asks only for desserts and cards that are in the hand, and for nothing twice.
+pub spec fn PlanChange.is_allowed(self, hand: Hand) -> Bool {
+  match self {
+    :load(desserts) => every at, dessert in desserts {
+      hand.orders.any(order => order.dessert == dessert) and not desserts[..at].has(dessert)
+    }
+    :ring(bell) => hand.cards.any(card => card.minute == bell.minute)
+    :clear => true
+  }
+}
+
+// Whether `after` has just what was asked for, and is otherwise the same as `before`.
+pub spec fn PlanChange.is_carried_out(self, before: Hand, after: Hand) -> Bool {
+  after.waiter == before.waiter and after.orders == before.orders and match self {
+    :load(desserts) =>
+      after.dishes.map(dish => dish.dessert) == desserts and after.cards == before.cards
+    :ring(bell) => after.dishes == before.dishes
+      and after.cards == before.cards.map(card => {
+        if card.minute == bell.minute { Card { ..card, floor: bell.floor } } else { card }
+      })
+    :clear => after.dishes.is_empty()
+      and after.cards == before.cards.map(card => Card { ..card, floor: none })
+  }
+}
+
+// Why `apply` would fail, in a form that claims can call.
+pub fn PlanChange.refusal(self, hand: Hand) -> PlanError? {
+  claim (result is none) == @is_allowed(hand)
+
+  var draft = copy hand
+  @apply(edit draft) catch why { return why }
+  none
+}
+
+// This is `mark_ready` in a form that claims can call.
+pub fn Game.after_ready(self, waiter: Name) -> Game {
+  var game = copy self
+  game.mark_ready(waiter)
+  game
+}
+
+pub spec fn Player.is_awaited(self) -> Bool { not (@is_ready or @has_left) }
+
+pub spec fn awaited(players: [Player]) -> [Name] {
+  players.filter(player => player.is_awaited()).map(player => player.name)
 }

@@ -24,13 +24,6 @@ fn Outbox.add(edit self, lines: Str) {
   @text.add("\n")
 }
 
-// This is `add` in a form that claims can call.
-fn Outbox.after(self, lines: Str) -> Outbox {
-  var outbox = copy self
-  outbox.add(lines)
-  outbox
-}
-
 pub table Refusal | advice: Str {
   name_taken      | "somebody in that hotel has that name."
   hotel_full      | "that hotel has four waiters. Pick another with join NAME HOTEL."
@@ -68,39 +61,6 @@ pub type Hotel {
 
   claim every method { @planning_time == old @planning_time }
 
-// A round only stays open for a waiter who is here and isn't ready, and it has a deadline unless
-// they're alone.
-spec fn cannot_stall(hotel: Hotel) -> Bool {
-  game = hotel.game else return hotel.countdown is none
-  not game.is_over()
-    and has_its_players(hotel)
-    and (any player in game.players { player.is_awaited() })
-    and (hotel.outboxes.size <= 1 or hotel.countdown is not none)
-}
-
-spec fn has_its_players(hotel: Hotel) -> Bool {
-  game = hotel.game else return true
-  every player in game.players { player.has_left or hotel.outboxes.has(player.name) }
-}
-
-// Whether the lift is waiting for nobody, or for this waiter alone.
-spec fn awaits_only(hotel: Hotel, waiter: Name) -> Bool {
-  hotel.game is some(game)
-    and every player in game.players { player.name == waiter or not player.is_awaited() }
-}
-
-// Whether the round that was being planned `before`, if any, still is, with every hand as it was,
-// except perhaps `planner`'s.
-spec fn keeps_hands(before: Hotel, after: Hotel, planner: Name?) -> Bool {
-  was = before.game else return true
-  after.game is some(game) and game.keeps_hands(was, planner)
-}
-
-// The one waiter, if any, whose hand a move may change.
-spec fn planner_of(move: Move, waiter: Name) -> Name? {
-  if move is :plan(_) | :pass { waiter } else { none }
-}
-
 pub fn Hotel.new(name: Name, planning_time: Duration) -> Hotel {
   claim cannot_stall(result)
 
@@ -134,13 +94,6 @@ fn Hotel.tell_each(edit self, waiters: [Name], lines: Str) {
     invariant were_told(old self, self, waiters[..at], lines)
 
     @tell(waiter, lines)
-  }
-}
-
-// Whether `lines` were added to these waiters' mail, and nothing was added to anybody else's.
-spec fn were_told(before: Hotel, after: Hotel, waiters: [Name], lines: Str) -> Bool {
-  after.outboxes.keys() == before.outboxes.keys() and every name, outbox in before.outboxes {
-    after.outboxes.get(name) == if waiters.has(name) { outbox.after(lines) } else { outbox }
   }
 }
 
@@ -281,20 +234,6 @@ fn Hotel.change_plan(edit self, waiter: Name, change: PlanChange) {
   @tell(waiter, view.describe_plan(game.hand_of(waiter)))
 }
 
-// Whether the others were told that `waiter` is ready, if that's news, and were told nothing else.
-// It doesn't apply if the lift has run.
-spec fn others_heard_ready(before: Hotel, after: Hotel, waiter: Name) -> Bool {
-  was = before.game else return true
-  game = after.game else return true
-  if game.round != was.round { return true }
-  is_news = awaited(was.players).has(waiter)
-  after.outboxes.keys() == before.outboxes.keys() and every name, outbox in before.outboxes {
-    name == waiter
-      or after.outboxes.get(name)
-        == if is_news { outbox.after(view.describe_ready(waiter, game.unready())) } else { outbox }
-  }
-}
-
 // An empty plan is refused, so that a `ready` which arrives just after its round has ended doesn't
 // throw away the next one.
 fn Hotel.ready(edit self, waiter: Name) {
@@ -369,10 +308,6 @@ fn Hotel.run_lift(edit self) {
   }
 }
 
-spec fn is_overdue(hotel: Hotel, now: MonotonicTime) -> Bool {
-  hotel.countdown is some(countdown) and now >= countdown.ends
-}
-
 // Whether `tick` has anything to do.
 pub fn Hotel.is_due(self, now: MonotonicTime) -> Bool {
   claim if is_overdue(self, now) { result }
@@ -397,4 +332,71 @@ pub fn Hotel.tick(edit self, now: MonotonicTime) {
   reminder = "Hurry! {view.describe_departure(countdown.ends - now)}"
   game = @game else panic("a countdown only runs in a game")
   @tell_each(game.unready(), reminder)
+}
+
+// The rest of this file defines the terms that the claims use.
+
+// This is `add` in a form that claims can call.
+fn Outbox.after(self, lines: Str) -> Outbox {
+  var outbox = copy self
+  outbox.add(lines)
+  outbox
+}
+
+// A round only stays open for a waiter who is here and isn't ready, and it has a deadline unless
+// they're alone.
+spec fn cannot_stall(hotel: Hotel) -> Bool {
+  game = hotel.game else return hotel.countdown is none
+  not game.is_over()
+    and has_its_players(hotel)
+    and (any player in game.players { player.is_awaited() })
+    and (hotel.outboxes.size <= 1 or hotel.countdown is not none)
+}
+
+spec fn has_its_players(hotel: Hotel) -> Bool {
+  game = hotel.game else return true
+  every player in game.players { player.has_left or hotel.outboxes.has(player.name) }
+}
+
+// Whether the lift is waiting for nobody, or for this waiter alone.
+spec fn awaits_only(hotel: Hotel, waiter: Name) -> Bool {
+  hotel.game is some(game)
+    and every player in game.players { player.name == waiter or not player.is_awaited() }
+}
+
+// Whether the round that was being planned `before`, if any, still is, with every hand as it was,
+// except perhaps `planner`'s.
+spec fn keeps_hands(before: Hotel, after: Hotel, planner: Name?) -> Bool {
+  was = before.game else return true
+  after.game is some(game) and game.keeps_hands(was, planner)
+}
+
+// The one waiter, if any, whose hand a move may change.
+spec fn planner_of(move: Move, waiter: Name) -> Name? {
+  if move is :plan(_) | :pass { waiter } else { none }
+}
+
+// Whether `lines` were added to these waiters' mail, and nothing was added to anybody else's.
+spec fn were_told(before: Hotel, after: Hotel, waiters: [Name], lines: Str) -> Bool {
+  after.outboxes.keys() == before.outboxes.keys() and every name, outbox in before.outboxes {
+    after.outboxes.get(name) == if waiters.has(name) { outbox.after(lines) } else { outbox }
+  }
+}
+
+// Whether the others were told that `waiter` is ready, if that's news, and were told nothing else.
+// It doesn't apply if the lift has run.
+spec fn others_heard_ready(before: Hotel, after: Hotel, waiter: Name) -> Bool {
+  was = before.game else return true
+  game = after.game else return true
+  if game.round != was.round { return true }
+  is_news = awaited(was.players).has(waiter)
+  after.outboxes.keys() == before.outboxes.keys() and every name, outbox in before.outboxes {
+    name == waiter
+      or after.outboxes.get(name)
+        == if is_news { outbox.after(view.describe_ready(waiter, game.unready())) } else { outbox }
+  }
+}
+
+spec fn is_overdue(hotel: Hotel, now: MonotonicTime) -> Bool {
+  hotel.countdown is some(countdown) and now >= countdown.ends
 }
