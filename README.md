@@ -69,30 +69,56 @@ After each round, everybody gets the trip log:
 
 ## What's proved, and what's tested
 
-These are proved of the trip and the tips that the server works out. They don't cover a crash.
+The proofs cover one hotel, from a waiter's move to the mail that's queued for each waiter. They
+don't cover a crash. Reading a command, passing it on under the right name, and sending mail to the
+right connection are only tested.
 
-- The lift never reverses while a call is waiting ahead. It stops exactly where a call is waiting,
-  and rests only when none is. The bells that ring are just the cards that were played.
-- Dishes leave in the order they were loaded, one at each stop until the lift is empty.
-- Every dessert ends the round in the kitchen, in the lift or on exactly one floor.
-- A dish earns a tip exactly when it reaches a guest in good condition. The tip goes to that guest's
-  waiter, and is the full one only if that guest ordered the dish.
-- Changing one waiter's plan changes no other waiter's cards or plan.
+**The lift.** It's proved that it never reverses while a call is waiting ahead, stops exactly where
+a call is waiting, and rests only when none is. The bells that ring are just the cards that were
+played.
+
+**The dishes.** It's proved that the lift is loaded from the plans as they stand, in turns, until it
+holds six or there are no more. Dishes leave in that order, one at each stop until the lift is
+empty. Every dessert ends the round in the kitchen, in the lift or on exactly one floor. That the
+waiters take turns to load first is only tested.
+
+**Tips.** It's proved that desserts spoil and earn coins as the table above says, that each waiter
+who stays gains exactly what their own guests tipped, and that the winners are those with the most.
+Printing those numbers and names is only tested.
+
+**Your plan.** It's proved that `load`, `ring` and `clear` are accepted whenever your hand allows
+them, and then make just the change that you asked for. If one is refused, nothing changes. Until
+the lift runs, your cards and plan are left alone by a rival's moves, by their leaving and by the
+clock.
+
+**Secrets.** It's proved that once a round has been shown, and until its lift runs, what you're sent
+doesn't depend on a rival's cards or plan. That covers your own moves and their refusals, a rival's
+moves and leaving, and the reminder. You do learn that a rival is ready, but not whether they
+passed. These are only tested: what's sent as a round begins and as its lift leaves, and that the
+guests and your own cards don't settle which cards a rival has. The tests play a round twice, with
+different secrets, and compare every byte that one waiter is sent. Nothing checks how long a reply
+takes.
+
+**Stalling.** It's proved that a round only stays open while somebody who is still there isn't
+ready, and that it has a deadline if there are two or more waiters. Nothing moves that deadline, and
+the lift leaves when the hotel is told that it has passed. It never leaves sooner unless all who
+remain are ready. The deadline's length, the timer that tells the hotel, and noticing a dropped
+connection are only tested.
 
 It's checked on every deal that no two guests share a floor, and on every loading that each dish is
 still in the kitchen.
 
 The rest is only tested:
 
-- The loading turns, when desserts spoil, and adding up a round's tips, by examples and by random
-  rounds against a separate model.
-- That a plan stays secret, by comparing what a rival is sent under different plans.
-- The deal, the commands, the text of the trip log, deadlines, leaving, and players who act at once.
+- Every cell of the public table, and the ranking of the totals, over random games.
+- The deal, the commands, the text of the trip log, and players who act at once or stop reading.
   Whole conversations run on a simulated network, and test/run.stet plays 100 full games at once
   against the built server.
+- Random rounds are also compared with a separate model of the rules.
 
 ## The code
 
 In src/, the rules are lift, dessert, trip, hand, deal, outcome and game, none of which does any
 input or output. command reads a line, and view, trip_log and help write the text. hotel runs one
-group's games, state shares the hotels among connections, and talk handles each connection.
+group's games, state shares the hotels among connections, and talk handles each connection. secrecy
+is the part of hotel that proves it keeps secrets.

@@ -1,6 +1,8 @@
 // Proves that a hotel tells a waiter nothing of a rival's cards or plan until the lift runs. Two
 // hotels that differ only in those secrets still do after each thing that can happen in a round,
 // so the waiter's mail is the same in both. Nothing calls this code.
+//
+// A new move, or a new public method that sends mail, needs a function of its own here.
 part of hotel
 
 // Whether two hotels in mid-round differ only in the hands and mail of waiters other than `viewer`.
