@@ -45,7 +45,17 @@ pub fn planning_is_unseen(
   proof_only((is_accepted and move is :ready | :pass) or look_alike(before, hotel, viewer))
 }
 
-// Those two look the same, whatever the rival's hand.
+fn Hotel.get_ready(edit self, waiter: Name, by_passing: Bool) {
+  claim if succeeds and old @game is some(was) and @game is some(game) and game.round == was.round {
+    game.is_replanned(was.after_ready(waiter), waiter)
+      and others_heard_ready(old self, self, waiter)
+      and identical(self, Hotel { ..old self, game: @game, outboxes: @outboxes })
+  }
+
+  if by_passing { @play(waiter, :pass) } else { @play(waiter, :ready) }
+}
+
+// A rival's `ready` and `pass` look the same, whatever their hand.
 pub fn ready_tells_nothing(
   edit a: Hotel,
   edit b: Hotel,
@@ -58,13 +68,19 @@ pub fn ready_tells_nothing(
   claim result
 
   spec round = a.game?.round
-  a.play(rival, if passes_in_a { :pass } else { :ready }) catch _ { return proof_only(true) }
-  b.play(rival, if passes_in_b { :pass } else { :ready }) catch _ { return proof_only(true) }
+  spec was_a = a
+  spec was_b = b
+  a.get_ready(rival, passes_in_a) catch _ { return proof_only(true) }
+  b.get_ready(rival, passes_in_b) catch _ { return proof_only(true) }
   prove (a.game?.round == round) == (b.game?.round == round)
+  prove was_a.running_game()
+    .after_ready(rival)
+    .looks_like(was_b.running_game().after_ready(rival), viewer)
   prove if a.game?.round == round {
     a.game is some(game) and b.game is some(other) and game.looks_like(other, viewer)
   }
 
+  prove if a.game?.round == round { a.outboxes.get(viewer) == b.outboxes.get(viewer) }
   proof_only(stay_alike(a, b, viewer, round))
 }
 
