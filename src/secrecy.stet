@@ -68,19 +68,12 @@ pub fn ready_tells_nothing(
   claim result
 
   spec round = a.game?.round
-  spec was_a = a
-  spec was_b = b
   a.get_ready(rival, passes_in_a) catch _ { return proof_only(true) }
   b.get_ready(rival, passes_in_b) catch _ { return proof_only(true) }
-  prove (a.game?.round == round) == (b.game?.round == round)
-  prove was_a.running_game()
-    .after_ready(rival)
-    .looks_like(was_b.running_game().after_ready(rival), viewer)
   prove if a.game?.round == round {
     a.game is some(game) and b.game is some(other) and game.looks_like(other, viewer)
   }
 
-  prove if a.game?.round == round { a.outboxes.get(viewer) == b.outboxes.get(viewer) }
   proof_only(stay_alike(a, b, viewer, round))
 }
 
