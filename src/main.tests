@@ -467,8 +467,16 @@ fn pry() -> Text {
   send("ann", "{lines}look\nclear\nready\njoin bob") + send("friend", "join bob\nlook")
 }
 
+// The simulated network's delays vary by a few milliseconds from run to run, and ann is shown the
+// seconds left. So deals and events each start at their own point in a second, well away from each
+// other and from the server's tick, and the delays never add up.
+fn wait_for_millisecond(ms: Int) {
+  wait(Duration.from_ms((ms - Clock.monotonic_micros() / 1000).floor_mod(1000)))
+}
+
 // Returns what ann and her friend read as it happens.
 fn Event.happen(self, world: Int) -> Text {
+  wait_for_millisecond(700)
   match self {
     :ann_plans(secret) => return send("ann", secret.lines())
     :ann_says(word) => return send("ann", word.name)
@@ -497,9 +505,11 @@ fn heard_in_both_worlds(waiters: [Name], round: Int, first_seed: u32, events: [E
       settings: ["--listen", "127.0.0.1:8090"],
       () => {
         join_all(waiters.map(waiter => waiter[..]))
+        wait_for_millisecond(400)
         var screen = send("ann", "start")
         for _ in 1..round {
           for waiter in waiters {
+            wait_for_millisecond(400)
             reply = send(waiter, "pass")
             if waiter == "ann" { screen.add(reply) }
           }
