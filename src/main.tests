@@ -386,6 +386,18 @@ test "the longest planning time never outlasts the idle timeout" with scenarios 
   })
 }
 
+test "a waiter who waited long for a friend still gets their whole planning time" with scenarios {
+  with_server(() => {
+    join_all(["ann"])
+    wait(29m)
+    _ = send("bob", "join bob\nstart")
+    expect receive("ann").contains("or in 180 seconds.")
+    wait(2m)
+    expect receive("ann") == ""
+    expect send("ann", "pass").ends_with("ann is ready. Waiting for bob.\n")
+  })
+}
+
 // The rest of this file plays a round in two worlds, which differ only in what ann mustn't know.
 
 const staff: List<Name> = ["bob", "ann", "cy", "di"]
