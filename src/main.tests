@@ -398,6 +398,34 @@ test "a waiter who waited long for a friend still gets their whole planning time
   })
 }
 
+type LobbyMinutes = Int where 0 <= it < 30
+type Passes = [Bool; 4]  // for each round, whether the waiter passes or says nothing
+
+test "however quiet the waiters have been, all who are dealt in see the game to its end" (
+  planning_seconds: PlanningSeconds,
+  lobby_minutes: LobbyMinutes,
+  ann_passes: Passes,
+) with scenarios {
+  settings: List<Text> = ["--listen", "127.0.0.1:8090", "--planning-seconds", "{planning_seconds}"]
+  scenarios.run(main, settings: settings, () => {
+    join_all(["ann", "bob"])
+    wait(1m * lobby_minutes)
+    _ = send("bob", "start")
+    var screen = receive("ann")
+    for passes in ann_passes {
+      if passes { screen.add(send("ann", "pass")) }
+      wait(1s * planning_seconds + 1s)  // The server looks at the clock once a second.
+      screen.add(receive("ann"))
+    }
+
+    for heard in [screen, receive("bob")] {
+      (game, result) = heard.cut_text("== Game over ==")
+      expect game.count("== Trip log") == 4 and not game.contains("has left")
+      expect result is some(text) and text.contains("share the win!")
+    }
+  })
+}
+
 // The rest of this file plays a round in two worlds, which differ only in what ann mustn't know.
 
 const staff: List<Name> = ["bob", "ann", "cy", "di"]
