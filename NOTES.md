@@ -36,5 +36,6 @@ SPEC.md is a short brief, so these were decided here. The owner may want them ot
 - A tie for the most tips is a shared win.
 - The trip log stops once the lift is empty or has come to rest for good.
 - A line that isn't a command gets advice. The connection is closed after a line of over 256 bytes,
-  30 minutes of silence, a minute's pause within a line, a minute in which a reply can't be sent, or
-  64 KiB of news that can't be sent.
+  a minute's pause within a line, a minute in which a reply can't be sent, or 64 KiB of news that
+  can't be sent.
+- It's also closed after 30 minutes of silence, but never while the waiter's round has a deadline.

@@ -69,6 +69,8 @@ pub fn Hotel.new(name: Name, planning_time: Duration) -> Hotel {
 
 pub fn Hotel.is_empty(self) -> Bool { @outboxes.is_empty() }
 
+pub fn Hotel.has_deadline(self) -> Bool { @countdown is not none }
+
 pub fn Hotel.has_mail(self, waiter: Name) -> Bool { not @outboxes[waiter].text.is_empty() }
 
 pub fn Hotel.take_mail(edit self, waiter: Name) -> Outbox {

@@ -7,8 +7,7 @@ import server/listener
 import ./state { Shared }
 import ./talk
 
-// A waiter who is first to be ready in one round and last in the next is silent for two of these,
-// which has to fit in the idle timeout.
+// A waiter who stalls can keep the others waiting this long in each round.
 type PlanningSeconds = Int where 1 <= it <= 600
 
 data Options is cli.Cli {

@@ -426,6 +426,27 @@ test "however quiet the waiters have been, all who are dealt in see the game to 
   })
 }
 
+test "a game only puts off the idle timeout until it's over" with scenarios {
+  with_server(() => {
+    join_all(["ann", "bob"])
+    wait(29m)
+    _ = send("bob", "start")
+    wait(13m)
+    expect receive("ann").ends_with("to play again.\nGoodbye: you were silent for too long.\n")
+    expect receive("bob").ends_with("to play again.\nann has left.\n")
+  })
+}
+
+test "a minute's pause within a line ends the connection, even in a game" with scenarios {
+  with_server(() => {
+    join_all(["ann", "bob"])
+    _ = send("ann", "start")
+    _ = write_bytes("ann", "ring ", 1s)
+    wait(1m)
+    expect receive("ann") == "Goodbye: you were silent for too long.\n"
+  })
+}
+
 // The rest of this file plays a round in two worlds, which differ only in what ann mustn't know.
 
 const staff: List<Name> = ["bob", "ann", "cy", "di"]

@@ -54,6 +54,10 @@ pub fn Member.has_mail(self) -> Bool {
   shared_state.read(Shared, state => state.hotels.at(@hotel).has_mail(@waiter))
 }
 
+pub fn Member.has_deadline(self) -> Bool {
+  shared_state.read(Shared, state => state.hotels.at(@hotel).has_deadline())
+}
+
 pub fn Member.take_mail(self) -> Outbox {
   shared_state.change(Shared, (state, _) => state.hotels.at_to_edit(@hotel).take_mail(@waiter))
 }

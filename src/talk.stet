@@ -53,6 +53,9 @@ fn serve_member(edit connection: Connection, member: Member) {
     connection.send(outbox.text)
     if outbox.is_last { return }
 
+    // A waiter gets all the time that they were told they have, however long they were silent
+    // before. A deadline always comes and goes with mail, so this is never out of date.
+    connection.idle_timeout = if member.has_deadline() { forever } else { options.idle_timeout }
     connection.mark_idle()
     bytes = connection.read_line_or(max_line_size, member.mail_signal(), () => member.has_mail())
       else continue
