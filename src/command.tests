@@ -19,6 +19,11 @@ test "load lists desserts, with or without the accent" {
   expect parse(each("load", "load ice pie")) fails :bad_load
 }
 
+test "the accent may be a capital, or a character of its own" {
+  souffle = each("SOUFFLÉ", "souffle\u{301}", "SOUFFLE\u{301}")
+  expect parse("LOAD {souffle}") == :play(:plan(:load([:souffle])))
+}
+
 test "ring takes a guest's floor and a minute of the round" {
   expect parse("ring 9 at 1") == :play(:plan(:ring(Bell { floor: 9, minute: 1 })))
   rest = each("", "3", "3 2", "0 at 1", "10 at 1", "3 at 0", "3 at 21", "3 at 99999999999999999999")
