@@ -1,4 +1,5 @@
 // Reads the lines that players type.
+import unicode
 import ./dessert { Dessert }
 import ./game { PlanChange }
 import ./lift { Bell, Floor, Minute }
@@ -26,7 +27,7 @@ pub Mistake is Shown {
 fn parse_name(word: Str) -> Name { Name.of(word) else fail Mistake.bad_name }
 
 fn parse_dessert(word: Str) -> Dessert {
-  Dessert.from_name(word.replace("é", "e")) else fail Mistake.bad_load
+  Dessert.from_name(unicode.name_key(word).replace("é", "e")) else fail Mistake.bad_load
 }
 
 fn parse_bell(floor: Str, minute: Str) -> Bell? {
