@@ -4,7 +4,7 @@ part secrecy
 import random
 import ./command { Move }
 import ./deal { max_waiters }
-import ./game { Game, PlanChange, awaited }
+import ./game { Game, PlanChange, Player, awaited }
 import ./hand { Hand, PlanError }
 import ./help
 import ./name { Name }
@@ -122,6 +122,10 @@ pub fn Hotel.leave(edit self, waiter: Name) {
   claim before Hotel.run_lift(hotel) { keeps_hands(old self, hotel, none) }
   claim Hotel.run_lift called or keeps_hands(old self, self, none)
 
+  // Nobody else is counted as gone or as ready.
+  claim before Hotel.run_lift(hotel) { marks_only(old self, hotel, readied: none, gone: waiter) }
+  claim Hotel.run_lift called or marks_only(old self, self, readied: none, gone: waiter)
+
   @outboxes.retain((name, _) => name != waiter)
   prove @outboxes.keys() == (old @outboxes.keys()).filter(name => name != waiter)
   @tell_everyone("{waiter} has left.")
@@ -137,6 +141,16 @@ pub fn Hotel.play(edit self, waiter: Name, move: Move) {
   claim before Hotel.run_lift(_) { move is :ready | :pass and awaits_only(old self, waiter) }
   claim before Hotel.run_lift(hotel) { keeps_hands(old self, hotel, planner_of(move, waiter)) }
   claim Hotel.run_lift called or keeps_hands(old self, self, planner_of(move, waiter))
+
+  // Nobody is counted as gone, and only the waiter can be counted as ready, by asking to be.
+  claim before Hotel.run_lift(hotel) { marks_only(old self, hotel, readied: waiter, gone: none) }
+  claim Hotel.run_lift called
+    or marks_only(
+      old self,
+      self,
+      readied: if succeeds and move is :ready | :pass { waiter } else { none },
+      gone: none,
+    )
 
   // The waiter's own plan becomes what they asked for, if their hand allows it.
   claim if move is :plan(change) and old @game is some(was) and @game is some(game) {
@@ -320,8 +334,8 @@ pub fn Hotel.is_due(self, now: MonotonicTime) -> Bool {
 
 pub fn Hotel.tick(edit self, now: MonotonicTime) {
   claim (Hotel.run_lift called) == is_overdue(old self, now)
-  claim before Hotel.run_lift(hotel) { keeps_hands(old self, hotel, none) }
-  claim Hotel.run_lift called or keeps_hands(old self, self, none)
+  claim before Hotel.run_lift(hotel) { hotel.game == old @game }
+  claim Hotel.run_lift called or @game == old @game
 
   if not @is_due(now) { return }
   edit countdown = @countdown else panic("a hotel that's due has a countdown")
@@ -371,6 +385,20 @@ spec fn awaits_only(hotel: Hotel, waiter: Name) -> Bool {
 spec fn keeps_hands(before: Hotel, after: Hotel, planner: Name?) -> Bool {
   was = before.game else return true
   after.game is some(game) and game.keeps_hands(was, planner)
+}
+
+// Whether the players, if any, and their tips are as they were `before`, except that `readied` is
+// now ready and `gone` has left.
+spec fn marks_only(before: Hotel, after: Hotel, readied: Name?, gone: Name?) -> Bool {
+  was = before.game else return true
+  after.game is some(game)
+    and game.players == was.players.map(player => {
+      Player {
+        ..player,
+        is_ready: player.is_ready or player.name == readied,
+        has_left: player.has_left or player.name == gone,
+      }
+    })
 }
 
 // The one waiter, if any, whose hand a move may change.
