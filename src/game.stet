@@ -126,22 +126,11 @@ pub fn Game.is_over(self) -> Bool { has_ended(@round, @round_count, @players) }
 pub fn Game.finish_round(edit self, edit rng: Rng) -> Outcome {
   require not @is_over()
 
-  // Each player who stays gains exactly this round's tips.
+  // Each player who stays gains exactly this round's tips, and the end of the game is nearer.
   claim result == outcome.settle(old @deal)
-  claim every player in @players {
-    any before in old @players {
-      before.name == player.name and player.tips == before.tips + result.tips(player.name)
-    }
-  }
-
-  claim every before in old @players {
-    before.has_left != any player in @players { player.name == before.name }
-  }
-
+  claim @follows(old self)
   claim every player in @players { player.is_awaited() }
-
-  // Every trip brings the end of the game nearer.
-  claim @round == old @round + 1 and @round_count == old @round_count
+  claim @is_over() == (old self).is_ending()
 
   settled = outcome.settle(@deal)
   staying = (@players[1..] + @players[..1]).filter(player => not player.has_left)
@@ -188,6 +177,27 @@ pub spec fn Game.is_replanned(self, before: Game, planner: Name) -> Bool {
     and @round_count == before.round_count
     and @deal.guests == before.deal.guests
     and every at, hand in before.deal.hands { @deal.hands[at].waiter == hand.waiter }
+}
+
+// Whether this is the round after `before`, with just the players who stayed, and each has gained
+// exactly that round's tips.
+pub spec fn Game.follows(self, before: Game) -> Bool {
+  settled = outcome.settle(before.deal)
+  @round == before.round + 1
+    and @round_count == before.round_count
+    and (every player in @players {
+      any was in before.players {
+        was.name == player.name and player.tips == was.tips + settled.tips(player.name)
+      }
+    })
+    and every was in before.players {
+      was.has_left != any player in @players { player.name == was.name }
+    }
+}
+
+// Whether no round comes after this one.
+pub spec fn Game.is_ending(self) -> Bool {
+  @round >= @round_count or every player in @players { player.has_left }
 }
 
 // Whether two games differ only in the hands of waiters other than `viewer`.

@@ -59,6 +59,9 @@ pub type Hotel {
     old @game is none or Hotel.run_lift called or @countdown?.ends == (old @countdown)?.ends
   }
 
+  // A new round begins with nobody ready and nobody gone.
+  claim every pub method { @game?.round == (old @game)?.round or awaits_all(self) }
+
   claim every method { @planning_time == old @planning_time }
 
 pub fn Hotel.new(name: Name, planning_time: Duration) -> Hotel {
@@ -303,8 +306,13 @@ fn Hotel.run_lift(edit self) {
   claim before Game.finish_round(settled, _) { settled == old @game }
   claim Game.finish_round.calls.size == 1
   claim @outboxes.keys() == old @outboxes.keys()
-  claim @game?.round != (old @game)?.round
+  claim @game?.round != (old @game)?.round and awaits_all(self)
   claim if has_its_players(old self) { cannot_stall(self) }
+
+  // The game goes on, with the tips paid, unless that was its last round.
+  claim if old @game is some(was) {
+    if @game is some(game) { game.follows(was) and not game.is_over() } else { was.is_ending() }
+  }
 
   var game = @game.take() else panic("the lift only runs in a game")
   @countdown = none
@@ -372,6 +380,11 @@ spec fn cannot_stall(hotel: Hotel) -> Bool {
 spec fn has_its_players(hotel: Hotel) -> Bool {
   game = hotel.game else return true
   every player in game.players { player.has_left or hotel.outboxes.has(player.name) }
+}
+
+spec fn awaits_all(hotel: Hotel) -> Bool {
+  game = hotel.game else return true
+  every player in game.players { player.is_awaited() }
 }
 
 // Whether the lift is waiting for nobody, or for this waiter alone.
