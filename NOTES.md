@@ -9,7 +9,18 @@ SPEC.md is a short brief, so these were decided here. The owner may want them ot
 - **Does the lift go back for more?** No. It's loaded once a round, and what doesn't fit stays in
   the kitchen.
 - **Can a waiter who loses their connection come back to the game?** No. There are no passwords, so
-  anyone could claim the seat and read its cards.
+  anyone could claim the seat and read its cards. So a leader whose connection drops in the last
+  round loses, even if they were ready. A code given out on joining would let them back in.
+- **Should a `pass` that arrives just after the deadline count for the next round?** It does. The
+  waiter is then ready with no plan and can't take that back, so they sit the round out unless they
+  plan before the others are ready. A pasted `load` and `ready` carry over in the same way. The
+  server could ignore moves for a moment after a deadline, or have a command to stop being ready.
+- **May one person keep a hotel for ever?** Yes. A game for one has no deadline, so a line every
+  half hour keeps everybody else out, even of `grand`. And a stranger who joins can `start` before a
+  friend arrives. Games for one could have a deadline, and `start` could be for the first to join.
+- **Should clients that send each key as it's typed be supported?** They aren't. A player who types
+  `ring ` in one and thinks for a minute is disconnected, and loses the game. A pause within a line
+  could be allowed as long as any other silence.
 
 ## Rules that must always hold
 
@@ -19,11 +30,12 @@ SPEC.md is a short brief, so these were decided here. The owner may want them ot
 4. I'm tipped for whatever reaches my guests in good condition, and for nothing else.
 5. Nobody learns my cards or my plan before the lift runs, and nobody else can change them.
 6. A waiter who stalls or walks out can't hold up the game for the rest of us.
+7. Being quiet between commands never costs me planning time that I was told I have.
 
 ## Other rules that a player would notice
 
 - A name has 1 to 16 letters (a to z), digits, `-` or `_`, and is unique within its hotel. Case is
-  ignored in names and commands. The default hotel is `grand`.
+  ignored in names and commands, and `souffle` may have its accent. The default hotel is `grand`.
 - Anybody may join any hotel that has room and isn't in mid-game, and anybody in it may start.
 - `ready` is refused while the plan is empty, so that one which arrives late doesn't throw away the
   next round. `pass` sits a round out, and looks the same as `ready` to the others.

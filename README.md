@@ -84,7 +84,8 @@ waiters take turns to load first is only tested.
 
 **Tips.** It's proved that desserts spoil and earn coins as the table above says, that each waiter
 who stays gains exactly what their own guests tipped, and that the winners are those with the most.
-Printing those numbers and names is only tested.
+It's also proved that each trip but the last leads to another round, with those totals, for
+everybody who stays. The number of rounds, and printing the tips and the winners, are only tested.
 
 **Your plan.** It's proved that `load`, `ring` and `clear` are accepted whenever your hand allows
 them, and then make just the change that you asked for. If one is refused, nothing changes. Until
@@ -102,8 +103,8 @@ takes.
 **Stalling.** It's proved that a round only stays open while somebody who is still there isn't
 ready, and that it has a deadline if there are two or more waiters. Nothing moves that deadline, and
 the lift leaves when the hotel is told that it has passed. It never leaves sooner unless all who
-remain are ready. The deadline's length, the timer that tells the hotel, and noticing a dropped
-connection are only tested.
+remain are ready, and only your own `ready` or `pass` makes you ready. The deadline's length, the
+timer that tells the hotel, noticing a dropped connection and keeping a quiet one are only tested.
 
 It's checked on every deal that no two guests share a floor, and on every loading that each dish is
 still in the kitchen.
