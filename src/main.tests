@@ -13,6 +13,11 @@ fn with_server(scenario: fn()) {
   scenarios.run(main, settings: ["--listen", "127.0.0.1:8090"], scenario)
 }
 
+fn with_planning_time(seconds: PlanningSeconds, scenario: fn()) {
+  settings: List<Text> = ["--listen", "127.0.0.1:8090", "--planning-seconds", "{seconds}"]
+  scenarios.run(main, settings: settings, scenario)
+}
+
 // Sends a line on the named connection, which stays open, and returns what arrives within a second.
 fn send(player: Str, line: Str) -> Text { write_bytes(player, "{line}\n", 1s).bytes().utf8_lossy() }
 
@@ -444,6 +449,35 @@ test "a minute's pause within a line ends the connection, even in a game" with s
     _ = write_bytes("ann", "ring ", 1s)
     wait(1m)
     expect receive("ann") == "Goodbye: you were silent for too long.\n"
+  })
+}
+
+const too_soon = "Sorry: a new round has just begun. Look at it first.\n"
+
+// Reads until the player is told that time is up.
+fn sit_out_round(player: Str) {
+  reply =
+    scenarios.write_bytes_until(player, "", 11m, so_far => so_far.bytes().contains("Time is up."))
+  expect reply.bytes().contains("Time is up.")
+}
+
+test "a pass or a ready that just misses the deadline doesn't count for the next round"
+    with scenarios {
+  with_planning_time(20, () => {
+    join_all(["ann", "bob"])
+    _ = send("ann", "start")
+    for player in ["ann", "bob"] { sit_out_round(player) }
+    wait(1s)
+    expect send("ann", "load ice").starts_with("Your load: ice")
+    expect send("ann", "pass") == too_soon and send("ann", "ready") == too_soon
+    expect send("ann", "look").contains("Your load: ice")
+    expect receive("bob") == ""
+
+    wait(4500ms)
+    expect send("ann", "ready") == "ann is ready. Waiting for bob.\n"
+    screen = send("bob", "pass\npass")
+    expect screen.contains("== Trip log for round 2 ==\nLoaded, front first: ann's ice.")
+    expect screen.ends_with("bob is ready. Waiting for ann.\n")
   })
 }
 
