@@ -481,6 +481,40 @@ test "a pass or a ready that just misses the deadline doesn't count for the next
   })
 }
 
+type Lateness = Int where 0 <= it <= 4800  // in milliseconds, with room for the network's delays
+type LateLines = List<Secret> where it.size <= 3
+
+test "whatever is sent too late for one round, nobody is ready in the next until it's 5 seconds old" (
+  planning_seconds: PlanningSeconds,
+  lateness: Lateness,
+  plan: LateLines,
+  others_quit: Bool,
+) with scenarios {
+  players = ["ann", "bob", "cy", "di"][..2 + Sim.below(3)]
+  round = 1 + Sim.below(2)
+  with_planning_time(planning_seconds, () => {
+    join_all(players)
+    _ = send("ann", "start")
+    for _ in 1..round { sit_out_round("ann") }
+    staying = if others_quit { players[..1] } else { players }
+    for player in players[staying.size..] { _ = send(player, "quit") }
+    sit_out_round("ann")
+
+    delay = min(1ms * lateness, 1s * planning_seconds)  // A very quick game mustn't be over yet.
+    wait(delay)
+    lines = "{plan.map(step => step.lines()).join("\n")}\nready\npass\nlook"
+    for reply in tasks.map(staying, player => send(player, lines)) {
+      expect reply.count(too_soon) == 2
+      expect not reply.contains(" is ready.") and not reply.contains("  ready")
+    }
+
+    if others_quit or planning_seconds > 6 {
+      wait(5s - delay)
+      expect send("ann", "pass").contains("ann is ready.")
+    }
+  })
+}
+
 // The rest of this file plays a round in two worlds, which differ only in what ann mustn't know.
 
 const staff: List<Name> = ["bob", "ann", "cy", "di"]
