@@ -11,10 +11,6 @@ SPEC.md is a short brief, so these were decided here. The owner may want them ot
 - **Can a waiter who loses their connection come back to the game?** No. There are no passwords, so
   anyone could claim the seat and read its cards. So a leader whose connection drops in the last
   round loses, even if they were ready. A code given out on joining would let them back in.
-- **Should a `pass` that arrives just after the deadline count for the next round?** It does. The
-  waiter is then ready with no plan and can't take that back, so they sit the round out unless they
-  plan before the others are ready. A pasted `load` and `ready` carry over in the same way. The
-  server could ignore moves for a moment after a deadline, or have a command to stop being ready.
 - **May one person keep a hotel for ever?** Yes. A game for one has no deadline, so a line every
   half hour keeps everybody else out, even of `grand`. And a stranger who joins can `start` before a
   friend arrives. Games for one could have a deadline, and `start` could be for the first to join.
@@ -31,6 +27,7 @@ SPEC.md is a short brief, so these were decided here. The owner may want them ot
 5. Nobody learns my cards or my plan before the lift runs, and nobody else can change them.
 6. A waiter who stalls or walks out can't hold up the game for the rest of us.
 7. Being quiet between commands never costs me planning time that I was told I have.
+8. A `ready` or a `pass` that just misses a deadline never counts for the next round.
 
 ## Other rules that a player would notice
 

@@ -9,8 +9,10 @@ habits, and the frontmost dish gets off at every stop, whoever ordered it. The m
     stet build
     tmp/main --listen 127.0.0.1:7000
 
-A round ends when all are ready, or after `--planning-seconds` (180 by default, 600 at most).
-Nothing is saved, and nothing is encrypted.
+A round ends when all are ready, or after `--planning-seconds` (180 by default, 600 at most). If its
+time runs out, nobody can type `ready` or `pass` in the first 5 seconds of the next round, so that a
+late one doesn't count there. That round's deadline doesn't move, so with 5 seconds or less to plan,
+expect it to run out too. Nothing is saved, and nothing is encrypted.
 
 Each player connects with a line-by-line client, such as `nc 127.0.0.1 7000`, and types:
 

@@ -14,6 +14,9 @@ import ./view
 const max_outbox_size = 64 << 10  // A player who falls further behind than this is disconnected.
 const reminder_time = 30s         // This long before the lift leaves, the unready are reminded.
 
+// After a round runs out, a `ready` or a `pass` that comes this soon was probably meant for it.
+const looking_time = 5s
+
 // What a player has yet to be sent. If `is_last` is set, their connection ends after that.
 pub data Outbox { text: Text = "", is_last: Bool = false }
 
@@ -31,6 +34,7 @@ pub table Refusal | advice: Str {
   already_started | "the game has already started."
   not_started     | "no game is running. Type start when everybody is here."
   empty_plan      | "your plan for this round is empty. Use load and ring, or type pass."
+  too_soon        | "a new round has just begun. Look at it first."
 }
 
 pub Refusal is Shown {
@@ -44,7 +48,8 @@ pub type Hotel {
   planning_time: Duration,
   outboxes: Map<Name, Outbox> = Map(),  // one for each waiter who is here, in order of arrival
   game: Game? = none,
-  countdown: Countdown? = none,  // for the round that's being planned
+  countdown: Countdown? = none,       // for the round that's being planned
+  ready_from: MonotonicTime? = none,  // only for a round that began because the last one ran out
 }
   // Only these three change the game, and each says what it does to the hands.
   claim every pub method except [play, leave, tick] { @game == old @game }
@@ -61,6 +66,16 @@ pub type Hotel {
 
   // A new round begins with nobody ready and nobody gone.
   claim every pub method { @game?.round == (old @game)?.round or awaits_all(self) }
+
+  // Only the clock makes anybody wait to be ready, and that wait ends with its round.
+  claim every pub method except [tick] {
+    @ready_from
+      == if old @game is none or @game?.round == (old @game)?.round {
+        old @ready_from
+      } else {
+        none
+      }
+  }
 
   claim every method { @planning_time == old @planning_time }
 
@@ -139,7 +154,7 @@ pub fn Hotel.leave(edit self, waiter: Name) {
   if unready.is_empty() { @run_lift() }
 }
 
-pub fn Hotel.play(edit self, waiter: Name, move: Move) {
+pub fn Hotel.play(edit self, waiter: Name, move: Move, now: MonotonicTime) {
   // A move can't send the lift before the others are ready, or change their hands.
   claim before Hotel.run_lift(_) { move is :ready | :pass and awaits_only(old self, waiter) }
   claim before Hotel.run_lift(hotel) { keeps_hands(old self, hotel, planner_of(move, waiter)) }
@@ -166,19 +181,28 @@ pub fn Hotel.play(edit self, waiter: Name, move: Move) {
       }
   }
 
-  // A waiter can always be ready, by passing if they have no plan, and the last one sends the lift.
+  // Unless it's too soon, a waiter can always be ready, by passing if they have no plan, and the
+  // last one sends the lift.
   claim if move is :ready | :pass and old @game is some(was) {
-    succeeds == (move is :pass or was.hand_of(waiter).has_plan())
+    succeeds
+        == (not (old self).is_too_soon(now) and (move is :pass or was.hand_of(waiter).has_plan()))
       and (@game?.round != was.round) == (succeeds and awaits_only(old self, waiter))
   }
+
+  claim if fails { identical(self, old self) }
 
   match move {
     :start => @start(waiter)
     :look => @look(waiter)
     :plan(change) => @change_plan(waiter, change)
+    :ready | :pass if @is_too_soon(now) => fail Refusal.too_soon
     :ready => @ready(waiter)
     :pass => @pass(waiter)
   }
+}
+
+fn Hotel.is_too_soon(self, now: MonotonicTime) -> Bool {
+  @ready_from is some(moment) and now < moment
 }
 
 // Each deal has a seed of its own, so that earlier deals give away nothing about it.
@@ -316,6 +340,7 @@ fn Hotel.run_lift(edit self) {
 
   var game = @game.take() else panic("the lift only runs in a game")
   @countdown = none
+  @ready_from = none
   var rng = fresh_rng()
   round = game.round
   outcome = game.finish_round(edit rng)
@@ -343,13 +368,22 @@ pub fn Hotel.is_due(self, now: MonotonicTime) -> Bool {
 pub fn Hotel.tick(edit self, now: MonotonicTime) {
   claim (Hotel.run_lift called) == is_overdue(old self, now)
   claim before Hotel.run_lift(hotel) { hotel.game == old @game }
-  claim Hotel.run_lift called or @game == old @game
+  claim Hotel.run_lift called or (@game == old @game and @ready_from == old @ready_from)
+
+  // Nobody can be ready in just the first 5 seconds of the next round, if there is one.
+  claim if is_overdue(old self, now) {
+    every later: MonotonicTime {
+      @is_too_soon(later) == (@game is not none and later < now + 5s)
+    }
+  }
 
   if not @is_due(now) { return }
   edit countdown = @countdown else panic("a hotel that's due has a countdown")
   if now >= countdown.ends {
     @tell_everyone("Time is up. The lift leaves with the plans as they stand.")
-    return @run_lift()
+    @run_lift()
+    if @game is not none { @ready_from = now + looking_time }
+    return
   }
 
   countdown.needs_reminder = false

@@ -1,11 +1,21 @@
+import tasks
 import ./dessert { Dessert }
 import ./helpers { plan_at_random }
 import ./lift { Bell, Floor }
 
+fn Hotel.play_now(edit self, waiter: Name, move: Move) { @play(waiter, move, Clock.monotonic()) }
+
+// Lets the deadline pass, and then the seconds in which nobody can be ready.
+fn Hotel.run_out_of_time(edit self) {
+  _ = tasks.sleep(3m)
+  @tick(Clock.monotonic())
+  _ = tasks.sleep(5s)
+}
+
 fn started(waiters: [Name]) -> Hotel {
   var hotel = Hotel("grand", 3m)
   for waiter in waiters { hotel.join(waiter) }
-  hotel.play(waiters[0], :start)
+  hotel.play_now(waiters[0], :start)
   for waiter in waiters { _ = hotel.take_mail(waiter) }
   hotel
 }
@@ -25,21 +35,21 @@ test "what bob sees doesn't depend on ann's plan" (secrets: List<Secret>) {
       :look => :look
     }
 
-    busy.play("ann", move) catch e { expect "{e}" == "you have only one of each dessert." }
+    busy.play_now("ann", move) catch e { expect "{e}" == "you have only one of each dessert." }
   }
 
-  busy.play("ann", :plan(:load([:cake])))
-  busy.play("ann", :ready)
-  quiet.play("ann", :pass)
+  busy.play_now("ann", :plan(:load([:cake])))
+  busy.play_now("ann", :ready)
+  quiet.play_now("ann", :pass)
 
-  busy.play("bob", :look)
-  quiet.play("bob", :look)
+  busy.play_now("bob", :look)
+  quiet.play_now("bob", :look)
   expect busy.take_mail("bob") == quiet.take_mail("bob")
 }
 
 test "a waiter who never reads their mail is cut off" {
   var hotel = started(["ann"])
-  for _ in 0..1000 { hotel.play("ann", :look) }
+  for _ in 0..1000 { hotel.play_now("ann", :look) }
   outbox = hotel.take_mail("ann")
   expect outbox.is_last and outbox.text.ends_with("\nGoodbye: you fell too far behind.\n")
   expect outbox.text.size <= max_outbox_size + 40
@@ -56,7 +66,7 @@ test "whatever has happened in a hotel, one waiter and the clock can finish the 
   for visit in visits {
     match visit {
       :plays(waiter, move) => if hotel.outboxes.has(waiter.name) {
-        hotel.play(waiter.name, move) catch _ {}  // Many moves are rightly refused.
+        hotel.play_now(waiter.name, move) catch _ {}  // Many moves are rightly refused.
       }
       :plans(waiter, seed) => if hotel.outboxes.has(waiter.name) and edit hotel.game is some(game) {
         var rng = random.new(seed)
@@ -67,15 +77,15 @@ test "whatever has happened in a hotel, one waiter and the clock can finish the 
       } else {
         hotel.join(waiter.name) catch :hotel_busy { expect hotel.game is not none }
       }
-      :time_is_up => hotel.tick(Clock.monotonic() + 3m)
+      :time_is_up => hotel.run_out_of_time()
     }
   }
 
   for _ in 0..4 {
     if hotel.game is none { break }
     match hotel.outboxes.keys() {
-      [alone] => hotel.play(alone, :pass)
-      else => hotel.tick(Clock.monotonic() + 3m)
+      [alone] => hotel.play_now(alone, :pass)
+      else => hotel.run_out_of_time()
     }
   }
 

@@ -515,6 +515,24 @@ test "whatever is sent too late for one round, nobody is ready in the next until
   })
 }
 
+test "the wait to be ready puts off no deadline, and doesn't reach into the next game"
+    with scenarios {
+  with_planning_time(3, () => {
+    join_all(["ann", "bob"])
+    _ = send("ann", "start")
+    sit_out_round("ann")
+    for _ in 2..=4 {
+      began = Clock.monotonic()
+      expect send("ann", "pass") == too_soon
+      sit_out_round("ann")
+      expect Clock.monotonic() - began < 4500ms  // The server looks at the clock once a second.
+    }
+
+    expect send("ann", "pass").starts_with("Sorry: no game is running.")
+    expect send("ann", "start\npass").ends_with("ann is ready. Waiting for bob.\n")
+  })
+}
+
 // The rest of this file plays a round in two worlds, which differ only in what ann mustn't know.
 
 const staff: List<Name> = ["bob", "ann", "cy", "di"]

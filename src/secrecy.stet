@@ -13,6 +13,7 @@ spec fn look_alike(a: Hotel, b: Hotel, viewer: Name) -> Bool {
     and a.name == b.name
     and a.planning_time == b.planning_time
     and a.countdown == b.countdown
+    and a.ready_from == b.ready_from
     and a.outboxes.keys() == b.outboxes.keys()
     and a.outboxes.get(viewer) == b.outboxes.get(viewer)
 }
@@ -23,8 +24,8 @@ spec fn stay_alike(a: Hotel, b: Hotel, viewer: Name, round: Int?) -> Bool {
 }
 
 // Returns the words of the refusal, if the move is refused.
-inline fn Hotel.try_move(edit self, waiter: Name, move: Move) -> Text? {
-  @play(waiter, move) catch refusal { return "{refusal}" }
+inline fn Hotel.try_move(edit self, waiter: Name, move: Move, now: MonotonicTime) -> Text? {
+  @play(waiter, move, now) catch refusal { return "{refusal}" }
   none
 }
 
@@ -36,23 +37,24 @@ pub fn planning_is_unseen(
   viewer: Name,
   rival: Name,
   move: Move,
+  now: MonotonicTime,
 ) -> ProofOnly<Bool> fails nothing {
   proved require hotel.game is some(game) and not game.is_over() and viewer != rival
   claim result
 
   before = copy hotel
-  is_accepted = hotel.try_move(rival, move) is none
+  is_accepted = hotel.try_move(rival, move, now) is none
   proof_only((is_accepted and move is :ready | :pass) or look_alike(before, hotel, viewer))
 }
 
-fn Hotel.get_ready(edit self, waiter: Name, by_passing: Bool) {
+fn Hotel.get_ready(edit self, waiter: Name, by_passing: Bool, now: MonotonicTime) {
   claim if succeeds and old @game is some(was) and @game is some(game) and game.round == was.round {
     game.is_replanned(was.after_ready(waiter), waiter)
       and others_heard_ready(old self, self, waiter)
       and identical(self, Hotel { ..old self, game: @game, outboxes: @outboxes })
   }
 
-  if by_passing { @play(waiter, :pass) } else { @play(waiter, :ready) }
+  if by_passing { @play(waiter, :pass, now) } else { @play(waiter, :ready, now) }
 }
 
 // A rival's `ready` and `pass` look the same, whatever their hand.
@@ -63,13 +65,14 @@ pub fn ready_tells_nothing(
   rival: Name,
   passes_in_a: Bool,
   passes_in_b: Bool,
+  now: MonotonicTime,
 ) -> ProofOnly<Bool> fails nothing {
   proved require look_alike(a, b, viewer) and viewer != rival
   claim result
 
   spec round = a.game?.round
-  a.get_ready(rival, passes_in_a) catch _ { return proof_only(true) }
-  b.get_ready(rival, passes_in_b) catch _ { return proof_only(true) }
+  a.get_ready(rival, passes_in_a, now) catch _ { return proof_only(true) }
+  b.get_ready(rival, passes_in_b, now) catch _ { return proof_only(true) }
   prove if a.game?.round == round {
     a.game is some(game) and b.game is some(other) and game.looks_like(other, viewer)
   }
@@ -78,7 +81,7 @@ pub fn ready_tells_nothing(
 }
 
 // Says all that a change of plan does, so that the next proof needn't look inside `play`.
-fn Hotel.try_plan(edit self, waiter: Name, change: PlanChange) -> PlanError? {
+fn Hotel.try_plan(edit self, waiter: Name, change: PlanChange, now: MonotonicTime) -> PlanError? {
   proved require @game is not none
 
   claim succeeds and result == change.refusal((old self).running_game().hand_of(waiter))
@@ -93,7 +96,7 @@ fn Hotel.try_plan(edit self, waiter: Name, change: PlanChange) -> PlanError? {
     }
   }
 
-  @play(waiter, :plan(change)) catch PlanError(why) { return why }
+  @play(waiter, :plan(change), now) catch PlanError(why) { return why }
   none
 }
 
@@ -107,6 +110,7 @@ pub fn own_plan_tells_nothing(
   edit b: Hotel,
   viewer: Name,
   change: PlanChange,
+  now: MonotonicTime,
 ) -> ProofOnly<Bool> {
   proved require look_alike(a, b, viewer)
   claim succeeds and result
@@ -114,8 +118,8 @@ pub fn own_plan_tells_nothing(
   (was_a, was_b) = (a.running_game(), b.running_game())
   (held_a, held_b) = (was_a.hand_of(viewer), was_b.hand_of(viewer))
   prove held_a == held_b
-  in_a = a.try_plan(viewer, change)
-  in_b = b.try_plan(viewer, change)
+  in_a = a.try_plan(viewer, change, now)
+  in_b = b.try_plan(viewer, change, now)
   prove in_a == in_b
   (game_a, game_b) = (a.running_game(), b.running_game())
   (hand_a, hand_b) = (game_a.hand_of(viewer), game_b.hand_of(viewer))
@@ -123,31 +127,40 @@ pub fn own_plan_tells_nothing(
   proof_only(in_a == in_b and look_alike(a, b, viewer))
 }
 
-pub fn own_ready_tells_nothing(edit a: Hotel, edit b: Hotel, viewer: Name) -> ProofOnly<Bool>
-    fails nothing {
+pub fn own_ready_tells_nothing(
+  edit a: Hotel,
+  edit b: Hotel,
+  viewer: Name,
+  now: MonotonicTime,
+) -> ProofOnly<Bool> fails nothing {
   proved require look_alike(a, b, viewer)
   claim result
 
   spec round = a.game?.round
   (hand_a, hand_b) = (a.running_game().hand_of(viewer), b.running_game().hand_of(viewer))
   prove hand_a == hand_b
-  in_a = a.try_move(viewer, :ready)
-  in_b = b.try_move(viewer, :ready)
+  in_a = a.try_move(viewer, :ready, now)
+  in_b = b.try_move(viewer, :ready, now)
   prove in_a == in_b
   prove (a.game?.round == round) == (b.game?.round == round)
   prove if a.game?.round == round { a.outboxes.get(viewer) == b.outboxes.get(viewer) }
   proof_only(in_a == in_b and stay_alike(a, b, viewer, round))
 }
 
-pub fn own_pass_tells_nothing(edit a: Hotel, edit b: Hotel, viewer: Name) -> ProofOnly<Bool> {
+pub fn own_pass_tells_nothing(
+  edit a: Hotel,
+  edit b: Hotel,
+  viewer: Name,
+  now: MonotonicTime,
+) -> ProofOnly<Bool> {
   proved require look_alike(a, b, viewer)
   claim succeeds and result
 
   spec round = a.game?.round
   (hand_a, hand_b) = (a.running_game().hand_of(viewer), b.running_game().hand_of(viewer))
   prove hand_a == hand_b
-  a.play(viewer, :pass)
-  b.play(viewer, :pass)
+  a.play(viewer, :pass, now)
+  b.play(viewer, :pass, now)
   prove (a.game?.round == round) == (b.game?.round == round)
   prove if a.game?.round == round {
     a.game is some(game) and b.game is some(other) and game.looks_like(other, viewer)
@@ -172,18 +185,22 @@ pub fn looking_tells_nothing(
   claim succeeds
   claim if every Clock.monotonic returned time { time == now } { succeeds and result }
 
-  a.play(viewer, :look)
-  b.play(viewer, :look)
+  a.play(viewer, :look, now)
+  b.play(viewer, :look, now)
   proof_only(look_alike(a, b, viewer))
 }
 
 // Asking to start or to join in mid-round changes nothing, and each has just one refusal.
-pub fn latecomers_learn_nothing(edit hotel: Hotel, waiter: Name) -> ProofOnly<Bool> {
+pub fn latecomers_learn_nothing(
+  edit hotel: Hotel,
+  waiter: Name,
+  now: MonotonicTime,
+) -> ProofOnly<Bool> {
   proved require hotel.game is not none
   claim succeeds and result
 
   before = copy hotel
-  hotel.play(waiter, :start) catch Refusal.already_started {}
+  hotel.play(waiter, :start, now) catch Refusal.already_started {}
   hotel.join(waiter) catch :hotel_busy {}
   proof_only(identical(hotel, before))
 }

@@ -42,7 +42,7 @@ fn leave(hotel: Name, waiter: Name) {
 
 pub fn Member.play(self, move: Move) {
   shared_state.change(Shared, (state, tx) => {
-    state.hotels.at_to_edit(@hotel).play(@waiter, move)
+    state.hotels.at_to_edit(@hotel).play(@waiter, move, Clock.monotonic())
     tx.wake_all(hotel_changed.derive_from_text(@hotel))
   })
 }
@@ -77,17 +77,15 @@ pub fn keep_time() {
     )
     for hotel in due {
       // A bug in one hotel's round mustn't stop the server.
-      tasks.isolated(() => tick(hotel, now)) catch why {
-        Log.line("a round couldn't be ended: {why}")
-      }
+      tasks.isolated(() => tick(hotel)) catch why { Log.line("a round couldn't be ended: {why}") }
     }
   }
 }
 
-fn tick(name: Name, now: MonotonicTime) {
+fn tick(name: Name) {
   shared_state.change(Shared, (state, tx) => {
     edit hotel = state.hotels.get_to_edit(name) else return  // Its last waiter has just left.
-    hotel.tick(now)
+    hotel.tick(Clock.monotonic())
     tx.wake_all(hotel_changed.derive_from_text(name))
   })
 }
