@@ -442,13 +442,15 @@ test "a game only puts off the idle timeout until it's over" with scenarios {
   })
 }
 
-test "a minute's pause within a line ends the connection, even in a game" with scenarios {
+test "a waiter who thinks in mid-line hears the news, and can finish the line" with scenarios {
   with_server(() => {
     join_all(["ann", "bob"])
     _ = send("ann", "start")
-    _ = write_bytes("ann", "ring ", 1s)
-    wait(1m)
-    expect receive("ann") == "Goodbye: you were silent for too long.\n"
+    _ = write_bytes("ann", "load i", 1s)
+    _ = send("bob", "pass")
+    expect receive("ann") == "bob is ready. Waiting for ann.\n"
+    wait(100s)
+    expect send("ann", "ce").starts_with("Your load: ice")
   })
 }
 
