@@ -405,20 +405,27 @@ test "a waiter who waited long for a friend still gets their whole planning time
 
 type LobbyMinutes = Int where 0 <= it < 30
 type Passes = [Bool; 4]  // for each round, whether the waiter passes or says nothing
+type TypedSoFar = Int where 0 <= it <= 4  // how many letters of `pass` come before each silence
 
 test "however quiet the waiters have been, all who are dealt in see the game to its end" (
   planning_seconds: PlanningSeconds,
   lobby_minutes: LobbyMinutes,
   ann_passes: Passes,
+  typed: TypedSoFar,
 ) with scenarios {
-  settings: List<Text> = ["--listen", "127.0.0.1:8090", "--planning-seconds", "{planning_seconds}"]
-  scenarios.run(main, settings: settings, () => {
+  with_planning_time(planning_seconds, () => {
     join_all(["ann", "bob"])
+    _ = write_bytes("ann", "pass"[..typed], 0s)
     wait(1m * lobby_minutes)
     _ = send("bob", "start")
     var screen = receive("ann")
     for passes in ann_passes {
-      if passes { screen.add(send("ann", "pass")) }
+      if passes {
+        screen.add(
+          write_bytes("ann", "{"pass"[typed..]}\n{"pass"[..typed]}", 1s).bytes().utf8_lossy()
+        )
+      }
+
       wait(1s * planning_seconds + 1s)  // The server looks at the clock once a second.
       screen.add(receive("ann"))
     }
@@ -432,8 +439,10 @@ test "however quiet the waiters have been, all who are dealt in see the game to 
 }
 
 test "a game only puts off the idle timeout until it's over" with scenarios {
+  typed = each("", "ring ")
   with_server(() => {
     join_all(["ann", "bob"])
+    _ = write_bytes("ann", typed, 0s)
     wait(29m)
     _ = send("bob", "start")
     wait(13m)
@@ -451,6 +460,53 @@ test "a waiter who thinks in mid-line hears the news, and can finish the line" w
     expect receive("ann") == "bob is ready. Waiting for ann.\n"
     wait(100s)
     expect send("ann", "ce").starts_with("Your load: ice")
+  })
+}
+
+test "with no deadline, a silence may last 30 minutes, wherever in a line it comes" with scenarios {
+  (lines, typed) = (each("help", "join ann", "join ann\nstart"), each(0..=4))
+  with_server(() => {
+    _ = send("ann", lines)
+    if typed > 0 { wait(20m) }  // The silence begins again with each letter.
+    _ = write_bytes("ann", "pass"[..typed], 0s)
+    wait(29m + 50s)
+    expect receive("ann") == ""
+    wait(4m)
+    expect receive("ann") == "Goodbye: you were silent for too long.\n"
+  })
+}
+
+fn serve_just_two() -> u8 {
+  options = cli.read<Options>("dessert-lift") catch _ { return 2 }
+  with Shared = state.new(3m) {
+    _ = listener.serve(
+      options.listen.host,
+      scenarios.port,
+      listener.Options { ..talk.options, max_connections: 2 },
+      _ => {},
+      connection => talk.handle_connection(edit connection),
+      talk.send_goodbye,
+    )
+  }
+
+  0
+}
+
+test "a full server doesn't make room by dropping a waiter who is thinking" with scenarios {
+  typed = each(0..=4)
+  scenarios.run(serve_just_two, settings: ["--listen", "127.0.0.1:8090"], () => {
+    join_all(["ann", "bob"])
+    _ = write_bytes("ann", "pass"[..typed], 0s)
+    wait(29m)
+    _ = send("bob", "start")
+    for letter in "pass "[typed..].bytes {
+      wait(33s)
+      expect write_bytes("cy", "", 10s).bytes() == "Goodbye: the server is full.\n"
+      close("cy")
+      _ = write_bytes("ann", [letter], 0s)
+    }
+
+    expect send("ann", "").ends_with("ann is ready. Waiting for bob.\n")
   })
 }
 
