@@ -14,9 +14,6 @@ SPEC.md is a short brief, so these were decided here. The owner may want them ot
 - **May one person keep a hotel for ever?** Yes. A game for one has no deadline, so a line every
   half hour keeps everybody else out, even of `grand`. And a stranger who joins can `start` before a
   friend arrives. Games for one could have a deadline, and `start` could be for the first to join.
-- **Should clients that send each key as it's typed be supported?** They aren't. A player who types
-  `ring ` in one and thinks for a minute is disconnected, and loses the game. A pause within a line
-  could be allowed as long as any other silence.
 
 ## Rules that must always hold
 
@@ -26,7 +23,7 @@ SPEC.md is a short brief, so these were decided here. The owner may want them ot
 4. I'm tipped for whatever reaches my guests in good condition, and for nothing else.
 5. Nobody learns my cards or my plan before the lift runs, and nobody else can change them.
 6. A waiter who stalls or walks out can't hold up the game for the rest of us.
-7. Being quiet between commands never costs me planning time that I was told I have.
+7. Being quiet, even in mid-line, never costs me planning time that I was told I have.
 8. A `ready` or a `pass` that just misses a deadline never counts for the next round.
 
 ## Other rules that a player would notice
@@ -45,6 +42,6 @@ SPEC.md is a short brief, so these were decided here. The owner may want them ot
 - A tie for the most tips is a shared win.
 - The trip log stops once the lift is empty or has come to rest for good.
 - A line that isn't a command gets advice. The connection is closed after a line of over 256 bytes,
-  a minute's pause within a line, a minute in which a reply can't be sent, or 64 KiB of news that
-  can't be sent.
-- It's also closed after 30 minutes of silence, but never while the waiter's round has a deadline.
+  a minute in which a reply can't be sent, or 64 KiB of news that can't be sent.
+- It's also closed after 30 minutes of silence, between lines or within one, but never while the
+  waiter's round has a deadline. News still arrives in mid-line.

@@ -9,8 +9,7 @@ import ./state { Member }
 const max_line_size = 256
 
 pub const options: listener.Options = listener.Options {
-  idle_timeout: 30m,  // People read the rules, wait for friends and think.
-  read_timeout: 60s,
+  idle_timeout: 30m,  // People read the rules, wait for friends and think, even in mid-line.
   shutdown_timeout: 4s,
   files_per_connection: 0,
   memory_per_connection: 96 << 10,  // Most of this is for a full outbox.
