@@ -591,6 +591,23 @@ test "the wait to be ready puts off no deadline, and doesn't reach into the next
   })
 }
 
+test "a newcomer ends a game for one, unless their name is taken" with scenarios {
+  with_server(() => {
+    join_all(["ann"])
+    _ = send("ann", "start")
+    expect send("bob", "join ann").ends_with("Sorry: somebody in that hotel has that name.\n")
+    expect send("ann", "look").starts_with("== Round 1 of 3 ==")
+
+    expect send("bob", "join bob").starts_with("bob joins the staff of hotel grand: ann, bob.\n")
+    expect receive("ann")
+      == "Your game for one is over, because bob has arrived.\n"
+        + "bob joins the staff of hotel grand: ann, bob.\n"
+    screen = send("ann", "start")
+    expect screen.contains("== Round 1 of 4 ==") and screen.count("  0\n") == 2
+    expect send("cy", "join cy").contains("Sorry: that hotel is in the middle of a game.")
+  })
+}
+
 // The rest of this file plays a round in two worlds, which differ only in what ann mustn't know.
 
 const staff: List<Name> = ["bob", "ann", "cy", "di"]
