@@ -58,11 +58,8 @@ test "a waiter who never reads their mail is cut off" {
 type Waiter = ann | bob | cy | di
 type Visit = plays(Waiter, Move) | plans(Waiter, seed: Int) | comes_or_goes(Waiter) | time_is_up
 
-// The proofs don't cover a panic, and one at the end of a round would hold the game up for good.
-test "whatever has happened in a hotel, one waiter and the clock can finish the game" (
-  visits: List<Visit>,
-) {
-  var hotel = started(Waiter.all[..each(1..=4)].map(waiter => Name(waiter.name)))
+fn visited(waiter_count: Int, visits: [Visit]) -> Hotel {
+  var hotel = started(Waiter.all[..waiter_count].map(waiter => Name(waiter.name)))
   for visit in visits {
     match visit {
       :plays(waiter, move) => if hotel.outboxes.has(waiter.name) {
@@ -81,6 +78,14 @@ test "whatever has happened in a hotel, one waiter and the clock can finish the 
     }
   }
 
+  hotel
+}
+
+// The proofs don't cover a panic, and one at the end of a round would hold the game up for good.
+test "whatever has happened in a hotel, one waiter and the clock can finish the game" (
+  visits: List<Visit>,
+) {
+  var hotel = visited(each(1..=4), visits)
   for _ in 0..4 {
     if hotel.game is none { break }
     match hotel.outboxes.keys() {
@@ -90,4 +95,18 @@ test "whatever has happened in a hotel, one waiter and the clock can finish the 
   }
 
   expect hotel.game is none
+}
+
+test "whatever has happened in a hotel, the clock alone lets a newcomer in if there's room" (
+  visits: List<Visit>,
+) {
+  var hotel = visited(each(1..=4), visits)
+  for _ in 0..4 { hotel.run_out_of_time() }
+  if hotel.outboxes.size == 4 {
+    expect hotel.join("eve") fails :hotel_full
+  } else {
+    hotel.join("eve")
+    hotel.play_now("eve", :start)
+    hotel.play_now("eve", :pass)
+  }
 }
