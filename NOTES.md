@@ -11,9 +11,6 @@ SPEC.md is a short brief, so these were decided here. The owner may want them ot
 - **Can a waiter who loses their connection come back to the game?** No. There are no passwords, so
   anyone could claim the seat and read its cards. So a leader whose connection drops in the last
   round loses, even if they were ready. A code given out on joining would let them back in.
-- **May one person keep a hotel for ever?** Yes. A game for one has no deadline, so a line every
-  half hour keeps everybody else out, even of `grand`. And a stranger who joins can `start` before a
-  friend arrives. Games for one could have a deadline, and `start` could be for the first to join.
 
 ## Rules that must always hold
 
@@ -25,12 +22,15 @@ SPEC.md is a short brief, so these were decided here. The owner may want them ot
 6. A waiter who stalls or walks out can't hold up the game for the rest of us.
 7. Being quiet, even in mid-line, never costs me planning time that I was told I have.
 8. A `ready` or a `pass` that just misses a deadline never counts for the next round.
+9. Somebody who plays alone can't keep me out of a hotel.
 
 ## Other rules that a player would notice
 
 - A name has 1 to 16 letters (a to z), digits, `-` or `_`, and is unique within its hotel. Case is
   ignored in names and commands, and `souffle` may have its accent. The default hotel is `grand`.
 - Anybody may join any hotel that has room and isn't in mid-game, and anybody in it may start.
+- A newcomer may also join while the round is one that was dealt to a single waiter, even if its
+  game began with more. That ends the game, with no trip and no winner. A taken name doesn't.
 - `ready` is refused while the plan is empty, so that one which arrives late doesn't throw away the
   next round. `pass` sits a round out, and looks the same as `ready` to the others.
 - A waiter who is ready can still change their plan until the lift leaves.

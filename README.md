@@ -23,8 +23,8 @@ Each player connects with a line-by-line client, such as `nc 127.0.0.1 7000`, an
     ready
 
 In place of `6` and `2`, use the floor that you want and the minute on one of your cards. Wait for
-your friends before `start`, or play alone to practice. `join ann ritz` joins another hotel, which
-has a game of its own. `help` lists all the commands.
+your friends before `start`, or play alone to practice until somebody arrives. `join ann ritz` joins
+another hotel, which has a game of its own. `help` lists all the commands.
 
 ## The rules
 

@@ -51,8 +51,8 @@ pub type Hotel {
   countdown: Countdown? = none,       // for the round that's being planned
   ready_from: MonotonicTime? = none,  // only for a round that began because the last one ran out
 }
-  // Only these three change the game, and each says what it does to the hands.
-  claim every pub method except [play, leave, tick] { @game == old @game }
+  // Only these change the game, and each says what it does to the hands.
+  claim every pub method except [join, play, leave, tick] { @game == old @game }
 
   // This isn't a plain claim, because the private methods run partway through a change.
   claim every pub method {
@@ -61,7 +61,10 @@ pub type Hotel {
 
   // Nothing puts off a round's deadline.
   claim every pub method {
-    old @game is none or Hotel.run_lift called or @countdown?.ends == (old @countdown)?.ends
+    old @game is none
+      or @game is none
+      or Hotel.run_lift called
+      or @countdown?.ends == (old @countdown)?.ends
   }
 
   // A new round begins with nobody ready and nobody gone.
@@ -124,9 +127,18 @@ fn Hotel.tell_everyone(edit self, lines: Str) {
 }
 
 pub fn Hotel.join(edit self, waiter: Name) {
-  if @game is not none { fail Refusal.hotel_busy }
+  // A newcomer ends a game for one, and can't touch any other.
+  claim succeeds
+    == (not has_rivals(old self) and not (old @outboxes).has(waiter) and old @outboxes.size < 4)
+  claim if succeeds { @game is none } else { identical(self, old self) }
+
+  if @game is some(game) and game.players.size > 1 { fail Refusal.hotel_busy }
   if @outboxes.has(waiter) { fail Refusal.name_taken }
   if @outboxes.size >= max_waiters { fail Refusal.hotel_full }
+  if @take_game() is not none {
+    @tell_everyone("Your game for one is over, because {waiter} has arrived.")
+  }
+
   @outboxes[waiter] = Outbox {}
   @tell_everyone("{waiter} joins the staff of hotel {@name}: {@outboxes.keys().join(", ")}.")
   @tell(waiter, "Type start when everybody is here.")
@@ -236,6 +248,13 @@ fn Hotel.begin_round(edit self) {
   for waiter in @outboxes.keys() { @show_round(waiter) }
 }
 
+// Leaves the hotel with no game, and with none of its round's timers.
+fn Hotel.take_game(edit self) -> Game? {
+  @countdown = none
+  @ready_from = none
+  @game.take()
+}
+
 fn Hotel.look(edit self, waiter: Name) {
   if @game is none { fail Refusal.not_started }
   @show_round(waiter)
@@ -338,9 +357,7 @@ fn Hotel.run_lift(edit self) {
     if @game is some(game) { game.follows(was) and not game.is_over() } else { was.is_ending() }
   }
 
-  var game = @game.take() else panic("the lift only runs in a game")
-  @countdown = none
-  @ready_from = none
+  var game = @take_game() else panic("the lift only runs in a game")
   var rng = fresh_rng()
   round = game.round
   outcome = game.finish_round(edit rng)
@@ -415,6 +432,9 @@ spec fn has_its_players(hotel: Hotel) -> Bool {
   game = hotel.game else return true
   every player in game.players { player.has_left or hotel.outboxes.has(player.name) }
 }
+
+// Whether the round, if any, was dealt to two or more.
+spec fn has_rivals(hotel: Hotel) -> Bool { hotel.game is some(game) and game.players.size >= 2 }
 
 spec fn awaits_all(hotel: Hotel) -> Bool {
   game = hotel.game else return true

@@ -129,9 +129,10 @@ test "commands that come too early or too late are refused" with scenarios {
       expect send("ann", line).starts_with("Sorry: no game is running.")
     }
 
+    join_all(["bob"])
     _ = send("ann", "start")
     expect send("ann", "start") == "Sorry: the game has already started.\n"
-    expect send("bob", "join bob").contains("Sorry: that hotel is in the middle of a game.")
+    expect send("cy", "join cy").contains("Sorry: that hotel is in the middle of a game.")
   })
 }
 
@@ -245,7 +246,7 @@ test "the lift leaves when the last unready waiter drops out, and nobody gets th
       "bob has left.\n\n== Trip log for round 1 ==\nLoaded, front first: bob's cake."
     )
     expect screen.contains("== Round 2 of 4 ==") and not screen.contains("\n  bob ")
-    expect send("thief", "join bob").contains("in the middle of a game")
+    expect send("thief", "join bob\nlook").contains("Sorry: no game is running.")
   })
 }
 
@@ -605,6 +606,22 @@ test "a newcomer ends a game for one, unless their name is taken" with scenarios
     screen = send("ann", "start")
     expect screen.contains("== Round 1 of 4 ==") and screen.count("  0\n") == 2
     expect send("cy", "join cy").contains("Sorry: that hotel is in the middle of a game.")
+  })
+}
+
+test "a game that's down to one waiter gives way once a round is dealt to them alone"
+    with scenarios {
+  with_server(() => {
+    join_all(["ann", "bob"])
+    _ = send("bob", "start\nquit")
+    for name in ["ann", "bob", "cy"] {
+      expect send("cy", "join {name}").contains("in the middle of a game")
+    }
+
+    sit_out_round("ann")
+    expect send("cy", "join cy\nstart\npass").ends_with("cy is ready. Waiting for ann.\n")
+    expect receive("ann")
+      .starts_with("Your game for one is over, because cy has arrived.\ncy joins")
   })
 }
 

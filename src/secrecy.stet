@@ -190,13 +190,13 @@ pub fn looking_tells_nothing(
   proof_only(look_alike(a, b, viewer))
 }
 
-// Asking to start or to join in mid-round changes nothing, and each has just one refusal.
+// While there are rivals, asking to start or to join changes nothing, and has just one refusal.
 pub fn latecomers_learn_nothing(
   edit hotel: Hotel,
   waiter: Name,
   now: MonotonicTime,
 ) -> ProofOnly<Bool> {
-  proved require hotel.game is not none
+  proved require has_rivals(hotel)
   claim succeeds and result
 
   before = copy hotel
