@@ -2,15 +2,7 @@
 
 ## Open questions
 
-SPEC.md is a short brief, so these were decided here. The owner may want them otherwise.
-
-- **Who is tipped for a dish that gets off at the wrong floor?** The waiter of the guest on that
-  floor gets one coin, if the dish is still good. So it pays a little to hijack a rival's dessert.
-- **Does the lift go back for more?** No. It's loaded once a round, and what doesn't fit stays in
-  the kitchen.
-- **Can a waiter who loses their connection come back to the game?** No. There are no passwords, so
-  anyone could claim the seat and read its cards. So a leader whose connection drops in the last
-  round loses, even if they were ready. A code given out on joining would let them back in.
+None.
 
 ## Rules that must always hold
 
@@ -23,6 +15,9 @@ SPEC.md is a short brief, so these were decided here. The owner may want them ot
 7. Being quiet, even in mid-line, never costs me planning time that I was told I have.
 8. A `ready` or a `pass` that just misses a deadline never counts for the next round.
 9. Somebody who plays alone can't keep me out of a hotel.
+10. Only my code gives anybody my seat, and nobody else is ever sent it.
+11. Being cut off and coming back changes nobody's cards, plan or tips, and never puts off a
+    deadline.
 
 ## Other rules that a player would notice
 
@@ -37,8 +32,19 @@ SPEC.md is a short brief, so these were decided here. The owner may want them ot
 - At the deadline, the lift leaves with the plans as they stand. The unready are reminded 30 seconds
   before, if the planning time is longer than that. A round that's dealt to one waiter has no
   deadline.
-- A waiter who leaves loses their tips. Their plan stands for that round, and the game's remaining
+- A waiter who quits loses their tips. Their plan stands for that round, and the game's remaining
   rounds are dealt without them, so the others may not load first equally often.
+- A waiter whose connection ends in mid-game in any other way is away, even if the server closed it.
+  Their plan stands, they keep and earn tips, they're dealt in, and they can win. Those rounds have
+  deadlines as usual, but the lift never waits for them. Between games, they just leave.
+- An away waiter leaves when the game ends, or once nobody in the hotel is connected. So a drop ends
+  a game for one.
+- Each `join` gives a new code of 12 letters or digits, which is good while the seat lasts. Its case
+  is ignored.
+- `rejoin` takes the seat back, with its cards, plan and readiness. Missed news isn't repeated. If
+  the old connection is still open, even between games, it's closed and has no further effect.
+- A wrong name, hotel or code gets the same refusal, even one that couldn't be a name or a code.
+- The round's table marks a waiter `away` or `left` in place of `ready`.
 - A tie for the most tips is a shared win.
 - The trip log stops once the lift is empty or has come to rest for good.
 - A line that isn't a command gets advice. The connection is closed after a line of over 256 bytes,
