@@ -8,24 +8,14 @@ import ./game { Game, PlanChange, Player, awaited }
 import ./hand { Hand, PlanError }
 import ./help
 import ./name { Name }
+import ./seat { Outbox, Seat }
 import ./trip_log
 import ./view
 
-const max_outbox_size = 64 << 10  // A player who falls further behind than this is disconnected.
-const reminder_time = 30s         // This long before the lift leaves, the unready are reminded.
+const reminder_time = 30s  // This long before the lift leaves, the unready are reminded.
 
 // After a round runs out, a `ready` or a `pass` that comes this soon was probably meant for it.
 const looking_time = 5s
-
-// What a player has yet to be sent. If `is_last` is set, their connection ends after that.
-pub data Outbox { text: Text = "", is_last: Bool = false }
-
-fn Outbox.add(edit self, lines: Str) {
-  if @is_last { return }
-  @is_last = @text.size + lines.size > max_outbox_size
-  @text.add(if @is_last { "Goodbye: you fell too far behind." } else { lines })
-  @text.add("\n")
-}
 
 pub table Refusal | advice: Str {
   name_taken      | "somebody in that hotel has that name."
@@ -46,7 +36,7 @@ data Countdown { ends: MonotonicTime, needs_reminder: Bool }
 pub type Hotel {
   name: Name,
   planning_time: Duration,
-  outboxes: Map<Name, Outbox> = Map(),  // one for each waiter who is here, in order of arrival
+  seats: Map<Name, Seat> = Map(),  // one for each waiter who is here, in order of arrival
   game: Game? = none,
   countdown: Countdown? = none,       // for the round that's being planned
   ready_from: MonotonicTime? = none,  // only for a round that began because the last one ran out
@@ -88,24 +78,22 @@ pub fn Hotel.new(name: Name, planning_time: Duration) -> Hotel {
   Hotel { name, planning_time }
 }
 
-pub fn Hotel.is_empty(self) -> Bool { @outboxes.is_empty() }
+pub fn Hotel.is_empty(self) -> Bool { @seats.is_empty() }
 
 pub fn Hotel.has_deadline(self) -> Bool { @countdown is not none }
 
-pub fn Hotel.has_mail(self, waiter: Name) -> Bool { not @outboxes[waiter].text.is_empty() }
+pub fn Hotel.has_mail(self, waiter: Name) -> Bool { @seats[waiter].has_mail() }
 
-pub fn Hotel.take_mail(edit self, waiter: Name) -> Outbox {
-  replace(edit @outboxes[waiter], Outbox {})
-}
+pub fn Hotel.take_mail(edit self, waiter: Name) -> Outbox { @seats[waiter].take_mail() }
 
 pub fn Hotel.tell(edit self, waiter: Name, lines: Str) {
-  claim @outboxes.keys() == old @outboxes.keys()
-  claim @outboxes[waiter] == (old @outboxes[waiter]).after(lines)
+  claim @seats.keys() == old @seats.keys()
+  claim @seats[waiter] == (old @seats[waiter]).after(lines)
   claim every other: Name {
-    other == waiter or @outboxes.get(other) == (old @outboxes).get(other)
+    other == waiter or @seats.get(other) == (old @seats).get(other)
   }
 
-  @outboxes[waiter].add(lines)
+  @seats[waiter].tell(lines)
 }
 
 fn Hotel.tell_each(edit self, waiters: [Name], lines: Str) {
@@ -121,31 +109,32 @@ fn Hotel.tell_each(edit self, waiters: [Name], lines: Str) {
 }
 
 fn Hotel.tell_everyone(edit self, lines: Str) {
-  claim were_told(old self, self, old @outboxes.keys(), lines)
+  claim were_told(old self, self, old @seats.keys(), lines)
 
-  @tell_each(@outboxes.keys(), lines)
+  @tell_each(@seats.keys(), lines)
 }
 
 pub fn Hotel.join(edit self, waiter: Name) {
   // A newcomer ends a game for one, and can't touch any other.
   claim succeeds
-    == (not has_rivals(old self) and not (old @outboxes).has(waiter) and old @outboxes.size < 4)
+    == (not has_rivals(old self) and not (old @seats).has(waiter) and old @seats.size < 4)
   claim if succeeds { @game is none } else { identical(self, old self) }
 
   if @game is some(game) and game.players.size > 1 { fail Refusal.hotel_busy }
-  if @outboxes.has(waiter) { fail Refusal.name_taken }
-  if @outboxes.size >= max_waiters { fail Refusal.hotel_full }
+  if @seats.has(waiter) { fail Refusal.name_taken }
+  if @seats.size >= max_waiters { fail Refusal.hotel_full }
   if @take_game() is not none {
     @tell_everyone("Your game for one is over, because {waiter} has arrived.")
   }
 
-  @outboxes[waiter] = Outbox {}
-  @tell_everyone("{waiter} joins the staff of hotel {@name}: {@outboxes.keys().join(", ")}.")
+  @seats[waiter] = Seat()
+  @tell_everyone("{waiter} joins the staff of hotel {@name}: {@seats.keys().join(", ")}.")
+  @seats[waiter].tell_code("If you're cut off, connect again and type: rejoin {waiter} {@name}")
   @tell(waiter, "Type start when everybody is here.")
 }
 
 pub fn Hotel.leave(edit self, waiter: Name) {
-  claim @outboxes.keys() == (old @outboxes.keys()).filter(name => name != waiter)
+  claim @seats.keys() == (old @seats.keys()).filter(name => name != waiter)
 
   // Leaving can't send the lift before the others are ready, or change any hand.
   claim before Hotel.run_lift(_) { awaits_only(old self, waiter) }
@@ -156,8 +145,8 @@ pub fn Hotel.leave(edit self, waiter: Name) {
   claim before Hotel.run_lift(hotel) { marks_only(old self, hotel, readied: none, gone: waiter) }
   claim Hotel.run_lift called or marks_only(old self, self, readied: none, gone: waiter)
 
-  @outboxes.retain((name, _) => name != waiter)
-  prove @outboxes.keys() == (old @outboxes.keys()).filter(name => name != waiter)
+  @seats.retain((name, _) => name != waiter)
+  prove @seats.keys() == (old @seats.keys()).filter(name => name != waiter)
   @tell_everyone("{waiter} has left.")
   edit game = @game else return
   game.mark_left(waiter)
@@ -225,27 +214,27 @@ fn Hotel.start(edit self, waiter: Name) {
 
   if @game is not none { fail Refusal.already_started }
   var rng = fresh_rng()
-  @game = Game(@outboxes.keys(), edit rng)
+  @game = Game(@seats.keys(), edit rng)
   @tell_everyone("{waiter} starts the game.")
   @begin_round()
   @tell_everyone(help.first_steps)
 }
 
 fn Hotel.begin_round(edit self) {
-  claim @outboxes.keys() == old @outboxes.keys()
-  claim @outboxes.size <= 1 or @countdown is not none
-  claim if @outboxes.size > 1 {
+  claim @seats.keys() == old @seats.keys()
+  claim @seats.size <= 1 or @countdown is not none
+  claim if @seats.size > 1 {
     any Clock.monotonic returned now { @countdown?.ends == now + @planning_time }
   }
 
   // A waiter who is alone holds nobody up, and can take their time.
-  if @outboxes.size > 1 {
+  if @seats.size > 1 {
     ends = Clock.monotonic() + @planning_time
     @countdown = Countdown { ends, needs_reminder: @planning_time > reminder_time }
   }
 
   @tell_everyone("")
-  for waiter in @outboxes.keys() { @show_round(waiter) }
+  for waiter in @seats.keys() { @show_round(waiter) }
 }
 
 // Leaves the hotel with no game, and with none of its round's timers.
@@ -278,7 +267,7 @@ fn Hotel.change_plan(edit self, waiter: Name, change: PlanChange) {
 
   claim identical(
     self,
-    if fails { old self } else { Hotel { ..old self, game: @game, outboxes: @outboxes } },
+    if fails { old self } else { Hotel { ..old self, game: @game, seats: @seats } },
   )
   claim if old @game is some(was) {
     @game is some(game)
@@ -321,11 +310,11 @@ fn Hotel.mark_ready(edit self, waiter: Name) {
 
   claim if old @game is some(was) and @game is some(game) and game.round == was.round {
     game == was.after_ready(waiter)
-      and identical(self, Hotel { ..old self, game: @game, outboxes: @outboxes })
+      and identical(self, Hotel { ..old self, game: @game, seats: @seats })
   }
 
   claim if old @game is some(was) and @game is some(game) and game.round == was.round {
-    listeners = if awaited(was.players).has(waiter) { @outboxes.keys() } else { [waiter] }
+    listeners = if awaited(was.players).has(waiter) { @seats.keys() } else { [waiter] }
     were_told(old self, self, listeners, view.describe_ready(waiter, game.unready()))
   }
 
@@ -348,7 +337,7 @@ fn Hotel.run_lift(edit self) {
   // The lift runs once, with the plans as they stand.
   claim before Game.finish_round(settled, _) { settled == old @game }
   claim Game.finish_round.calls.size == 1
-  claim @outboxes.keys() == old @outboxes.keys()
+  claim @seats.keys() == old @seats.keys()
   claim @game?.round != (old @game)?.round and awaits_all(self)
   claim if has_its_players(old self) { cannot_stall(self) }
 
@@ -362,7 +351,7 @@ fn Hotel.run_lift(edit self) {
   round = game.round
   outcome = game.finish_round(edit rng)
   @tell_everyone("\n== Trip log for round {round} ==\n{trip_log.describe(outcome)}")
-  for waiter in @outboxes.keys() {
+  for waiter in @seats.keys() {
     @tell(waiter, "Your tips this round: {outcome.tips(waiter).with_noun("coin", "coins")}.")
   }
 
@@ -411,13 +400,6 @@ pub fn Hotel.tick(edit self, now: MonotonicTime) {
 
 // The rest of this file defines the terms that the claims use.
 
-// This is `add` in a form that claims can call.
-fn Outbox.after(self, lines: Str) -> Outbox {
-  var outbox = copy self
-  outbox.add(lines)
-  outbox
-}
-
 // A round only stays open for a waiter who is here and isn't ready, and it has a deadline unless
 // they're alone.
 spec fn cannot_stall(hotel: Hotel) -> Bool {
@@ -425,12 +407,12 @@ spec fn cannot_stall(hotel: Hotel) -> Bool {
   not game.is_over()
     and has_its_players(hotel)
     and (any player in game.players { player.is_awaited() })
-    and (hotel.outboxes.size <= 1 or hotel.countdown is not none)
+    and (hotel.seats.size <= 1 or hotel.countdown is not none)
 }
 
 spec fn has_its_players(hotel: Hotel) -> Bool {
   game = hotel.game else return true
-  every player in game.players { player.has_left or hotel.outboxes.has(player.name) }
+  every player in game.players { player.has_left or hotel.seats.has(player.name) }
 }
 
 // Whether the round, if any, was dealt to two or more.
@@ -475,8 +457,8 @@ spec fn planner_of(move: Move, waiter: Name) -> Name? {
 
 // Whether `lines` were added to these waiters' mail, and nothing was added to anybody else's.
 spec fn were_told(before: Hotel, after: Hotel, waiters: [Name], lines: Str) -> Bool {
-  after.outboxes.keys() == before.outboxes.keys() and every name, outbox in before.outboxes {
-    after.outboxes.get(name) == if waiters.has(name) { outbox.after(lines) } else { outbox }
+  after.seats.keys() == before.seats.keys() and every name, seat in before.seats {
+    after.seats.get(name) == if waiters.has(name) { seat.after(lines) } else { seat }
   }
 }
 
@@ -487,10 +469,10 @@ spec fn others_heard_ready(before: Hotel, after: Hotel, waiter: Name) -> Bool {
   game = after.game else return true
   if game.round != was.round { return true }
   is_news = awaited(was.players).has(waiter)
-  after.outboxes.keys() == before.outboxes.keys() and every name, outbox in before.outboxes {
+  after.seats.keys() == before.seats.keys() and every name, seat in before.seats {
     name == waiter
-      or after.outboxes.get(name)
-        == if is_news { outbox.after(view.describe_ready(waiter, game.unready())) } else { outbox }
+      or after.seats.get(name)
+        == if is_news { seat.after(view.describe_ready(waiter, game.unready())) } else { seat }
   }
 }
 

@@ -52,7 +52,7 @@ test "a waiter who never reads their mail is cut off" {
   for _ in 0..1000 { hotel.play_now("ann", :look) }
   outbox = hotel.take_mail("ann")
   expect outbox.is_last and outbox.text.ends_with("\nGoodbye: you fell too far behind.\n")
-  expect outbox.text.size <= max_outbox_size + 40
+  expect outbox.text.size <= (64 << 10) + 40
 }
 
 type Waiter = ann | bob | cy | di
@@ -62,14 +62,14 @@ fn visited(waiter_count: Int, visits: [Visit]) -> Hotel {
   var hotel = started(Waiter.all[..waiter_count].map(waiter => Name(waiter.name)))
   for visit in visits {
     match visit {
-      :plays(waiter, move) => if hotel.outboxes.has(waiter.name) {
+      :plays(waiter, move) => if hotel.seats.has(waiter.name) {
         hotel.play_now(waiter.name, move) catch _ {}  // Many moves are rightly refused.
       }
-      :plans(waiter, seed) => if hotel.outboxes.has(waiter.name) and edit hotel.game is some(game) {
+      :plans(waiter, seed) => if hotel.seats.has(waiter.name) and edit hotel.game is some(game) {
         var rng = random.new(seed)
         plan_at_random(edit game, waiter.name, edit rng)
       }
-      :comes_or_goes(waiter) => if hotel.outboxes.has(waiter.name) {
+      :comes_or_goes(waiter) => if hotel.seats.has(waiter.name) {
         hotel.leave(waiter.name)
       } else {
         hotel.join(waiter.name) catch :hotel_busy { expect hotel.game is not none }
@@ -88,7 +88,7 @@ test "whatever has happened in a hotel, one waiter and the clock can finish the 
   var hotel = visited(each(1..=4), visits)
   for _ in 0..4 {
     if hotel.game is none { break }
-    match hotel.outboxes.keys() {
+    match hotel.seats.keys() {
       [alone] => hotel.play_now(alone, :pass)
       else => hotel.run_out_of_time()
     }
@@ -102,7 +102,7 @@ test "whatever has happened in a hotel, the clock alone lets a newcomer in if th
 ) {
   var hotel = visited(each(1..=4), visits)
   for _ in 0..4 { hotel.run_out_of_time() }
-  if hotel.outboxes.size == 4 {
+  if hotel.seats.size == 4 {
     expect hotel.join("eve") fails :hotel_full
   } else {
     hotel.join("eve")

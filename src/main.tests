@@ -6,6 +6,7 @@ import tasks
 import server/scenarios { checkpoint, close, send_sigterm, wait, write_bytes }
 import ./deal
 import ./dessert { Dessert }
+import ./helpers { read_code }
 import ./lift { Floor }
 import ./name { Name }
 
@@ -625,11 +626,30 @@ test "a game that's down to one waiter gives way once a round is dealt to them a
   })
 }
 
+test "each join gives a new code, to that waiter alone" with scenarios {
+  with_server(() => {
+    _ = send("bob", "join bob ritz")
+    var codes = Set<Text>()
+    for i in 0..20 {
+      screen = send("p{i}", "join ann ritz\nquit")
+      code = read_code(screen)
+      expect screen.contains(
+        "bob, ann.\nIf you're cut off, connect again and type: rejoin ann ritz {code}\nType start when"
+      )
+      expect code.size == 12 and code.bytes.all(byte => byte.is_letter() or byte.is_digit())
+      expect codes.add(code)
+      expect receive("bob") == "ann joins the staff of hotel ritz: bob, ann.\nann has left.\n"
+    }
+
+    for at in 0..12 { expect Set.of(codes.map(code => code[at])).size > 6 }
+  })
+}
+
 // The rest of this file plays a round in two worlds, which differ only in what ann mustn't know.
 
 const staff: List<Name> = ["bob", "ann", "cy", "di"]
 
-// Chooses the server's deals, in order.
+// Chooses the server's codes and deals, in order.
 shared type Seeds { coming: List<u64> }
 
 Seeds is Random {
@@ -738,7 +758,8 @@ fn heard_in_both_worlds(waiters: [Name], round: Int, first_seed: u32, events: [E
   twins = twin_seeds(waiters[loads_first..] + waiters[..loads_first], first_seed)
   var heard: List<Text> = ["", ""], seen_by_bob = Set<Text>()
   for world, seed in twins {
-    coming = List.filled(round - 1, u64(0)) + [seed]
+    codes = waiters.map(waiter => if waiter == "ann" { u64(0) } else { seed })
+    coming = codes + List.filled(round - 1, u64(0)) + [seed]
     scenarios.run(
       () => with Random = Seeds { coming } { main() },
       settings: ["--listen", "127.0.0.1:8090"],

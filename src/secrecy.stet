@@ -14,8 +14,8 @@ spec fn look_alike(a: Hotel, b: Hotel, viewer: Name) -> Bool {
     and a.planning_time == b.planning_time
     and a.countdown == b.countdown
     and a.ready_from == b.ready_from
-    and a.outboxes.keys() == b.outboxes.keys()
-    and a.outboxes.get(viewer) == b.outboxes.get(viewer)
+    and a.seats.keys() == b.seats.keys()
+    and a.seats.get(viewer) == b.seats.get(viewer)
 }
 
 // Whether the lift has run in both hotels, or else they still look alike.
@@ -51,7 +51,7 @@ fn Hotel.get_ready(edit self, waiter: Name, by_passing: Bool, now: MonotonicTime
   claim if succeeds and old @game is some(was) and @game is some(game) and game.round == was.round {
     game.is_replanned(was.after_ready(waiter), waiter)
       and others_heard_ready(old self, self, waiter)
-      and identical(self, Hotel { ..old self, game: @game, outboxes: @outboxes })
+      and identical(self, Hotel { ..old self, game: @game, seats: @seats })
   }
 
   if by_passing { @play(waiter, :pass, now) } else { @play(waiter, :ready, now) }
@@ -86,7 +86,7 @@ fn Hotel.try_plan(edit self, waiter: Name, change: PlanChange, now: MonotonicTim
 
   claim succeeds and result == change.refusal((old self).running_game().hand_of(waiter))
   claim @game is some(game) and old @game is some(was) and game.is_replanned(was, waiter)
-  claim identical(self, Hotel { ..old self, game: @game, outboxes: @outboxes })
+  claim identical(self, Hotel { ..old self, game: @game, seats: @seats })
   claim if succeeds and old @game is some(was) and @game is some(game) {
     if result is none {
       change.is_carried_out(was.hand_of(waiter), game.hand_of(waiter))
@@ -143,7 +143,7 @@ pub fn own_ready_tells_nothing(
   in_b = b.try_move(viewer, :ready, now)
   prove in_a == in_b
   prove (a.game?.round == round) == (b.game?.round == round)
-  prove if a.game?.round == round { a.outboxes.get(viewer) == b.outboxes.get(viewer) }
+  prove if a.game?.round == round { a.seats.get(viewer) == b.seats.get(viewer) }
   proof_only(in_a == in_b and stay_alike(a, b, viewer, round))
 }
 
@@ -170,7 +170,7 @@ pub fn own_pass_tells_nothing(
     game.unready() == other.unready()
   }
 
-  prove if a.game?.round == round { a.outboxes.get(viewer) == b.outboxes.get(viewer) }
+  prove if a.game?.round == round { a.seats.get(viewer) == b.seats.get(viewer) }
   proof_only(stay_alike(a, b, viewer, round))
 }
 
@@ -238,7 +238,7 @@ pub fn reminder_tells_nothing(
   b.tick(now)
   prove (a.game?.round == round) == (b.game?.round == round)
   prove if a.game?.round == round { a.name == b.name and a.countdown == b.countdown }
-  prove if a.game?.round == round { a.outboxes.keys() == b.outboxes.keys() }
+  prove if a.game?.round == round { a.seats.keys() == b.seats.keys() }
   prove if a.game?.round == round {
     a.game is some(game) and b.game is some(other) and game.looks_like(other, viewer)
   }
@@ -247,6 +247,6 @@ pub fn reminder_tells_nothing(
     game.unready() == other.unready()
   }
 
-  prove if a.game?.round == round { a.outboxes.get(viewer) == b.outboxes.get(viewer) }
+  prove if a.game?.round == round { a.seats.get(viewer) == b.seats.get(viewer) }
   proof_only(stay_alike(a, b, viewer, round))
 }

@@ -4,7 +4,8 @@ import shared_state { SharedState, Table, Visitor }
 import tasks
 import ./name { Name }
 import ./command { Move }
-import ./hotel { Hotel, Outbox }
+import ./hotel { Hotel }
+import ./seat { Outbox }
 
 const hotel_changed = tasks.Notify.new()
 

@@ -1,0 +1,41 @@
+// A waiter's place in a hotel: its secret code, and what the waiter has yet to be sent.
+import clock
+
+const code_size = 12
+const code_radix = 36             // the digits and the lower-case letters
+const max_outbox_size = 64 << 10  // A player who falls further behind than this is disconnected.
+
+// What a player has yet to be sent. If `is_last` is set, their connection ends after that.
+pub data Outbox { text: Text = "", is_last: Bool = false }
+
+fn Outbox.add(edit self, lines: Str) {
+  if @is_last { return }
+  @is_last = @text.size + lines.size > max_outbox_size
+  @text.add(if @is_last { "Goodbye: you fell too far behind." } else { lines })
+  @text.add("\n")
+}
+
+pub type Seat {
+  code: Text,  // private, so that it can only leave through this seat's own outbox
+  outbox: Outbox = Outbox {},
+}
+  claim every method { @code == old @code }
+
+pub fn Seat.new() -> Seat {
+  Seat { code: clock.random_id(code_radix.pow(code_size)).to_radix(code_radix, code_size) }
+}
+
+pub fn Seat.tell(edit self, lines: Str) { @outbox.add(lines) }
+
+pub fn Seat.tell_code(edit self, introduction: Str) { @tell("{introduction} {@code}") }
+
+pub fn Seat.has_mail(self) -> Bool { not @outbox.text.is_empty() }
+
+pub fn Seat.take_mail(edit self) -> Outbox { replace(edit @outbox, Outbox {}) }
+
+// This is `tell` in a form that claims can call.
+pub fn Seat.after(self, lines: Str) -> Seat {
+  var seat = copy self
+  seat.tell(lines)
+  seat
+}
