@@ -7,7 +7,13 @@ import ./name { Name }
 
 const default_hotel: Name = "grand"
 
-pub type Command = join(waiter: Name, hotel: Name) | play(Move) | help | rules | quit
+pub type Command =
+  | join(waiter: Name, hotel: Name)
+  | rejoin(waiter: Text, hotel: Text, code: Text)
+  | play(Move)
+  | help
+  | rules
+  | quit
 
 // What a waiter can do once they're in a hotel.
 pub type Move = start | look | plan(PlanChange) | ready | pass
@@ -15,6 +21,7 @@ pub type Move = start | look | plan(PlanChange) | ready | pass
 pub table Mistake | advice: Str {
   unknown_command | "that isn't a command. Type help for a list."
   bad_join        | "type join NAME, or join NAME HOTEL."
+  bad_rejoin      | "type rejoin NAME HOTEL CODE, as you were told when you joined."
   bad_name        | "a name has 1 to 16 letters (a to z), digits, - or _."
   bad_load        | "type load and your desserts, front first, as in load ice cake."
   bad_ring        | "type ring FLOOR at MINUTE, with a floor from 1 to 9 and the minute on a card of yours."
@@ -41,6 +48,8 @@ pub fn parse(line: Str) -> Command {
     ["join", waiter] => :join(parse_name(waiter), default_hotel)
     ["join", waiter, hotel] => :join(parse_name(waiter), parse_name(hotel))
     ["join", ..] => fail Mistake.bad_join
+    ["rejoin", waiter, hotel, code] => :rejoin(waiter, hotel, code)
+    ["rejoin", ..] => fail Mistake.bad_rejoin
     ["start"] => :play(:start)
     ["look"] => :play(:look)
     ["load"] => fail Mistake.bad_load

@@ -12,6 +12,11 @@ test "a name is short and plain" {
   expect parse("join ann {name}") fails :bad_name
 }
 
+test "rejoin takes three words, whatever their case" {
+  expect parse("REJOIN Ann Ritz AB12") == :rejoin("ann", "ritz", "ab12")
+  expect parse("rejoin {each("", "ann", "ann ab12", "ann ritz ab12 now")}") fails :bad_rejoin
+}
+
 expect parse("dance") fails :unknown_command
 
 test "load lists desserts, with or without the accent" {

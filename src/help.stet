@@ -16,6 +16,8 @@ pub const first_steps = """
 
 pub const commands = """
   join NAME [HOTEL]     join a hotel's staff, to play with whoever else is there
+  rejoin NAME HOTEL CODE
+                        take your seat back, with the code you got on joining
   start                 start a game with everybody in your hotel
   load DESSERT ...      choose the desserts you load, front first: load ice cake
   ring FLOOR at MINUTE  play your bell card for that minute: ring 6 at 2

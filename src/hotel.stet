@@ -8,7 +8,7 @@ import ./game { Game, PlanChange, Player, awaited }
 import ./hand { Hand, PlanError }
 import ./help
 import ./name { Name }
-import ./seat { Outbox, Seat }
+import ./seat { Holder, Outbox, Seat }
 import ./trip_log
 import ./view
 
@@ -21,6 +21,7 @@ pub table Refusal | advice: Str {
   name_taken      | "somebody in that hotel has that name."
   hotel_full      | "that hotel has four waiters. Pick another with join NAME HOTEL."
   hotel_busy      | "that hotel is in the middle of a game. Pick another with join NAME HOTEL."
+  no_such_seat    | "no seat matches that."
   already_started | "the game has already started."
   not_started     | "no game is running. Type start when everybody is here."
   empty_plan      | "your plan for this round is empty. Use load and ring, or type pass."
@@ -80,6 +81,8 @@ pub fn Hotel.new(name: Name, planning_time: Duration) -> Hotel {
 
 pub fn Hotel.is_empty(self) -> Bool { @seats.is_empty() }
 
+pub fn Hotel.holder_of(self, waiter: Name) -> Holder? { @seats.get(waiter)?.holder }
+
 pub fn Hotel.has_deadline(self) -> Bool { @countdown is not none }
 
 pub fn Hotel.has_mail(self, waiter: Name) -> Bool { @seats[waiter].has_mail() }
@@ -114,7 +117,7 @@ fn Hotel.tell_everyone(edit self, lines: Str) {
   @tell_each(@seats.keys(), lines)
 }
 
-pub fn Hotel.join(edit self, waiter: Name) {
+pub fn Hotel.join(edit self, waiter: Name, holder: Holder) {
   // A newcomer ends a game for one, and can't touch any other.
   claim succeeds
     == (not has_rivals(old self) and not (old @seats).has(waiter) and old @seats.size < 4)
@@ -127,10 +130,21 @@ pub fn Hotel.join(edit self, waiter: Name) {
     @tell_everyone("Your game for one is over, because {waiter} has arrived.")
   }
 
-  @seats[waiter] = Seat()
+  @seats[waiter] = Seat(holder)
   @tell_everyone("{waiter} joins the staff of hotel {@name}: {@seats.keys().join(", ")}.")
   @seats[waiter].tell_code("If you're cut off, connect again and type: rejoin {waiter} {@name}")
   @tell(waiter, "Type start when everybody is here.")
+}
+
+pub fn Hotel.rejoin(edit self, waiter: Name, code: Str, holder: Holder) {
+  // The seat's own code always works, and nothing else changes anything.
+  claim succeeds == ((old @seats).get(waiter) is some(was) and was.has_code(code))
+  claim if succeeds { @holder_of(waiter) == holder } else { identical(self, old self) }
+
+  edit seat = @seats.get(waiter) else fail Refusal.no_such_seat
+  if not seat.take_back(code, holder) { fail Refusal.no_such_seat }
+  @tell_everyone("{waiter} is back.")
+  if @game is not none { @show_round(waiter) }
 }
 
 pub fn Hotel.leave(edit self, waiter: Name) {

@@ -14,7 +14,7 @@ fn Hotel.run_out_of_time(edit self) {
 
 fn started(waiters: [Name]) -> Hotel {
   var hotel = Hotel("grand", 3m)
-  for waiter in waiters { hotel.join(waiter) }
+  for waiter in waiters { hotel.join(waiter, Holder(0)) }
   hotel.play_now(waiters[0], :start)
   for waiter in waiters { _ = hotel.take_mail(waiter) }
   hotel
@@ -72,7 +72,7 @@ fn visited(waiter_count: Int, visits: [Visit]) -> Hotel {
       :comes_or_goes(waiter) => if hotel.seats.has(waiter.name) {
         hotel.leave(waiter.name)
       } else {
-        hotel.join(waiter.name) catch :hotel_busy { expect hotel.game is not none }
+        hotel.join(waiter.name, Holder(0)) catch :hotel_busy { expect hotel.game is not none }
       }
       :time_is_up => hotel.run_out_of_time()
     }
@@ -103,9 +103,9 @@ test "whatever has happened in a hotel, the clock alone lets a newcomer in if th
   var hotel = visited(each(1..=4), visits)
   for _ in 0..4 { hotel.run_out_of_time() }
   if hotel.seats.size == 4 {
-    expect hotel.join("eve") fails :hotel_full
+    expect hotel.join("eve", Holder(0)) fails :hotel_full
   } else {
-    hotel.join("eve")
+    hotel.join("eve", Holder(0))
     hotel.play_now("eve", :start)
     hotel.play_now("eve", :pass)
   }

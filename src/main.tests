@@ -376,6 +376,7 @@ test "help and the rules are there before and after joining, and fit a terminal"
     commands = send("ann", "help")
     rules = send("ann", "rules")
     expect commands.contains("ring FLOOR at MINUTE") and rules.contains("melts after minute 10")
+    expect commands.contains("rejoin NAME HOTEL CODE")
     expect (commands + rules).lines().all(line => line.size <= 80)
 
     join_all(["ann"])
@@ -642,6 +643,117 @@ test "each join gives a new code, to that waiter alone" with scenarios {
     }
 
     for at in 0..12 { expect Set.of(codes.map(code => code[at])).size > 6 }
+  })
+}
+
+const no_seat = "Sorry: no seat matches that.\n"
+const replaced = "Goodbye: you rejoined from somewhere else.\n"
+
+// Starts a game, and reads all that the players have been sent. Returns their codes.
+fn start_game(players: [Str]) -> Map<Text, Text> {
+  var codes = Map<Text, Text>()
+  for player in players { codes[player] = read_code(send(player, "join {player}")) }
+  _ = send(players[0], "start")
+  for player in players { _ = receive(player) }
+  codes
+}
+
+// Opens a connection and sends its first line. Returns what arrives after the greeting.
+fn connect(connection: Str, line: Str) -> Text {
+  expect receive(connection).starts_with("Welcome")
+  send(connection, line)
+}
+
+// The player's mark in the last table on the screen, or their tips if they have no mark.
+fn read_mark(player: Str, screen: Str) -> Text {
+  row = screen.lines().last_where(line => line.starts_with("  {player} "))
+  row?.words().last() else panic("no row: {screen}")
+}
+
+test "a waiter can rejoin while their old connection is open, until they quit" with scenarios {
+  with_server(() => {
+    rejoin = "rejoin ann grand {start_game(["ann", "bob"])["ann"]}"
+    _ = send("ann", "load ice\nready")
+    _ = receive("bob")
+    screen = connect("ann2", rejoin)
+    expect screen.starts_with("ann is back.\n== Round 1 of 4 ==\n")
+    expect read_mark("ann", screen) == "ready" and screen.contains("Your load: ice")
+    reply = write_bytes("ann", "", 1s)
+    expect reply.bytes() == replaced and reply.is_closed()
+    close("ann")
+    expect receive("bob") == "ann is back.\n" and receive("bob") == ""
+
+    expect send("ann2", "quit") == "Goodbye.\n"
+    expect receive("bob") == "ann has left.\n"
+    expect connect("ann3", rejoin) == no_seat
+  })
+}
+
+test "between games, a waiter can rejoin and keep their place in line, but not after a drop"
+    with scenarios {
+  with_server(() => {
+    rejoin = "rejoin ann grand {read_code(send("ann", "join ann"))}"
+    join_all(["bob"])
+    expect send("bob", rejoin) == "Sorry: you've already joined.\n"
+    expect connect("ann2", rejoin) == "ann is back.\n"
+    expect connect("cy", "join cy")
+      .starts_with("cy joins the staff of hotel grand: ann, bob, cy.\n")
+    close("ann2")
+    expect receive("cy") == "ann has left.\n"
+    expect connect("ann3", rejoin) == no_seat
+  })
+}
+
+test "a wrong name, hotel or code all get the same answer, and nobody hears of it" with scenarios {
+  with_server(() => {
+    codes = start_game(["ann", "bob"])
+    (code, ritz_code) = (codes["ann"], read_code(send("other", "join ann ritz")))
+    _ = receive("thief")
+    for wrong in [codes["bob"], ritz_code, copy code[..11], "{code}0", "é"] {
+      expect send("thief", "rejoin ann grand {wrong}") == no_seat
+    }
+
+    for wrong in ["bob grand", "cy grand", "ann ritz", "ann savoy", "ann! grand", "ann grand!"] {
+      expect send("thief", "rejoin {wrong} {code}") == no_seat
+    }
+
+    expect send("thief", "look") == "Sorry: type join NAME first.\n"
+    for player in ["ann", "bob", "other"] { expect receive(player) == "" }
+  })
+}
+
+test "of connections that rejoin at once, just one keeps the seat" with scenarios {
+  with_server(() => {
+    rejoin = "rejoin ann grand {start_game(["ann", "bob"])["ann"]}"
+    replies = simulate(only: [], () => tasks.map_index(3, i => send("ann{i}", rejoin)))
+    expect replies.count(reply => reply.ends_with(replaced)) == 2 and receive("ann") == replaced
+    expect receive("bob") == "ann is back.\n".repeat(3)
+    keeper = replies.find_where(reply => not reply.ends_with(replaced)) else panic("one is left")
+    expect send("ann{keeper}", "pass").ends_with("ann is ready. Waiting for bob.\n")
+  })
+}
+
+test "lines that were stuck on an old connection do nothing, whoever has the name by then"
+    with scenarios {
+  (stuck, has_new_owner) = (each("pass", "quit", "dance"), each(false, true))
+  with_server(() => {
+    rejoin = "rejoin ann grand {start_game(["ann"])["ann"]}"
+    stop_reading("ann")
+    _ = write_bytes("ann", "{stuck}\n", 0s)
+    wait(1s)
+    _ = connect("new", rejoin)
+    if has_new_owner {
+      _ = send("new", "quit")
+      close("new")
+      _ = connect("new", "join ann\nstart")
+    }
+
+    _ = send("new", "load ice")
+    screen = send("new", "look")
+    reply = write_bytes("ann", "", 1s)
+    expect reply.bytes().ends_with("make that stop yours.\n{replaced}") and reply.is_closed()
+    close("ann")
+    expect receive("new") == "" and send("new", "look") == screen
   })
 }
 

@@ -1,5 +1,6 @@
-// A waiter's place in a hotel: its secret code, and what the waiter has yet to be sent.
+// A waiter's place in a hotel: its secret code, who holds it, and what they have yet to be sent.
 import clock
+import sha256
 
 const code_size = 12
 const code_radix = 36             // the digits and the lower-case letters
@@ -15,14 +16,28 @@ fn Outbox.add(edit self, lines: Str) {
   @text.add("\n")
 }
 
+// Stands for one connection. No two ever have the same number.
+pub type Holder = distinct Int
+
 pub type Seat {
   code: Text,  // private, so that it can only leave through this seat's own outbox
+  pub readonly holder: Holder,
   outbox: Outbox = Outbox {},
 }
   claim every method { @code == old @code }
 
-pub fn Seat.new() -> Seat {
-  Seat { code: clock.random_id(code_radix.pow(code_size)).to_radix(code_radix, code_size) }
+pub fn Seat.new(holder: Holder) -> Seat {
+  Seat { code: clock.random_id(code_radix.pow(code_size)).to_radix(code_radix, code_size), holder }
+}
+
+// Returns false if the code is wrong. Mail that the last holder wasn't sent is dropped.
+pub fn Seat.take_back(edit self, code: Str, holder: Holder) -> Bool {
+  claim result == (old self).has_code(code)
+
+  if not sha256.constant_time_eq(code, @code) { return false }
+  @holder = holder
+  @outbox = Outbox {}
+  true
 }
 
 pub fn Seat.tell(edit self, lines: Str) { @outbox.add(lines) }
@@ -32,6 +47,10 @@ pub fn Seat.tell_code(edit self, introduction: Str) { @tell("{introduction} {@co
 pub fn Seat.has_mail(self) -> Bool { not @outbox.text.is_empty() }
 
 pub fn Seat.take_mail(edit self) -> Outbox { replace(edit @outbox, Outbox {}) }
+
+// The rest of this file defines the terms that the claims use.
+
+pub spec fn Seat.has_code(self, code: Str) -> Bool { @code == code }
 
 // This is `tell` in a form that claims can call.
 pub fn Seat.after(self, lines: Str) -> Seat {

@@ -194,6 +194,7 @@ pub fn looking_tells_nothing(
 pub fn latecomers_learn_nothing(
   edit hotel: Hotel,
   waiter: Name,
+  holder: Holder,
   now: MonotonicTime,
 ) -> ProofOnly<Bool> {
   proved require has_rivals(hotel)
@@ -201,7 +202,7 @@ pub fn latecomers_learn_nothing(
 
   before = copy hotel
   hotel.play(waiter, :start, now) catch Refusal.already_started {}
-  hotel.join(waiter) catch :hotel_busy {}
+  hotel.join(waiter, holder) catch :hotel_busy {}
   proof_only(identical(hotel, before))
 }
 

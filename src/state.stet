@@ -1,18 +1,23 @@
 // The hotels, which all connections share. A change runs on a draft, so if it fails or panics, the
 // hotel stays as it was and the other connections carry on.
+import clock
 import shared_state { SharedState, Table, Visitor }
 import tasks
 import ./name { Name }
 import ./command { Move }
-import ./hotel { Hotel }
-import ./seat { Outbox }
+import ./hotel { Hotel, Refusal }
+import ./seat { Holder, Outbox }
 
 const hotel_changed = tasks.Notify.new()
 
 pub shared port Shared = SharedState<State>
 
 // A hotel exists only while somebody is in it, so the limit on connections limits these too.
-pub type State { planning_time: Duration, hotels: Table<Name, Hotel> = Table() }
+pub type State {
+  planning_time: Duration,
+  hotels: Table<Name, Hotel> = Table(),
+  holder_count: Int = 0,
+}
 
 fn State.visit_tables(edit self, edit visitor: Visitor) { @hotels.visit(edit visitor) }
 
@@ -20,52 +25,96 @@ pub fn new(planning_time: Duration) -> SharedState<State> {
   shared_state.new(State { planning_time }, State.visit_tables)
 }
 
-// A connection's place in a hotel. However the connection ends, this is dropped and the waiter
-// leaves.
-pub unique type Member { hotel: Name, waiter: Name } cleanup leave(hotel, waiter)
+fn State.new_holder(edit self) -> Holder {
+  @holder_count += 1
+  Holder(@holder_count)
+}
+
+// The seat that a connection was given. It may since have gone to another connection, and then its
+// waiter may have left, and its name and its hotel's name may be somebody else's.
+data Place { hotel: Name, waiter: Name, holder: Holder }
+
+fn State.is_held(self, place: Place) -> Bool {
+  @hotels.get(place.hotel) is some(hotel) and hotel.holder_of(place.waiter) == place.holder
+}
+
+// Does nothing if the connection has lost its seat.
+fn change_hotel<E>(place: Place, change: pure fn(edit Hotel) fails E allowing clock.Rerunnable)
+    fails E {
+  shared_state.change(Shared, (state, tx) => {
+    if not state.is_held(place) { return }
+    change(edit state.hotels.at_to_edit(place.hotel))
+    if state.hotels.at(place.hotel).is_empty() { state.hotels.remove(place.hotel) }
+    tx.wake_all(hotel_changed.derive_from_text(place.hotel))
+  })
+}
+
+// However the connection ends, this is dropped and the waiter leaves.
+pub unique type Member { place: Place } cleanup leave(place)
 
 pub fn join(hotel: Name, waiter: Name) -> Member {
-  shared_state.change(Shared, (state, tx) => {
-    state.hotels.get_or_insert(hotel, Hotel(hotel, state.planning_time)).join(waiter)
+  place = shared_state.change(Shared, (state, tx) => {
+    holder = state.new_holder()
+    state.hotels.get_or_insert(hotel, Hotel(hotel, state.planning_time)).join(waiter, holder)
     tx.wake_all(hotel_changed.derive_from_text(hotel))
+    Place { hotel, waiter, holder }
   })
 
-  Member { hotel, waiter }
+  Member { place }
 }
 
-fn leave(hotel: Name, waiter: Name) {
-  shared_state.change(Shared, (state, tx) => {
-    state.hotels.at_to_edit(hotel).leave(waiter)
-    if state.hotels.at(hotel).is_empty() { state.hotels.remove(hotel) }
+pub fn rejoin(hotel_word: Str, waiter_word: Str, code: Str) -> Member {
+  hotel = Name.of(hotel_word) else fail Refusal.no_such_seat
+  waiter = Name.of(waiter_word) else fail Refusal.no_such_seat
+  place = shared_state.change(Shared, (state, tx) => {
+    if not state.hotels.has(hotel) { fail Refusal.no_such_seat }
+    holder = state.new_holder()
+    state.hotels.at_to_edit(hotel).rejoin(waiter, code, holder)
     tx.wake_all(hotel_changed.derive_from_text(hotel))
+    Place { hotel, waiter, holder }
   })
+
+  Member { place }
 }
+
+fn leave(place: Place) { change_hotel(place, hotel => hotel.leave(place.waiter)) }
 
 pub fn Member.play(self, move: Move) {
-  shared_state.change(Shared, (state, tx) => {
-    state.hotels.at_to_edit(@hotel).play(@waiter, move, Clock.monotonic())
-    tx.wake_all(hotel_changed.derive_from_text(@hotel))
-  })
+  change_hotel(@place, hotel => hotel.play(@place.waiter, move, Clock.monotonic()))
 }
 
 // This is woken whenever the member may have been sent something.
-pub fn Member.mail_signal(self) -> tasks.Notify { hotel_changed.derive_from_text(@hotel) }
+pub fn Member.mail_signal(self) -> tasks.Notify { hotel_changed.derive_from_text(@place.hotel) }
 
 pub fn Member.has_mail(self) -> Bool {
-  shared_state.read(Shared, state => state.hotels.at(@hotel).has_mail(@waiter))
+  shared_state.read(Shared, state => {
+    not state.is_held(@place) or state.hotels.at(@place.hotel).has_mail(@place.waiter)
+  })
 }
 
 pub fn Member.has_deadline(self) -> Bool {
-  shared_state.read(Shared, state => state.hotels.at(@hotel).has_deadline())
+  shared_state.read(Shared, state => {
+    state.is_held(@place) and state.hotels.at(@place.hotel).has_deadline()
+  })
 }
 
 pub fn Member.take_mail(self) -> Outbox {
-  shared_state.change(Shared, (state, _) => state.hotels.at_to_edit(@hotel).take_mail(@waiter))
+  shared_state.change(Shared, (state, _) => {
+    if not state.is_held(@place) {
+      return Outbox { text: "Goodbye: you rejoined from somewhere else.\n", is_last: true }
+    }
+
+    state.hotels.at_to_edit(@place.hotel).take_mail(@place.waiter)
+  })
 }
 
 // Replies go through the outbox too, which keeps them in order with the hotel's news.
 pub fn Member.tell(self, lines: Str) {
-  shared_state.change(Shared, (state, _) => state.hotels.at_to_edit(@hotel).tell(@waiter, lines))
+  shared_state.change(Shared, (state, _) => {
+    if state.is_held(@place) {
+      state.hotels.at_to_edit(@place.hotel).tell(@place.waiter, lines)
+    }
+  })
 }
 
 // Sends reminders and runs the lifts whose time is up, until the server stops.

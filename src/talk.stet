@@ -30,6 +30,7 @@ fn wait_for_join(edit connection: Connection) -> Member? {
     reply = {
       match command.parse(line) {
         :join(waiter, hotel) => return state.join(hotel, waiter)
+        :rejoin(waiter, hotel, code) => return state.rejoin(hotel, waiter, code)
         :play(_) => "Sorry: type join NAME first."
         :help => help.commands
         :rules => help.rules
@@ -62,7 +63,7 @@ fn serve_member(edit connection: Connection, member: Member) {
     if line.is_blank() { continue }
     {
       match command.parse(line) {
-        :join(_, _) => member.tell("Sorry: you've already joined.")
+        :join(_, _) | :rejoin(_, _, _) => member.tell("Sorry: you've already joined.")
         :play(move) => member.play(move)
         :help => member.tell(help.commands)
         :rules => member.tell(help.rules)
