@@ -9,7 +9,11 @@ import ./outcome { Outcome }
 
 const min_rounds = 3
 
-pub data Player { name: Name, tips: Int = 0, is_ready: Bool = false, has_left: Bool = false }
+// The lift only waits for players who are here, but everybody's plan stands for this round. One who
+// is away is dealt into the next round too, and one who has left isn't.
+pub type Presence = here | away | left
+
+pub data Player { name: Name, tips: Int = 0, is_ready: Bool = false, presence: Presence = :here }
 
 pub type Game {
   pub readonly players: List<Player>,  // in this round's loading order
@@ -33,7 +37,7 @@ pub fn Game.new(waiters: [Name], edit rng: Rng) -> Game {
 
   claim result.round == 1
     and result.players
-      == waiters.map(name => { Player { name, tips: 0, is_ready: false, has_left: false } })
+      == waiters.map(name => { Player { name, tips: 0, is_ready: false, presence: :here } })
 
   Game {
     players: waiters.map(name => Player { name }),
@@ -93,14 +97,13 @@ pub fn Game.mark_ready(edit self, waiter: Name) {
   }
 }
 
-// The waiter's plan stands for this round, and they aren't dealt into the next.
-pub fn Game.mark_left(edit self, waiter: Name) {
+pub fn Game.mark_presence(edit self, waiter: Name, presence: Presence) {
   claim @players == (old @players).map(player => {
-    Player { ..player, has_left: player.has_left or player.name == waiter }
+    Player { ..player, presence: if player.name == waiter { presence } else { player.presence } }
   })
 
   for edit player in @players {
-    if player.name == waiter { player.has_left = true }
+    if player.name == waiter { player.presence = presence }
   }
 }
 
@@ -113,7 +116,9 @@ pub fn Game.unready(self) -> List<Name> {
   claim every player in @players { result.has(player.name) == player.is_awaited() }
   claim result == awaited(@players) and result.all_distinct(name => name)
 
-  @players.filter(player => not player.is_ready and not player.has_left).map(player => player.name)
+  @players
+    .filter(player => not player.is_ready and player.presence is :here)
+    .map(player => player.name)
 }
 
 fn has_ended(round: Int, round_count: Int, players: [Player]) -> Bool {
@@ -129,13 +134,13 @@ pub fn Game.finish_round(edit self, edit rng: Rng) -> Outcome {
   // Each player who stays gains exactly this round's tips, and the end of the game is nearer.
   claim result == outcome.settle(old @deal)
   claim @follows(old self)
-  claim every player in @players { player.is_awaited() }
+  claim every player in @players { not player.is_ready and player.presence is not :left }
   claim @is_over() == (old self).is_ending()
 
   settled = outcome.settle(@deal)
-  staying = (@players[1..] + @players[..1]).filter(player => not player.has_left)
+  staying = (@players[1..] + @players[..1]).filter(player => player.presence is not :left)
   @players = staying.map(player => {
-    Player { name: player.name, tips: player.tips + settled.tips(player.name) }
+    Player { ..player, tips: player.tips + settled.tips(player.name), is_ready: false }
   })
 
   @round += 1
@@ -187,17 +192,19 @@ pub spec fn Game.follows(self, before: Game) -> Bool {
     and @round_count == before.round_count
     and (every player in @players {
       any was in before.players {
-        was.name == player.name and player.tips == was.tips + settled.tips(player.name)
+        was.name == player.name
+          and was.presence == player.presence
+          and player.tips == was.tips + settled.tips(player.name)
       }
     })
     and every was in before.players {
-      was.has_left != any player in @players { player.name == was.name }
+      (was.presence is :left) != any player in @players { player.name == was.name }
     }
 }
 
 // Whether no round comes after this one.
 pub spec fn Game.is_ending(self) -> Bool {
-  @round >= @round_count or every player in @players { player.has_left }
+  @round >= @round_count or every player in @players { player.presence is :left }
 }
 
 // Whether two games differ only in the hands of waiters other than `viewer`.
@@ -255,7 +262,7 @@ pub fn Game.after_ready(self, waiter: Name) -> Game {
   game
 }
 
-pub spec fn Player.is_awaited(self) -> Bool { not (@is_ready or @has_left) }
+pub spec fn Player.is_awaited(self) -> Bool { not @is_ready and @presence is :here }
 
 pub spec fn awaited(players: [Player]) -> [Name] {
   players.filter(player => player.is_awaited()).map(player => player.name)

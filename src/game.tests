@@ -43,9 +43,21 @@ test "the lift waits for each player in each round" {
 test "a player who leaves isn't waited for or dealt in again, but their plan stands" {
   var rng = random.new(1), game = Game(names, edit rng)
   _ = game.send_ice("bob")
-  game.mark_left("bob")
+  game.mark_presence("bob", :left)
   expect game.unready() == ["ann", "cy", "di"]
   expect game.finish_round(edit rng).load.map(dish => dish.waiter) == ["bob"]
   expect game.unready() == ["cy", "di", "ann"]
   expect not game.guests().any(guest => guest.waiter == "bob")
+}
+
+test "a player who is away isn't waited for, but earns tips and is dealt in" (seed: Int) {
+  var rng = random.new(seed), game = Game(names[..2], edit rng)
+  tips = game.send_ice("bob")
+  game.mark_presence("bob", :away)
+  expect game.unready() == ["ann"]
+  _ = game.finish_round(edit rng)
+  expect game.players[0] == Player { name: "bob", tips, presence: :away }
+  expect game.hand_of("bob").cards.size == 3
+  game.mark_presence("bob", :here)
+  expect game.unready() == ["bob", "ann"]
 }

@@ -163,7 +163,7 @@ pub fn Hotel.leave(edit self, waiter: Name) {
   prove @seats.keys() == (old @seats.keys()).filter(name => name != waiter)
   @tell_everyone("{waiter} has left.")
   edit game = @game else return
-  game.mark_left(waiter)
+  game.mark_presence(waiter, :left)
   unready = game.unready()
   prove if cannot_stall(old self) { has_its_players(self) }
   if unready.is_empty() { @run_lift() }
@@ -426,7 +426,7 @@ spec fn cannot_stall(hotel: Hotel) -> Bool {
 
 spec fn has_its_players(hotel: Hotel) -> Bool {
   game = hotel.game else return true
-  every player in game.players { player.has_left or hotel.seats.has(player.name) }
+  every player in game.players { player.presence is :left or hotel.seats.has(player.name) }
 }
 
 // Whether the round, if any, was dealt to two or more.
@@ -459,7 +459,7 @@ spec fn marks_only(before: Hotel, after: Hotel, readied: Name?, gone: Name?) -> 
       Player {
         ..player,
         is_ready: player.is_ready or player.name == readied,
-        has_left: player.has_left or player.name == gone,
+        presence: if player.name == gone { :left } else { player.presence },
       }
     })
 }

@@ -685,6 +685,7 @@ test "a waiter can rejoin while their old connection is open, until they quit" w
 
     expect send("ann2", "quit") == "Goodbye.\n"
     expect receive("bob") == "ann has left.\n"
+    expect read_mark("ann", send("bob", "look")) == "left"
     expect connect("ann3", rejoin) == no_seat
   })
 }

@@ -34,7 +34,11 @@ fn describe_orders(game: Game) -> Text {
     }
 
     row.push("{player.tips}")
-    if player.is_ready { row.push("ready") }
+    match player.presence {
+      :here => if player.is_ready { row.push("ready") }
+      :away | :left => row.push(player.presence.name)
+    }
+
     rows.push(row)
   }
 

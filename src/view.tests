@@ -98,3 +98,16 @@ test "a tie is a shared win" {
   while not game.is_over() { _ = game.finish_round(edit rng) }
   expect describe_result(game) == "== Game over ==\nTips: ann 0, bob 0.\nann and bob share the win!"
 }
+
+test "away and left take the place of ready" {
+  var rng = random.new(1), game = Game(names[..3], edit rng)
+  is_ready = each(false, true)
+  if is_ready {
+    for name in names[..3] { game.mark_ready(name) }
+  }
+
+  game.mark_presence("bob", :away)
+  game.mark_presence("cy", :left)
+  rows = describe_orders(game).lines().map(line => line.words().list()[4..].join(" "))
+  expect rows == ["tips", if is_ready { "0 ready" } else { "0" }, "0 away", "0 left"]
+}
