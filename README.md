@@ -26,6 +26,11 @@ In place of `6` and `2`, use the floor that you want and the minute on one of yo
 your friends before `start`, or play alone to practice until somebody arrives. `join ann ritz` joins
 another hotel, which has a game of its own. `help` lists all the commands.
 
+On joining, you're given a line to keep, such as `rejoin ann grand 7k2m9x0qw4ab`. If you're cut off
+in mid-game, connect again and type it. Meanwhile your plan stands and you keep your tips, but the
+lift doesn't wait for you. Your seat is kept until the game ends, or until nobody in the hotel is
+connected. Anybody who has your code can take your seat.
+
 ## The rules
 
 - **The deal.** The hotel has nine floors above its kitchen, with at most one guest on each. Your

@@ -121,6 +121,8 @@ pub fn Game.unready(self) -> List<Name> {
     .map(player => player.name)
 }
 
+pub fn Game.is_deserted(self) -> Bool { not @players.any(player => player.presence is :here) }
+
 fn has_ended(round: Int, round_count: Int, players: [Player]) -> Bool {
   round > round_count or players.is_empty()
 }
@@ -200,6 +202,10 @@ pub spec fn Game.follows(self, before: Game) -> Bool {
     and every was in before.players {
       (was.presence is :left) != any player in @players { player.name == was.name }
     }
+}
+
+pub spec fn Game.is_away(self, waiter: Name) -> Bool {
+  any player in @players { player.name == waiter and player.presence is :away }
 }
 
 // Whether no round comes after this one.

@@ -4,7 +4,7 @@ part secrecy
 import random
 import ./command { Move }
 import ./deal { max_waiters }
-import ./game { Game, PlanChange, Player, awaited }
+import ./game { Game, PlanChange, Player, Presence, awaited }
 import ./hand { Hand, PlanError }
 import ./help
 import ./name { Name }
@@ -37,13 +37,13 @@ data Countdown { ends: MonotonicTime, needs_reminder: Bool }
 pub type Hotel {
   name: Name,
   planning_time: Duration,
-  seats: Map<Name, Seat> = Map(),  // one for each waiter who is here, in order of arrival
+  seats: Map<Name, Seat> = Map(),  // one for each waiter, here or away, in order of arrival
   game: Game? = none,
   countdown: Countdown? = none,       // for the round that's being planned
   ready_from: MonotonicTime? = none,  // only for a round that began because the last one ran out
 }
   // Only these change the game, and each says what it does to the hands.
-  claim every pub method except [join, play, leave, tick] { @game == old @game }
+  claim every pub method except [join, rejoin, leave, cut_off, play, tick] { @game == old @game }
 
   // This isn't a plain claim, because the private methods run partway through a change.
   claim every pub method {
@@ -58,8 +58,8 @@ pub type Hotel {
       or @countdown?.ends == (old @countdown)?.ends
   }
 
-  // A new round begins with nobody ready and nobody gone.
-  claim every pub method { @game?.round == (old @game)?.round or awaits_all(self) }
+  // A new round begins with nobody who is ready or has left.
+  claim every pub method { @game?.round == (old @game)?.round or is_fresh(self) }
 
   // Only the clock makes anybody wait to be ready, and that wait ends with its round.
   claim every pub method except [tick] {
@@ -141,32 +141,58 @@ pub fn Hotel.rejoin(edit self, waiter: Name, code: Str, holder: Holder) {
   claim succeeds == ((old @seats).get(waiter) is some(was) and was.has_code(code))
   claim if succeeds { @holder_of(waiter) == holder } else { identical(self, old self) }
 
+  // Nobody's cards, plan, tips or readiness change.
+  claim if succeeds { moves_only(old self, self, waiter, :here) }
+
   edit seat = @seats.get(waiter) else fail Refusal.no_such_seat
   if not seat.take_back(code, holder) { fail Refusal.no_such_seat }
   @tell_everyone("{waiter} is back.")
-  if @game is not none { @show_round(waiter) }
+  edit game = @game else return
+  game.mark_presence(waiter, :here)
+  @show_round(waiter)
 }
 
 pub fn Hotel.leave(edit self, waiter: Name) {
-  claim @seats.keys() == (old @seats.keys()).filter(name => name != waiter)
+  claim not @seats.has(waiter)
+  claim before Hotel.run_lift(hotel) { unseats_only(old self, hotel, waiter) }
+  claim Hotel.run_lift called or unseats_only(old self, self, waiter)
 
-  // Leaving can't send the lift before the others are ready, or change any hand.
+  // Leaving can't send the lift before the others are ready, or change anything else in the game.
   claim before Hotel.run_lift(_) { awaits_only(old self, waiter) }
-  claim before Hotel.run_lift(hotel) { keeps_hands(old self, hotel, none) }
-  claim Hotel.run_lift called or keeps_hands(old self, self, none)
+  claim before Hotel.run_lift(hotel) { moves_only(old self, hotel, waiter, :left) }
+  claim Hotel.run_lift called or moves_only(old self, self, waiter, :left)
 
-  // Nobody else is counted as gone or as ready.
-  claim before Hotel.run_lift(hotel) { marks_only(old self, hotel, readied: none, gone: waiter) }
-  claim Hotel.run_lift called or marks_only(old self, self, readied: none, gone: waiter)
+  @unseat(waiter)
+  @go_on_without(waiter, :left)
+}
+
+// The waiter's connection has ended, and they didn't quit.
+pub fn Hotel.cut_off(edit self, waiter: Name) {
+  claim @holder_of(waiter) is none
+  claim if @game is not none { @seats.keys() == old @seats.keys() }
+
+  // Like leaving, it can't send the lift early, or change anybody's cards, plan, tips or readiness.
+  claim before Hotel.run_lift(_) { awaits_only(old self, waiter) }
+  claim before Hotel.run_lift(hotel) { moves_only(old self, hotel, waiter, :away) }
+  claim Hotel.run_lift called or moves_only(old self, self, waiter, :away)
+
+  if @game is none { return @unseat(waiter) }
+  @seats[waiter].vacate()
+  @tell_everyone("{waiter} was cut off.")
+  @go_on_without(waiter, :away)
+}
+
+fn Hotel.unseat(edit self, waiter: Name) {
+  claim unseats_only(old self, self, waiter)
 
   @seats.retain((name, _) => name != waiter)
-  prove @seats.keys() == (old @seats.keys()).filter(name => name != waiter)
   @tell_everyone("{waiter} has left.")
+}
+
+fn Hotel.go_on_without(edit self, waiter: Name, presence: Presence) {
   edit game = @game else return
-  game.mark_presence(waiter, :left)
-  unready = game.unready()
-  prove if cannot_stall(old self) { has_its_players(self) }
-  if unready.is_empty() { @run_lift() }
+  game.mark_presence(waiter, presence)
+  if game.unready().is_empty() { @run_lift() }
 }
 
 pub fn Hotel.play(edit self, waiter: Name, move: Move, now: MonotonicTime) {
@@ -176,13 +202,12 @@ pub fn Hotel.play(edit self, waiter: Name, move: Move, now: MonotonicTime) {
   claim Hotel.run_lift called or keeps_hands(old self, self, planner_of(move, waiter))
 
   // Nobody is counted as gone, and only the waiter can be counted as ready, by asking to be.
-  claim before Hotel.run_lift(hotel) { marks_only(old self, hotel, readied: waiter, gone: none) }
+  claim before Hotel.run_lift(hotel) { marks_only(old self, hotel, readied: waiter) }
   claim Hotel.run_lift called
     or marks_only(
       old self,
       self,
       readied: if succeeds and move is :ready | :pass { waiter } else { none },
-      gone: none,
     )
 
   // The waiter's own plan becomes what they asked for, if their hand allows it.
@@ -351,13 +376,24 @@ fn Hotel.run_lift(edit self) {
   // The lift runs once, with the plans as they stand.
   claim before Game.finish_round(settled, _) { settled == old @game }
   claim Game.finish_round.calls.size == 1
-  claim @seats.keys() == old @seats.keys()
-  claim @game?.round != (old @game)?.round and awaits_all(self)
+  claim @game?.round != (old @game)?.round and is_fresh(self)
   claim if has_its_players(old self) { cannot_stall(self) }
 
-  // The game goes on, with the tips paid, unless that was its last round.
+  // The game goes on, with the tips paid, unless that was its last round or nobody is here.
   claim if old @game is some(was) {
-    if @game is some(game) { game.follows(was) and not game.is_over() } else { was.is_ending() }
+    if @game is some(game) {
+      game.follows(was) and not game.is_over()
+    } else {
+      was.is_ending() or was.is_deserted()
+    }
+  }
+
+  // Just the waiters who are away lose their seats, and only as the game ends.
+  claim if @game is not none { @seats.keys() == old @seats.keys() }
+  claim if @game is none and old @game is some(was) {
+    every name: Name {
+      @seats.has(name) == ((old @seats).has(name) and not was.is_away(name))
+    }
   }
 
   var game = @take_game() else panic("the lift only runs in a game")
@@ -369,11 +405,22 @@ fn Hotel.run_lift(edit self) {
     @tell(waiter, "Your tips this round: {outcome.tips(waiter).with_noun("coin", "coins")}.")
   }
 
-  if game.is_over() {
-    @tell_everyone("\n{view.describe_result(game)}\nType start to play again.")
+  if game.is_over() or game.is_deserted() {
+    @close_game(game)
   } else {
     @game = game
     @begin_round()
+  }
+}
+
+fn Hotel.close_game(edit self, game: Game) {
+  claim every name: Name {
+    @seats.has(name) == ((old @seats).has(name) and not game.is_away(name))
+  }
+
+  @tell_everyone("\n{view.describe_result(game)}\nType start to play again.")
+  for player in game.players {
+    if player.presence is :away { @unseat(player.name) }
   }
 }
 
@@ -432,9 +479,9 @@ spec fn has_its_players(hotel: Hotel) -> Bool {
 // Whether the round, if any, was dealt to two or more.
 spec fn has_rivals(hotel: Hotel) -> Bool { hotel.game is some(game) and game.players.size >= 2 }
 
-spec fn awaits_all(hotel: Hotel) -> Bool {
+spec fn is_fresh(hotel: Hotel) -> Bool {
   game = hotel.game else return true
-  every player in game.players { player.is_awaited() }
+  every player in game.players { not player.is_ready and player.presence is not :left }
 }
 
 // Whether the lift is waiting for nobody, or for this waiter alone.
@@ -451,17 +498,27 @@ spec fn keeps_hands(before: Hotel, after: Hotel, planner: Name?) -> Bool {
 }
 
 // Whether the players, if any, and their tips are as they were `before`, except that `readied` is
-// now ready and `gone` has left.
-spec fn marks_only(before: Hotel, after: Hotel, readied: Name?, gone: Name?) -> Bool {
+// now ready.
+spec fn marks_only(before: Hotel, after: Hotel, readied: Name?) -> Bool {
   was = before.game else return true
   after.game is some(game)
     and game.players == was.players.map(player => {
-      Player {
-        ..player,
-        is_ready: player.is_ready or player.name == readied,
-        presence: if player.name == gone { :left } else { player.presence },
-      }
+      Player { ..player, is_ready: player.is_ready or player.name == readied }
     })
+}
+
+// Whether the game, if any, is as it was `before`, except that `waiter` now has this presence.
+spec fn moves_only(before: Hotel, after: Hotel, waiter: Name, presence: Presence) -> Bool {
+  was = before.game else return after.game is none
+  after.game is some(game)
+    and game.keeps_hands(was, none)
+    and game.players == was.players.map(player => {
+      Player { ..player, presence: if player.name == waiter { presence } else { player.presence } }
+    })
+}
+
+spec fn unseats_only(before: Hotel, after: Hotel, waiter: Name) -> Bool {
+  after.seats.keys() == before.seats.keys().filter(name => name != waiter)
 }
 
 // The one waiter, if any, whose hand a move may change.

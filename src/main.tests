@@ -244,10 +244,24 @@ test "the lift leaves when the last unready waiter drops out, and nobody gets th
     close("bob")
     screen = receive("ann")
     expect screen.starts_with(
+      "bob was cut off.\n\n== Trip log for round 1 ==\nLoaded, front first: bob's cake."
+    )
+    expect screen.contains("== Round 2 of 4 ==") and read_mark("bob", screen) == "away"
+    expect send("thief", "join bob").contains("in the middle of a game")
+  })
+}
+
+test "the lift leaves when the last unready waiter quits, and they aren't dealt in again"
+    with scenarios {
+  with_server(() => {
+    join_all(["ann", "bob"])
+    _ = send("ann", "start\npass")
+    _ = send("bob", "load cake\nquit")
+    screen = receive("ann")
+    expect screen.starts_with(
       "bob has left.\n\n== Trip log for round 1 ==\nLoaded, front first: bob's cake."
     )
     expect screen.contains("== Round 2 of 4 ==") and not screen.contains("\n  bob ")
-    expect send("thief", "join bob\nlook").contains("Sorry: no game is running.")
   })
 }
 
@@ -315,7 +329,7 @@ test "a waiter who stops reading doesn't hold up the others" with scenarios {
     stop_reading("bob")
     expect send("ann", "pass").ends_with("ann is ready. Waiting for bob.\n")
     wait(2m)
-    expect receive("ann").starts_with("bob has left.\n\n== Trip log for round 1 ==")
+    expect receive("ann").starts_with("bob was cut off.\n\n== Trip log for round 1 ==")
   })
 }
 
@@ -436,6 +450,7 @@ test "however quiet the waiters have been, all who are dealt in see the game to 
     for heard in [screen, receive("bob")] {
       (game, result) = heard.cut_text("== Game over ==")
       expect game.count("== Trip log") == 4 and not game.contains("has left")
+      expect not game.contains("was cut off")
       expect result is some(text) and text.contains("share the win!")
     }
   })
@@ -755,6 +770,95 @@ test "lines that were stuck on an old connection do nothing, whoever has the nam
     expect reply.bytes().ends_with("make that stop yours.\n{replaced}") and reply.is_closed()
     close("ann")
     expect receive("new") == "" and send("new", "look") == screen
+  })
+}
+
+test "a waiter who is cut off comes back to the same cards, plan and deadline" with scenarios {
+  with_server(() => {
+    codes = start_game(["ann", "bob"])
+    started = Clock.monotonic() - 1200ms  // That long was spent reading the deal.
+    plan = send("ann", "load cake")
+    close("ann")
+    expect receive("bob") == "ann was cut off.\n"
+    expect read_mark("ann", send("bob", "look")) == "away"
+    expect connect("ann", "rejoin ann grand {codes["bob"]}") == no_seat
+    expect send("ann", "rejoin ann ritz {codes["ann"]}") == no_seat
+    expect receive("bob") == ""
+
+    wait(started + 60500ms - Clock.monotonic())
+    screen = send("ann", "rejoin ann grand {codes["ann"].upper_ascii()}")
+    expect screen == "ann is back.\n{send("ann", "look")}" and receive("bob") == "ann is back.\n"
+    expect screen.ends_with("{plan}The lift leaves when all have typed ready, or in 120 seconds.\n")
+    expect send("bob", "pass").ends_with("bob is ready. Waiting for ann.\n")
+  })
+}
+
+test "a waiter who is away is dealt in, and isn't sent the news that they missed" with scenarios {
+  with_server(() => {
+    codes = start_game(["ann", "bob"])
+    _ = send("bob", "pass")
+    close("ann")
+    news = receive("bob")
+    expect news.starts_with("ann was cut off.\n\n== Trip log for round 1 ==")
+    expect news.ends_with("or in 180 seconds.\n") and read_mark("ann", news) == "away"
+    expect news.cut_text("\n  bob ").1 is some(rest) and rest.contains("\n  ann ")
+
+    screen = connect("ann", "rejoin ann grand {codes["ann"]}")
+    expect screen.starts_with("ann is back.\n== Round 2 of 4 ==\n")
+      and not screen.contains("Trip log")
+    expect screen.contains("Your load: nothing.") and screen.count("ring _") == 3
+  })
+}
+
+test "a leader who is cut off in the last round wins, and then leaves" with scenarios {
+  coming: List<u64> = [101, 102, 2, 2, 2, 2, 2, 103]  // With these deals, her ice can arrive.
+  scenarios.run(
+    () => with Random = Seeds { coming } { main() },
+    settings: ["--listen", "127.0.0.1:8090"],
+    () => {
+      code = start_game(["ann", "bob"])["ann"]
+      expect plan_ice("ann") == 5
+      for line in ["ready", "pass", "pass"] {
+        _ = send("ann", line)
+        _ = send("bob", "pass")
+      }
+
+      close("ann")
+      expect receive("bob") == "ann was cut off.\n"
+      expect send("bob", "pass")
+        .ends_with("Tips: ann 5, bob 0.\nann wins!\nType start to play again.\nann has left.\n")
+      expect connect("ann", "rejoin ann grand {code}") == no_seat
+      expect read_code(send("ann", "join ann")) != code
+      expect connect("other", "rejoin ann grand {code}") == no_seat
+    },
+  )
+}
+
+test "the waiters who are away leave once nobody is connected" with scenarios {
+  (players, last_quits) = (["ann", "bob", "di"][..each(1..=3)], each(false, true))
+  with_server(() => {
+    codes = start_game(players)
+    if last_quits {
+      for player in players[1..] { close(player) }
+      wait(1s)
+      expect send("ann", "quit").ends_with("Goodbye.\n")
+    } else {
+      for player in players { close(player) }
+      wait(1s)
+    }
+
+    _ = receive("cy")
+    for player, code in codes { expect send("cy", "rejoin {player} grand {code}") == no_seat }
+    expect send("cy", "join cy").starts_with("cy joins the staff of hotel grand: cy.\n")
+  })
+}
+
+test "a waiter whom the server disconnects in mid-game can come back too" with scenarios {
+  with_server(() => {
+    codes = start_game(["ann", "bob"])
+    expect send("ann", "x".repeat(300)) == "Goodbye: that line was too long.\n"
+    expect receive("bob") == "ann was cut off.\n"
+    expect connect("ann2", "rejoin ann grand {codes["ann"]}").starts_with("ann is back.\n")
   })
 }
 

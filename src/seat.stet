@@ -21,7 +21,7 @@ pub type Holder = distinct Int
 
 pub type Seat {
   code: Text,  // private, so that it can only leave through this seat's own outbox
-  pub readonly holder: Holder,
+  pub readonly holder: Holder?,  // none while the waiter is away
   outbox: Outbox = Outbox {},
 }
   claim every method { @code == old @code }
@@ -40,7 +40,14 @@ pub fn Seat.take_back(edit self, code: Str, holder: Holder) -> Bool {
   true
 }
 
-pub fn Seat.tell(edit self, lines: Str) { @outbox.add(lines) }
+pub fn Seat.vacate(edit self) {
+  @holder = none
+  @outbox = Outbox {}
+}
+
+pub fn Seat.tell(edit self, lines: Str) {
+  if @holder is not none { @outbox.add(lines) }
+}
 
 pub fn Seat.tell_code(edit self, introduction: Str) { @tell("{introduction} {@code}") }
 

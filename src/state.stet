@@ -12,7 +12,8 @@ const hotel_changed = tasks.Notify.new()
 
 pub shared port Shared = SharedState<State>
 
-// A hotel exists only while somebody is in it, so the limit on connections limits these too.
+// A hotel exists only while somebody in it is connected, so the limit on connections limits these
+// too.
 pub type State {
   planning_time: Duration,
   hotels: Table<Name, Hotel> = Table(),
@@ -49,8 +50,8 @@ fn change_hotel<E>(place: Place, change: pure fn(edit Hotel) fails E allowing cl
   })
 }
 
-// However the connection ends, this is dropped and the waiter leaves.
-pub unique type Member { place: Place } cleanup leave(place)
+// However the connection ends, this is dropped. If it still holds its seat, the waiter is cut off.
+pub unique type Member { place: Place } cleanup cut_off(place)
 
 pub fn join(hotel: Name, waiter: Name) -> Member {
   place = shared_state.change(Shared, (state, tx) => {
@@ -77,7 +78,14 @@ pub fn rejoin(hotel_word: Str, waiter_word: Str, code: Str) -> Member {
   Member { place }
 }
 
-fn leave(place: Place) { change_hotel(place, hotel => hotel.leave(place.waiter)) }
+fn cut_off(place: Place) { change_hotel(place, hotel => hotel.cut_off(place.waiter)) }
+
+// Gives up the seat, and returns the last of its mail.
+pub fn Member.leave(take self) -> Text {
+  outbox = @take_mail()
+  change_hotel(@place, hotel => hotel.leave(@place.waiter))
+  outbox.text
+}
 
 pub fn Member.play(self, move: Move) {
   change_hotel(@place, hotel => hotel.play(@place.waiter, move, Clock.monotonic()))

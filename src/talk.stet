@@ -18,7 +18,8 @@ pub const options: listener.Options = listener.Options {
 
 pub fn handle_connection(edit connection: Connection) {
   connection.send("{help.greeting}\n")
-  if wait_for_join(edit connection) is some(member) { serve_member(edit connection, member) }
+  member = wait_for_join(edit connection) else return
+  serve_member(edit connection, take member)
 }
 
 // Returns none if the player quits instead.
@@ -47,7 +48,7 @@ fn wait_for_join(edit connection: Connection) -> Member? {
   none
 }
 
-fn serve_member(edit connection: Connection, member: Member) {
+fn serve_member(edit connection: Connection, take member: Member) {
   loop {
     outbox = member.take_mail()
     connection.send(outbox.text)
@@ -74,7 +75,9 @@ fn serve_member(edit connection: Connection, member: Member) {
     }
   }
 
-  connection.send("{member.take_mail().text}Goodbye.\n")
+  // The waiter leaves first, so that a failure to send this doesn't count as being cut off.
+  member.tell("Goodbye.")
+  connection.send(member.leave())
 }
 
 // The listener calls this whenever a connection ends, unless handle_connection returned normally.
