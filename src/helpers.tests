@@ -1,4 +1,4 @@
-// Builds rounds and plans, and reads screens, for tests.
+// Builds rounds and plans, for tests.
 import random { Rng }
 import ./name { Name }
 import ./deal { Deal }
@@ -32,10 +32,4 @@ pub fn plan_at_random(edit game: Game, waiter: Name, edit rng: Rng) {
       game.change_plan(waiter, :ring(Bell { floor, minute: card.minute }))
     }
   }
-}
-
-// The code that a waiter is shown on joining.
-pub fn read_code(screen: Str) -> Text {
-  line = screen.lines().first_where(line => line.starts_with("If you're cut off"))
-  line?.words().last() else panic("no code: {screen}")
 }

@@ -4,10 +4,11 @@ import random
 import sim
 import tasks
 import server/scenarios { checkpoint, close, send_sigterm, wait, write_bytes }
+import ./client { connect, no_seat, read_code, read_mark, receive, replaced, send, sit_out_round }
 import ./deal
 import ./dessert { Dessert }
-import ./helpers { read_code }
 import ./lift { Floor }
+import ./model { Deed, Model, Waiter }
 import ./name { Name }
 
 fn with_server(scenario: fn()) {
@@ -18,11 +19,6 @@ fn with_planning_time(seconds: PlanningSeconds, scenario: fn()) {
   settings: List<Text> = ["--listen", "127.0.0.1:8090", "--planning-seconds", "{seconds}"]
   scenarios.run(main, settings: settings, scenario)
 }
-
-// Sends a line on the named connection, which stays open, and returns what arrives within a second.
-fn send(player: Str, line: Str) -> Text { write_bytes(player, "{line}\n", 1s).bytes().utf8_lossy() }
-
-fn receive(player: Str) -> Text { write_bytes(player, "", 1s).bytes().utf8_lossy() }
 
 // Connects and joins the default hotel, and then reads all that the players have been sent.
 fn join_all(players: [Str]) {
@@ -530,13 +526,6 @@ test "a full server doesn't make room by dropping a waiter who is thinking" with
 
 const too_soon = "Sorry: a new round has just begun. Look at it first.\n"
 
-// Reads until the player is told that time is up.
-fn sit_out_round(player: Str) {
-  reply =
-    scenarios.write_bytes_until(player, "", 11m, so_far => so_far.bytes().contains("Time is up."))
-  expect reply.bytes().contains("Time is up.")
-}
-
 test "a pass or a ready that just misses the deadline doesn't count for the next round"
     with scenarios {
   with_planning_time(20, () => {
@@ -661,9 +650,6 @@ test "each join gives a new code, to that waiter alone" with scenarios {
   })
 }
 
-const no_seat = "Sorry: no seat matches that.\n"
-const replaced = "Goodbye: you rejoined from somewhere else.\n"
-
 // Starts a game, and reads all that the players have been sent. Returns their codes.
 fn start_game(players: [Str]) -> Map<Text, Text> {
   var codes = Map<Text, Text>()
@@ -671,18 +657,6 @@ fn start_game(players: [Str]) -> Map<Text, Text> {
   _ = send(players[0], "start")
   for player in players { _ = receive(player) }
   codes
-}
-
-// Opens a connection and sends its first line. Returns what arrives after the greeting.
-fn connect(connection: Str, line: Str) -> Text {
-  expect receive(connection).starts_with("Welcome")
-  send(connection, line)
-}
-
-// The player's mark in the last table on the screen, or their tips if they have no mark.
-fn read_mark(player: Str, screen: Str) -> Text {
-  row = screen.lines().last_where(line => line.starts_with("  {player} "))
-  row?.words().last() else panic("no row: {screen}")
 }
 
 test "a waiter can rejoin while their old connection is open, until they quit" with scenarios {
@@ -859,6 +833,18 @@ test "a waiter whom the server disconnects in mid-game can come back too" with s
     expect send("ann", "x".repeat(300)) == "Goodbye: that line was too long.\n"
     expect receive("bob") == "ann was cut off.\n"
     expect connect("ann2", "rejoin ann grand {codes["ann"]}").starts_with("ann is back.\n")
+  })
+}
+
+type Deeds = List<(Waiter, Deed)> where it.size <= 40
+
+test "however waiters come and go, the seats, plans and deadlines follow the model" (deeds: Deeds)
+    with scenarios {
+  with_planning_time(model.planning_seconds, () => {
+    var hotel = Model()
+    for waiter in Waiter.all[..1 + Sim.below(3)] { hotel.act(waiter, :joins) }
+    hotel.act(:ann, :starts)
+    for (waiter, deed) in deeds { hotel.act(waiter, deed) }
   })
 }
 

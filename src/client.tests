@@ -1,0 +1,37 @@
+// Plays a client's part in a scenario test, and reads what's on its screen.
+import server/scenarios { write_bytes }
+
+pub const no_seat = "Sorry: no seat matches that.\n"
+pub const replaced = "Goodbye: you rejoined from somewhere else.\n"
+
+// Sends a line on the named connection, which stays open, and returns what arrives within a second.
+pub fn send(player: Str, line: Str) -> Text {
+  write_bytes(player, "{line}\n", 1s).bytes().utf8_lossy()
+}
+
+pub fn receive(player: Str) -> Text { write_bytes(player, "", 1s).bytes().utf8_lossy() }
+
+// Opens a connection and sends its first line. Returns what arrives after the greeting.
+pub fn connect(connection: Str, line: Str) -> Text {
+  expect receive(connection).starts_with("Welcome")
+  send(connection, line)
+}
+
+// Reads until the player is told that time is up.
+pub fn sit_out_round(player: Str) {
+  reply =
+    scenarios.write_bytes_until(player, "", 11m, so_far => so_far.bytes().contains("Time is up."))
+  expect reply.bytes().contains("Time is up.")
+}
+
+// The player's mark in the last table on the screen, or their tips if they have no mark.
+pub fn read_mark(player: Str, screen: Str) -> Text {
+  row = screen.lines().last_where(line => line.starts_with("  {player} "))
+  row?.words().last() else panic("no row: {screen}")
+}
+
+// The code that a waiter is shown on joining.
+pub fn read_code(screen: Str) -> Text {
+  line = screen.lines().first_where(line => line.starts_with("If you're cut off"))
+  line?.words().last() else panic("no code: {screen}")
+}
