@@ -170,6 +170,11 @@ pub fn Game.leaders(self) -> List<Name> {
 
 // The rest of this file defines the terms that the claims use.
 
+// Whether nothing has changed since `before` but the players.
+pub spec fn Game.keeps_round(self, before: Game) -> Bool {
+  @deal == before.deal and @round == before.round and @round_count == before.round_count
+}
+
 // Whether it's the same round as `before`, and every hand is as it was, except perhaps `planner`'s.
 pub spec fn Game.keeps_hands(self, before: Game, planner: Name?) -> Bool {
   @round == before.round
@@ -202,10 +207,6 @@ pub spec fn Game.follows(self, before: Game) -> Bool {
     and every was in before.players {
       (was.presence is :left) != any player in @players { player.name == was.name }
     }
-}
-
-pub spec fn Game.is_away(self, waiter: Name) -> Bool {
-  any player in @players { player.name == waiter and player.presence is :away }
 }
 
 // Whether no round comes after this one.
@@ -272,4 +273,8 @@ pub spec fn Player.is_awaited(self) -> Bool { not @is_ready and @presence is :he
 
 pub spec fn awaited(players: [Player]) -> [Name] {
   players.filter(player => player.is_awaited()).map(player => player.name)
+}
+
+pub spec fn is_away(players: [Player], waiter: Name) -> Bool {
+  any player in players { player.name == waiter and player.presence is :away }
 }

@@ -4,7 +4,7 @@ part secrecy
 import random
 import ./command { Move }
 import ./deal { max_waiters }
-import ./game { Game, PlanChange, Player, Presence, awaited }
+import ./game { Game, PlanChange, Player, Presence, awaited, is_away }
 import ./hand { Hand, PlanError }
 import ./help
 import ./name { Name }
@@ -62,14 +62,16 @@ pub type Hotel {
   claim every pub method { @game?.round == (old @game)?.round or is_fresh(self) }
 
   // Only the clock makes anybody wait to be ready, and that wait ends with its round.
-  claim every pub method except [tick] {
-    @ready_from
-      == if old @game is none or @game?.round == (old @game)?.round {
-        old @ready_from
-      } else {
-        none
-      }
+  claim every method except [tick] {
+    if old @game is some(was) {
+      @ready_from == if @game?.round == was.round { old @ready_from } else { none }
+    } else {
+      @ready_from is none or @ready_from == old @ready_from
+    }
   }
+
+  // Only these give a seat to a connection, and only the seat that they name.
+  claim every method except [join, rejoin] { keeps_seats(old self, self, none) }
 
   claim every method { @planning_time == old @planning_time }
 
@@ -122,6 +124,7 @@ pub fn Hotel.join(edit self, waiter: Name, holder: Holder) {
   claim succeeds
     == (not has_rivals(old self) and not (old @seats).has(waiter) and old @seats.size < 4)
   claim if succeeds { @game is none } else { identical(self, old self) }
+  claim keeps_seats(old self, self, waiter)
 
   if @game is some(game) and game.players.size > 1 { fail Refusal.hotel_busy }
   if @seats.has(waiter) { fail Refusal.name_taken }
@@ -136,20 +139,31 @@ pub fn Hotel.join(edit self, waiter: Name, holder: Holder) {
   @tell(waiter, "Type start when everybody is here.")
 }
 
-pub fn Hotel.rejoin(edit self, waiter: Name, code: Str, holder: Holder) {
+pub fn Hotel.rejoin(edit self, waiter: Name, code: Str, holder: Holder, now: MonotonicTime) {
   // The seat's own code always works, and nothing else changes anything.
   claim succeeds == ((old @seats).get(waiter) is some(was) and was.has_code(code))
   claim if succeeds { @holder_of(waiter) == holder } else { identical(self, old self) }
+  claim if succeeds { @seats.get(waiter) is some(kept) and kept.has_code(code) }
+  claim keeps_seats(old self, self, waiter) and @seats.keys() == old @seats.keys()
 
   // Nobody's cards, plan, tips or readiness change.
   claim if succeeds { moves_only(old self, self, waiter, :here) }
+
+  // The others are told just that the waiter is back. The waiter is told that, and shown the round.
+  claim if succeeds and @game is not none {
+    was_shown(self, waiter, (old @seats[waiter]).held_by(holder).after("{waiter} is back."), now)
+  }
+
+  claim if succeeds {
+    others_were_told(old self, self, waiter, "{waiter} is back.")
+  }
 
   edit seat = @seats.get(waiter) else fail Refusal.no_such_seat
   if not seat.take_back(code, holder) { fail Refusal.no_such_seat }
   @tell_everyone("{waiter} is back.")
   edit game = @game else return
   game.mark_presence(waiter, :here)
-  @show_round(waiter)
+  @show_round(waiter, now)
 }
 
 pub fn Hotel.leave(edit self, waiter: Name) {
@@ -176,20 +190,38 @@ pub fn Hotel.cut_off(edit self, waiter: Name) {
   claim before Hotel.run_lift(hotel) { moves_only(old self, hotel, waiter, :away) }
   claim Hotel.run_lift called or moves_only(old self, self, waiter, :away)
 
+  // The lift doesn't wait for the waiter. If it waits for others, they're told just what happened.
+  claim if old @game is some(was) { (@game?.round != was.round) == awaits_only(old self, waiter) }
+  claim if old @game is some(was) and @game?.round == was.round {
+    moves_only(old self, self, waiter, :away)
+      and others_were_told(old self, self, waiter, "{waiter} was cut off.")
+      and @seats.get(waiter) == (old @seats[waiter]).held_by(none)
+      and identical(self, Hotel { ..old self, game: @game, seats: @seats })
+  }
+
   if @game is none { return @unseat(waiter) }
   @seats[waiter].vacate()
   @tell_everyone("{waiter} was cut off.")
+  prove @seats.get(waiter) == (old @seats[waiter]).held_by(none)
+  prove @seats.has(waiter) and if cannot_stall(old self) { cannot_stall(self) }
   @go_on_without(waiter, :away)
 }
 
 fn Hotel.unseat(edit self, waiter: Name) {
-  claim unseats_only(old self, self, waiter)
+  claim unseats_only(old self, self, waiter) and @seats.size <= old @seats.size
 
   @seats.retain((name, _) => name != waiter)
   @tell_everyone("{waiter} has left.")
 }
 
 fn Hotel.go_on_without(edit self, waiter: Name, presence: Presence) {
+  proved require presence is not :here
+
+  // The lift leaves at once if it was waiting for nobody else.
+  claim if old @game is some(was) { (@game?.round != was.round) == awaits_only(old self, waiter) }
+  claim if @game?.round == (old @game)?.round { identical(self, Hotel { ..old self, game: @game }) }
+  claim if can_go_on_without(old self, waiter, presence) { cannot_stall(self) }
+
   edit game = @game else return
   game.mark_presence(waiter, presence)
   if game.unready().is_empty() { @run_lift() }
@@ -229,11 +261,13 @@ pub fn Hotel.play(edit self, waiter: Name, move: Move, now: MonotonicTime) {
       and (@game?.round != was.round) == (succeeds and awaits_only(old self, waiter))
   }
 
-  claim if fails { identical(self, old self) }
+  claim if move is :ready | :pass and (old self).is_too_soon(now) {
+    fails Refusal.too_soon and identical(self, old self)
+  }
 
   match move {
     :start => @start(waiter)
-    :look => @look(waiter)
+    :look => @look(waiter, now)
     :plan(change) => @change_plan(waiter, change)
     :ready | :pass if @is_too_soon(now) => fail Refusal.too_soon
     :ready => @ready(waiter)
@@ -266,14 +300,16 @@ fn Hotel.begin_round(edit self) {
     any Clock.monotonic returned now { @countdown?.ends == now + @planning_time }
   }
 
+  now = Clock.monotonic()
+
   // A waiter who is alone holds nobody up, and can take their time.
   if @seats.size > 1 {
-    ends = Clock.monotonic() + @planning_time
+    ends = now + @planning_time
     @countdown = Countdown { ends, needs_reminder: @planning_time > reminder_time }
   }
 
   @tell_everyone("")
-  for waiter in @seats.keys() { @show_round(waiter) }
+  for waiter in @seats.keys() { @show_round(waiter, now) }
 }
 
 // Leaves the hotel with no game, and with none of its round's timers.
@@ -283,15 +319,20 @@ fn Hotel.take_game(edit self) -> Game? {
   @game.take()
 }
 
-fn Hotel.look(edit self, waiter: Name) {
+fn Hotel.look(edit self, waiter: Name, now: MonotonicTime) {
   if @game is none { fail Refusal.not_started }
-  @show_round(waiter)
+  @show_round(waiter, now)
 }
 
-fn Hotel.show_round(edit self, waiter: Name) {
+fn Hotel.show_round(edit self, waiter: Name, now: MonotonicTime) {
+  claim @seats.keys() == old @seats.keys() and was_shown(self, waiter, old @seats[waiter], now)
+  claim every other: Name {
+    other == waiter or @seats.get(other) == (old @seats).get(other)
+  }
+
   game = @game else panic("there's only a round in a game")
   @tell(waiter, view.describe_round(game, waiter))
-  time_left = @countdown.map(countdown => countdown.ends - Clock.monotonic())
+  time_left = @countdown.map(countdown => countdown.ends - now)
   @tell(waiter, view.describe_departure(time_left))
 }
 
@@ -336,10 +377,24 @@ fn Hotel.ready(edit self, waiter: Name) {
 
 // To the others, this looks just like `ready`.
 fn Hotel.pass(edit self, waiter: Name) {
+  claim if old @game is some(was) {
+    succeeds and (@game?.round != was.round) == awaits_only(old self, waiter)
+  } else {
+    fails and identical(self, old self)
+  }
+
   claim if succeeds { others_heard_ready(old self, self, waiter) }
+  claim heard_own_pass(old self, self, waiter)
 
   @change_plan(waiter, :clear)
+  spec cleared = self
   @mark_ready(waiter)
+
+  // Being ready leaves the plan that was shown alone. The proof is much slower without this step.
+  prove if cleared.game is some(was) and @game is some(game) and game.round == was.round {
+    game.hand_of(waiter) == was.hand_of(waiter)
+      and @seats[waiter] == cleared.seats[waiter].after(view.describe_ready(waiter, game.unready()))
+  }
 }
 
 fn Hotel.mark_ready(edit self, waiter: Name) {
@@ -384,7 +439,7 @@ fn Hotel.run_lift(edit self) {
     if @game is some(game) {
       game.follows(was) and not game.is_over()
     } else {
-      was.is_ending() or was.is_deserted()
+      was.is_ending() or every player in was.players { player.presence is not :here }
     }
   }
 
@@ -392,7 +447,7 @@ fn Hotel.run_lift(edit self) {
   claim if @game is not none { @seats.keys() == old @seats.keys() }
   claim if @game is none and old @game is some(was) {
     every name: Name {
-      @seats.has(name) == ((old @seats).has(name) and not was.is_away(name))
+      @seats.has(name) == ((old @seats).has(name) and not is_away(was.players, name))
     }
   }
 
@@ -415,11 +470,16 @@ fn Hotel.run_lift(edit self) {
 
 fn Hotel.close_game(edit self, game: Game) {
   claim every name: Name {
-    @seats.has(name) == ((old @seats).has(name) and not game.is_away(name))
+    @seats.has(name) == ((old @seats).has(name) and not is_away(game.players, name))
   }
 
   @tell_everyone("\n{view.describe_result(game)}\nType start to play again.")
-  for player in game.players {
+  for at, player in game.players {
+    invariant keeps_seats(old self, self, none)
+    invariant every name: Name {
+      @seats.has(name) == ((old @seats).has(name) and not is_away(game.players[..at], name))
+    }
+
     if player.presence is :away { @unseat(player.name) }
   }
 }
@@ -437,7 +497,7 @@ pub fn Hotel.tick(edit self, now: MonotonicTime) {
   claim before Hotel.run_lift(hotel) { hotel.game == old @game }
   claim Hotel.run_lift called or (@game == old @game and @ready_from == old @ready_from)
 
-  // Nobody can be ready in just the first 5 seconds of the next round, if there is one.
+  // It's too soon to be ready for exactly the first 5 seconds of the next round, if there is one.
   claim if is_overdue(old self, now) {
     every later: MonotonicTime {
       @is_too_soon(later) == (@game is not none and later < now + 5s)
@@ -464,11 +524,22 @@ pub fn Hotel.tick(edit self, now: MonotonicTime) {
 // A round only stays open for a waiter who is here and isn't ready, and it has a deadline unless
 // they're alone.
 spec fn cannot_stall(hotel: Hotel) -> Bool {
-  game = hotel.game else return hotel.countdown is none
+  game = hotel.game else return hotel.countdown is none and hotel.ready_from is none
   not game.is_over()
     and has_its_players(hotel)
     and (any player in game.players { player.is_awaited() })
-    and (hotel.seats.size <= 1 or hotel.countdown is not none)
+    and is_timed(hotel)
+}
+
+spec fn is_timed(hotel: Hotel) -> Bool { hotel.seats.size <= 1 or hotel.countdown is not none }
+
+// Whether the round is sound, allowing that a waiter who is leaving has already lost their seat.
+spec fn can_go_on_without(hotel: Hotel, waiter: Name, presence: Presence) -> Bool {
+  game = hotel.game else return false
+  not game.is_over() and is_timed(hotel) and every player in game.players {
+    hotel.seats.has(player.name)
+      or (if player.name == waiter { presence } else { player.presence }) is :left
+  }
 }
 
 spec fn has_its_players(hotel: Hotel) -> Bool {
@@ -511,10 +582,17 @@ spec fn marks_only(before: Hotel, after: Hotel, readied: Name?) -> Bool {
 spec fn moves_only(before: Hotel, after: Hotel, waiter: Name, presence: Presence) -> Bool {
   was = before.game else return after.game is none
   after.game is some(game)
-    and game.keeps_hands(was, none)
+    and game.keeps_round(was)
     and game.players == was.players.map(player => {
       Player { ..player, presence: if player.name == waiter { presence } else { player.presence } }
     })
+}
+
+// Whether no seat, except perhaps `taker`'s, is new, has a new code or has a new holder.
+spec fn keeps_seats(before: Hotel, after: Hotel, taker: Name?) -> Bool {
+  every name, seat in after.seats {
+    name == taker or (before.seats.get(name) is some(was) and seat.is_kept(was))
+  }
 }
 
 spec fn unseats_only(before: Hotel, after: Hotel, waiter: Name) -> Bool {
@@ -533,6 +611,18 @@ spec fn were_told(before: Hotel, after: Hotel, waiters: [Name], lines: Str) -> B
   }
 }
 
+spec fn others_were_told(before: Hotel, after: Hotel, waiter: Name, lines: Str) -> Bool {
+  every name, seat in before.seats { name == waiter or after.seats.get(name) == seat.after(lines) }
+}
+
+// Whether the waiter's seat is `before` with the round added to its mail.
+spec fn was_shown(hotel: Hotel, waiter: Name, before: Seat, now: MonotonicTime) -> Bool {
+  hotel.game is some(game)
+    and hotel.seats.get(waiter) == before
+      .after(view.describe_round(game, waiter))
+      .after(view.describe_departure(hotel.countdown.map(countdown => countdown.ends - now)))
+}
+
 // Whether the others were told that `waiter` is ready, if that's news, and were told nothing else.
 // It doesn't apply if the lift has run.
 spec fn others_heard_ready(before: Hotel, after: Hotel, waiter: Name) -> Bool {
@@ -545,6 +635,18 @@ spec fn others_heard_ready(before: Hotel, after: Hotel, waiter: Name) -> Bool {
       or after.seats.get(name)
         == if is_news { seat.after(view.describe_ready(waiter, game.unready())) } else { seat }
   }
+}
+
+// Whether the waiter was told just their plan and who is awaited. It doesn't apply if the lift has
+// run.
+spec fn heard_own_pass(before: Hotel, after: Hotel, waiter: Name) -> Bool {
+  was = before.game else return true
+  game = after.game else return true
+  if game.round != was.round { return true }
+  before.seats.get(waiter) is some(seat)
+    and after.seats.get(waiter) == seat
+      .after(view.describe_plan(game.hand_of(waiter)))
+      .after(view.describe_ready(waiter, game.unready()))
 }
 
 spec fn is_overdue(hotel: Hotel, now: MonotonicTime) -> Bool {

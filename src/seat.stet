@@ -59,9 +59,17 @@ pub fn Seat.take_mail(edit self) -> Outbox { replace(edit @outbox, Outbox {}) }
 
 pub spec fn Seat.has_code(self, code: Str) -> Bool { @code == code }
 
+// Whether it has the same code as `before`, and hasn't gone to another connection.
+pub spec fn Seat.is_kept(self, before: Seat) -> Bool {
+  @code == before.code and (@holder is none or @holder == before.holder)
+}
+
 // This is `tell` in a form that claims can call.
 pub fn Seat.after(self, lines: Str) -> Seat {
   var seat = copy self
   seat.tell(lines)
   seat
 }
+
+// This is what `take_back` or `vacate` makes of a seat.
+pub spec fn Seat.held_by(self, holder: Holder?) -> Seat { Seat { code: @code, holder } }

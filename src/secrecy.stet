@@ -5,7 +5,8 @@
 // A new move, or a new public method that sends mail, needs a function of its own here.
 part of hotel
 
-// Whether two hotels in mid-round differ only in the hands and mail of waiters other than `viewer`.
+// Whether two hotels in mid-round differ only in the hands and seats of waiters other than
+// `viewer`.
 spec fn look_alike(a: Hotel, b: Hotel, viewer: Name) -> Bool {
   a.game is some(game)
     and b.game is some(other)
@@ -147,31 +148,61 @@ pub fn own_ready_tells_nothing(
   proof_only(in_a == in_b and stay_alike(a, b, viewer, round))
 }
 
+// Says all that a `pass` does, so that the next proof needn't look inside `play`.
+fn Hotel.pass_in_time(edit self, waiter: Name, now: MonotonicTime) {
+  proved require @game is not none and not @is_too_soon(now)
+
+  claim succeeds and heard_own_pass(old self, self, waiter)
+  claim (@game?.round != (old @game)?.round) == awaits_only(old self, waiter)
+  claim if old @game is some(was) and @game is some(game) and game.round == was.round {
+    game.is_replanned(was.after_ready(waiter), waiter)
+      and PlanChange.clear.is_carried_out(was.hand_of(waiter), game.hand_of(waiter))
+      and @seats.keys() == old @seats.keys()
+      and identical(self, Hotel { ..old self, game: @game, seats: @seats })
+  }
+
+  @play(waiter, :pass, now)
+}
+
 pub fn own_pass_tells_nothing(
   edit a: Hotel,
   edit b: Hotel,
   viewer: Name,
   now: MonotonicTime,
 ) -> ProofOnly<Bool> {
-  proved require look_alike(a, b, viewer)
+  proved require look_alike(a, b, viewer) and not a.is_too_soon(now)
   claim succeeds and result
 
   spec round = a.game?.round
   (hand_a, hand_b) = (a.running_game().hand_of(viewer), b.running_game().hand_of(viewer))
   prove hand_a == hand_b
-  a.play(viewer, :pass, now)
-  b.play(viewer, :pass, now)
+  a.pass_in_time(viewer, now)
+  b.pass_in_time(viewer, now)
   prove (a.game?.round == round) == (b.game?.round == round)
   prove if a.game?.round == round {
     a.game is some(game) and b.game is some(other) and game.looks_like(other, viewer)
   }
 
   prove if a.game?.round == round and a.game is some(game) and b.game is some(other) {
-    game.unready() == other.unready()
+    game.unready() == other.unready() and game.hand_of(viewer) == other.hand_of(viewer)
   }
 
   prove if a.game?.round == round { a.seats.get(viewer) == b.seats.get(viewer) }
   proof_only(stay_alike(a, b, viewer, round))
+}
+
+pub fn early_pass_tells_nothing(
+  edit a: Hotel,
+  edit b: Hotel,
+  viewer: Name,
+  now: MonotonicTime,
+) -> ProofOnly<Bool> fails nothing {
+  proved require look_alike(a, b, viewer) and a.is_too_soon(now)
+  claim result
+
+  in_a = a.try_move(viewer, :pass, now)
+  in_b = b.try_move(viewer, :pass, now)
+  proof_only(in_a == in_b and look_alike(a, b, viewer))
 }
 
 // `look` shows the time left, so both hotels are asked at the same moment.
@@ -182,8 +213,7 @@ pub fn looking_tells_nothing(
   now: MonotonicTime,
 ) -> ProofOnly<Bool> {
   proved require look_alike(a, b, viewer)
-  claim succeeds
-  claim if every Clock.monotonic returned time { time == now } { succeeds and result }
+  claim succeeds and result
 
   a.play(viewer, :look, now)
   b.play(viewer, :look, now)
@@ -223,6 +253,47 @@ pub fn leaving_tells_nothing(
   }
 
   proof_only(stay_alike(a, b, viewer, round))
+}
+
+pub fn cutting_off_tells_nothing(
+  edit a: Hotel,
+  edit b: Hotel,
+  viewer: Name,
+  waiter: Name,
+) -> ProofOnly<Bool> fails nothing {
+  proved require look_alike(a, b, viewer)
+  claim result
+
+  spec round = a.game?.round
+  a.cut_off(waiter)
+  b.cut_off(waiter)
+  prove if a.game?.round == round {
+    a.game is some(game) and b.game is some(other) and game.looks_like(other, viewer)
+  }
+
+  proof_only(stay_alike(a, b, viewer, round))
+}
+
+// The waiter may be the viewer, who is then shown the time left. A wrong code changes nothing.
+pub fn rejoining_tells_nothing(
+  edit a: Hotel,
+  edit b: Hotel,
+  viewer: Name,
+  waiter: Name,
+  codes: (Text, Text),
+  holder: Holder,
+  now: MonotonicTime,
+) -> ProofOnly<Bool> fails nothing {
+  proved require look_alike(a, b, viewer)
+  claim result
+
+  a.rejoin(waiter, codes.0, holder, now) catch _ { return proof_only(true) }
+  b.rejoin(waiter, codes.1, holder, now) catch _ { return proof_only(true) }
+  (game_a, game_b) = (a.running_game(), b.running_game())
+  prove game_a.looks_like(game_b, viewer)
+  proof view.round_hides_rivals(game_a, game_b, viewer)
+  prove if viewer != waiter { a.seats.get(viewer) == b.seats.get(viewer) }
+  proof_only(look_alike(a, b, viewer))
 }
 
 pub fn reminder_tells_nothing(

@@ -70,7 +70,7 @@ pub fn rejoin(hotel_word: Str, waiter_word: Str, code: Str) -> Member {
   place = shared_state.change(Shared, (state, tx) => {
     if not state.hotels.has(hotel) { fail Refusal.no_such_seat }
     holder = state.new_holder()
-    state.hotels.at_to_edit(hotel).rejoin(waiter, code, holder)
+    state.hotels.at_to_edit(hotel).rejoin(waiter, code, holder, Clock.monotonic())
     tx.wake_all(hotel_changed.derive_from_text(hotel))
     Place { hotel, waiter, holder }
   })
