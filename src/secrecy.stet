@@ -74,9 +74,6 @@ pub fn ready_tells_nothing(
   spec round = a.game?.round
   a.get_ready(rival, passes_in_a, now) catch _ { return proof_only(true) }
   b.get_ready(rival, passes_in_b, now) catch _ { return proof_only(true) }
-  prove if a.game?.round == round {
-    a.game is some(game) and b.game is some(other) and game.looks_like(other, viewer)
-  }
 
   proof_only(stay_alike(a, b, viewer, round))
 }
@@ -178,16 +175,10 @@ pub fn own_pass_tells_nothing(
   prove hand_a == hand_b
   a.pass_in_time(viewer, now)
   b.pass_in_time(viewer, now)
-  prove (a.game?.round == round) == (b.game?.round == round)
   prove if a.game?.round == round {
     a.game is some(game) and b.game is some(other) and game.looks_like(other, viewer)
   }
 
-  prove if a.game?.round == round and a.game is some(game) and b.game is some(other) {
-    game.unready() == other.unready() and game.hand_of(viewer) == other.hand_of(viewer)
-  }
-
-  prove if a.game?.round == round { a.seats.get(viewer) == b.seats.get(viewer) }
   proof_only(stay_alike(a, b, viewer, round))
 }
 
@@ -248,9 +239,6 @@ pub fn leaving_tells_nothing(
   spec round = a.game?.round
   a.leave(waiter)
   b.leave(waiter)
-  prove if a.game?.round == round {
-    a.game is some(game) and b.game is some(other) and game.looks_like(other, viewer)
-  }
 
   proof_only(stay_alike(a, b, viewer, round))
 }
@@ -267,9 +255,6 @@ pub fn cutting_off_tells_nothing(
   spec round = a.game?.round
   a.cut_off(waiter)
   b.cut_off(waiter)
-  prove if a.game?.round == round {
-    a.game is some(game) and b.game is some(other) and game.looks_like(other, viewer)
-  }
 
   proof_only(stay_alike(a, b, viewer, round))
 }
@@ -290,9 +275,7 @@ pub fn rejoining_tells_nothing(
   a.rejoin(waiter, codes.0, holder, now) catch _ { return proof_only(true) }
   b.rejoin(waiter, codes.1, holder, now) catch _ { return proof_only(true) }
   (game_a, game_b) = (a.running_game(), b.running_game())
-  prove game_a.looks_like(game_b, viewer)
   proof view.round_hides_rivals(game_a, game_b, viewer)
-  prove if viewer != waiter { a.seats.get(viewer) == b.seats.get(viewer) }
   proof_only(look_alike(a, b, viewer))
 }
 
@@ -313,10 +296,6 @@ pub fn reminder_tells_nothing(
   prove if a.game?.round == round { a.seats.keys() == b.seats.keys() }
   prove if a.game?.round == round {
     a.game is some(game) and b.game is some(other) and game.looks_like(other, viewer)
-  }
-
-  prove if a.game?.round == round and a.game is some(game) and b.game is some(other) {
-    game.unready() == other.unready()
   }
 
   prove if a.game?.round == round { a.seats.get(viewer) == b.seats.get(viewer) }
