@@ -1,5 +1,6 @@
 // Runs the built server, for what a simulation can't show: real sockets and many players. It
-// plays a whole game in each of many full hotels at once.
+// plays a whole game in each of many full hotels at once, and everybody loses their connection and
+// rejoins once.
 //
 // This starts in an empty folder, with the program's path in PROGRAM and a free port in PORT.
 import exec
@@ -36,6 +37,11 @@ fn full_plan(player: Int, screen: Str) -> Text {
   lines + "ready\n"
 }
 
+fn rejoin_line(screen: Str) -> Text {
+  rest = screen.cut_text("connect again and type: ").1 else panic("no code in {screen}")
+  "{rest.cut('\n').0}\n"
+}
+
 fn trip_log(screen: Str) -> Text {
   rest = screen.cut_text("== Trip log").1 else panic("no trip log in {screen}")
   rest.cut_text("Your tips").0
@@ -55,11 +61,18 @@ fn main() {
     client.add("join {name(i)} h{i / waiters_per_hotel}\n".bytes)
   }
 
-  for i, client in clients { _ = read_through(client, "{name(i)} joins") }
+  rejoins = clients.map(client => rejoin_line(read_through(client, "Type start")))
   for i in 0..clients.size by waiters_per_hotel { clients[i].add("start\n".bytes) }
 
   var screens = clients.map(client => read_through(client, "and then type ready."))
   for round in 1..=round_count {
+    for i in round - 1..clients.size by waiters_per_hotel {
+      clients[i] = net.connect("127.0.0.1", port)
+      clients[i].add(rejoins[i].bytes)
+      screen = read_through(clients[i], " seconds.\n")
+      if full_plan(i, screen) != full_plan(i, screens[i]) { panic("the cards changed: {screen}") }
+    }
+
     for i, client in clients { client.add(full_plan(i, screens[i]).bytes) }
     ending = if round < round_count { " seconds.\n" } else { "to play again.\n" }
     screens = clients.map(client => read_through(client, ending))
