@@ -73,6 +73,9 @@ pub type Hotel {
   // Only these give a seat to a connection, and only the seat that they name.
   claim every method except [join, rejoin] { keeps_seats(old self, self, none) }
 
+  // In mid-game, only leaving costs anybody their seat.
+  claim every pub method except [leave] { @game is none or @seats.keys() == old @seats.keys() }
+
   claim every method { @planning_time == old @planning_time }
 
 pub fn Hotel.new(name: Name, planning_time: Duration) -> Hotel {
@@ -125,6 +128,7 @@ pub fn Hotel.join(edit self, waiter: Name, holder: Holder) {
     == (not has_rivals(old self) and not (old @seats).has(waiter) and old @seats.size < 4)
   claim if succeeds { @game is none } else { identical(self, old self) }
   claim keeps_seats(old self, self, waiter)
+  claim if succeeds { @seats.keys() == old @seats.keys() + [waiter] }
 
   if @game is some(game) and game.players.size > 1 { fail Refusal.hotel_busy }
   if @seats.has(waiter) { fail Refusal.name_taken }
