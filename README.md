@@ -77,8 +77,8 @@ After each round, everybody gets the trip log:
 ## What's proved, and what's tested
 
 The proofs cover one hotel, from a waiter's move to the mail that's queued for each waiter. They
-don't cover a crash. Reading a command, passing it on under the right name, and sending mail to the
-right connection are only tested.
+don't cover a crash. Reading a command, passing it on under the right name, sending mail to the
+right connection and ignoring a connection that has lost its seat are only tested.
 
 **The lift.** It's proved that it never reverses while a call is waiting ahead, stops exactly where
 a call is waiting, and rests only when none is. The bells that ring are just the cards that were
@@ -92,7 +92,8 @@ waiters take turns to load first is only tested.
 **Tips.** It's proved that desserts spoil and earn coins as the table above says, that each waiter
 who stays gains exactly what their own guests tipped, and that the winners are those with the most.
 It's also proved that each trip but the last leads to another round, with those totals, for
-everybody who stays. The number of rounds, and printing the tips and the winners, are only tested.
+everybody who stays, unless nobody is connected. Being away counts as staying. The number of rounds,
+and printing the tips and the winners, are only tested.
 
 **Your plan.** It's proved that `load`, `ring` and `clear` are accepted whenever your hand allows
 them, and then make just the change that you asked for. If one is refused, nothing changes. Until
@@ -100,18 +101,31 @@ the lift runs, your cards and plan are left alone by a rival's moves, by their l
 clock.
 
 **Secrets.** It's proved that once a round has been shown, and until its lift runs, what you're sent
-doesn't depend on a rival's cards or plan. That covers your own moves and their refusals, a rival's
-moves and leaving, and the reminder. You do learn that a rival is ready, but not whether they
-passed. These are only tested: what's sent as a round begins and as its lift leaves, and that the
-guests and your own cards don't settle which cards a rival has. The tests play a round twice, with
-different secrets, and compare every byte that one waiter is sent. Nothing checks how long a reply
-takes.
+doesn't depend on a rival's cards, plan or code. That covers your own moves and their refusals, a
+rival's moves, anybody's leaving, being cut off and coming back, and the reminder. You do learn that
+a rival is ready, but not whether they passed. These are only tested: what's sent as a round begins
+and as its lift leaves, and that the guests and your own cards don't settle which cards a rival has.
+The tests play a round twice, with different secrets, and compare every byte that one waiter is
+sent. Nothing checks how long a reply takes.
 
-**Stalling.** It's proved that a round only stays open while somebody who is still there isn't
-ready, and that it has a deadline if there are two or more waiters. Nothing moves that deadline, and
-the lift leaves when the hotel is told that it has passed. It never leaves sooner unless all who
-remain are ready, and only your own `ready` or `pass` makes you ready. The deadline's length, the
-timer that tells the hotel, noticing a dropped connection and keeping a quiet one are only tested.
+**Stalling.** It's proved that a round only stays open while somebody who is neither away nor gone
+isn't ready, and that it has a deadline if there are two or more waiters. Nothing moves that
+deadline, and the lift leaves when the hotel is told that it has passed. It never leaves sooner
+unless all who are here are ready, and only your own `ready` or `pass` makes you ready. The
+deadline's length, the timer that tells the hotel, noticing a dropped connection and keeping a quiet
+one, even in mid-line, are only tested.
+
+**Late moves and newcomers.** It's proved that `ready` and `pass` are refused as too soon for just
+the first 5 seconds of a round that follows a timeout, and that this changes nothing. It's proved
+that a newcomer gets in exactly when their name is free, there's room, and no round for two or more
+is being planned, and that this ends any game for one. What its waiter is then told is only tested.
+
+**Your seat.** It's proved that `rejoin` works exactly when it has the seat's code, and otherwise
+changes nothing, and that nothing else gives your seat to another connection or changes its code.
+Being cut off and coming back change nobody's cards, plan, tips or readiness, and no deadline,
+except that the lift leaves at once if it was only waiting for you. Unless you quit, you keep your
+seat until the game ends. Only the seat's own module can read a code. That it's new each time, and
+that nobody else is sent it as you join or between rounds, are only tested.
 
 It's checked on every deal that no two guests share a floor, and on every loading that each dish is
 still in the kitchen.
@@ -122,11 +136,12 @@ The rest is only tested:
 - The deal, the commands, the text of the trip log, and players who act at once or stop reading.
   Whole conversations run on a simulated network, and test/run.stet plays 100 full games at once
   against the built server.
-- Random rounds are also compared with a separate model of the rules.
+- Random rounds are also compared with a separate model of the rules, and random comings and
+  goings with a model of the seats.
 
 ## The code
 
 In src/, the rules are lift, dessert, trip, hand, deal, outcome and game, none of which does any
-input or output. command reads a line, and view, trip_log and help write the text. hotel runs one
-group's games, state shares the hotels among connections, and talk handles each connection. secrecy
-is the part of hotel that proves it keeps secrets.
+input or output. command reads a line, and view, trip_log and help write the text. seat holds one
+waiter's code and mail, hotel runs one group's games, state shares the hotels among connections, and
+talk handles each connection. secrecy is the part of hotel that proves it keeps secrets.
