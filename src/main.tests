@@ -565,7 +565,9 @@ test "whatever is sent too late for one round, nobody is ready in the next until
     for player in players[staying.size..] { _ = send(player, "quit") }
     sit_out_round("ann")
 
-    delay = min(1ms * lateness, 1s * planning_seconds)  // A very quick game mustn't be over yet.
+    // A very quick game mustn't be over by the time that the lines arrive.
+    rounds_left = (if players.size == 3 { 3 } else { 4 }) - round
+    delay = min(1ms * lateness, 1s * planning_seconds * rounds_left - 200ms)
     wait(delay)
     lines = "{plan.map(step => step.lines()).join("\n")}\nready\npass\nlook"
     for reply in tasks.map(staying, player => send(player, lines)) {
