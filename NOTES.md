@@ -14,23 +14,42 @@ None.
 6. A waiter who stalls or walks out can't hold up the game for the rest of us.
 7. Being quiet, even in mid-line, never costs me planning time that I was told I have.
 8. A `ready` or a `pass` that just misses a deadline never counts for the next round.
-9. Somebody who plays alone can't keep me out of a hotel.
+9. Somebody who plays alone, or only with robots, can't keep me out of a hotel.
 10. Only my code gives anybody my seat, and nobody else is ever sent it.
 11. Being cut off and coming back changes nobody's cards, plan or tips, and never puts off a
     deadline.
+12. A robot plays fair: its plan is one that I could type with its cards, and never depends on
+    another waiter's cards or plan, even another robot's.
+13. I'm told nothing of a robot's cards or plan before the lift runs.
+14. Robots never make a hotel too full for a person, and the lift never waits for one.
 
 ## Other rules that a player would notice
 
 - A name has 1 to 16 letters (a to z), digits, `-` or `_`, and is unique within its hotel. Case is
   ignored in names and commands, and `souffle` may have its accent. The default hotel is `grand`.
 - Anybody may join any hotel that has room and isn't in mid-game, and anybody in it may start.
-- A newcomer may also join while the round is one that was dealt to a single waiter, even if its
-  game began with more. That ends the game, with no trip and no winner. A taken name doesn't.
+- A newcomer may also join while the round is one that was dealt to a single person, with any number
+  of robots, even if its game began with more. That ends the game, with no trip and no winner. A
+  taken name doesn't. Somebody who is away counts as a person.
+- If a newcomer would be refused only because the hotel is full, the robot that was hired last makes
+  room, and the newcomer is last in the order of arrival. A robot's name is taken like any other, so
+  in a round for two or more people, the refusal is still that the hotel is in mid-game.
+- Between games, any person in a hotel may `hire` a robot or `fire` any robot there. A mistyped line
+  gets its advice first. Then the refusals are, in order: not having joined, a game that has started
+  (even a game for one), a taken name or no such robot, and four waiters.
+- A robot counts as a waiter for the limit of four, the deal, the number of rounds, the loading
+  order, tips and winning. It stays from game to game, until no person in the hotel is connected.
+- A robot plans once, as the round is dealt, and always loads a dish and plays a card. It's then
+  ready, unannounced, even after a round that ran out. It has no code, so nobody can `rejoin` as it.
+- Against one person who plays the plain plan, robots average at least 5.2, 3.1 and 2.1 coins a round
+  with two, three and four waiters, and more than the person.
+- A round with three robots appears within a tenth of a second, and somebody who races through such
+  games delays other hotels by no more than that.
 - `ready` is refused while the plan is empty, so that one which arrives late doesn't throw away the
   next round. `pass` sits a round out, and looks the same as `ready` to the others.
 - A waiter who is ready can still change their plan until the lift leaves.
 - At the deadline, the lift leaves with the plans as they stand. The unready are reminded 30 seconds
-  before, if the planning time is longer than that. A round that's dealt to one waiter has no
+  before, if the planning time is longer than that. A round that's dealt to one person has no
   deadline.
 - A waiter who quits loses their tips. Their plan stands for that round, and the game's remaining
   rounds are dealt without them, so the others may not load first equally often.
@@ -44,7 +63,7 @@ None.
 - `rejoin` takes the seat back, with its cards, plan and readiness. Missed news isn't repeated. If
   the old connection is still open, even between games, it's closed and has no further effect.
 - A wrong name, hotel or code gets the same refusal, even one that couldn't be a name or a code.
-- The round's table marks a waiter `away` or `left` in place of `ready`.
+- The round's table marks a waiter `away`, `left` or `robot` in place of `ready`.
 - A tie for the most tips is a shared win.
 - The trip log stops once the lift is empty or has come to rest for good.
 - A line that isn't a command gets advice. The connection is closed after a line of over 256 bytes,
