@@ -21,6 +21,11 @@ fn card_periods(waiter_count: Int) -> List<Period> {
   if waiter_count <= 2 { [:early, :middle, :late] } else { [:early, :late] }
 }
 
+// The minutes on one waiter's cards, earliest first.
+pub fn draw_minutes(waiter_count: Int, edit rng: Rng) -> List<Minute> {
+  card_periods(waiter_count).map(period => rng.between(period.first, period.last))
+}
+
 // A dish that gets off at a floor has just one guest to go to.
 pub type Guests = List<Order>
   where every i, a in it {
@@ -51,9 +56,7 @@ pub fn deal(waiters: [Name], edit rng: Rng) -> Deal {
       orders.push(Order { waiter, dessert, floor })
     }
 
-    minutes: List<Minute> =
-      card_periods(waiters.size).map(period => rng.between(period.first, period.last))
-    hands.push(Hand(waiter, orders, minutes))
+    hands.push(Hand(waiter, orders, draw_minutes(waiters.size, edit rng)))
   }
 
   Deal { guests: hands.flat_map(hand => hand.orders), hands }
