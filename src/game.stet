@@ -6,14 +6,23 @@ import ./dessert { Dessert, Order }
 import ./hand { Card, Hand, PlanError }
 import ./lift { Bell }
 import ./outcome { Outcome }
+import ./robot
 
 const min_rounds = 3
 
-// The lift only waits for players who are here, but everybody's plan stands for this round. One who
+// The lift only waits for people who are here, but everybody's plan stands for this round. One who
 // is away is dealt into the next round too, and one who has left isn't.
 pub type Presence = here | away | left
 
-pub data Player { name: Name, tips: Int = 0, is_ready: Bool = false, presence: Presence = :here }
+pub data Player {
+  name: Name,
+  is_robot: Bool = false,
+  tips: Int = 0,
+  is_ready: Bool = false,
+  presence: Presence = :here,
+}
+
+pub fn Player.is_person_here(self) -> Bool { not @is_robot and @presence is :here }
 
 pub type Game {
   pub readonly players: List<Player>,  // in this round's loading order
@@ -31,19 +40,33 @@ pub type Game {
     @deal == old @deal and @round == old @round and @round_count == old @round_count
   }
 
-pub fn Game.new(waiters: [Name], edit rng: Rng) -> Game {
+// `robots` are those of the waiters whom the server plays.
+pub fn Game.new(waiters: [Name], edit rng: Rng, robots: [Name] = []) -> Game {
   require 1 <= waiters.size <= max_waiters
   proved require waiters.all_distinct(name => name)
 
   claim result.round == 1
-    and result.players
-      == waiters.map(name => { Player { name, tips: 0, is_ready: false, presence: :here } })
+    and result.players == waiters.map(name => {
+      Player { name, is_robot: robots.has(name), tips: 0, is_ready: false, presence: :here }
+    })
 
+  players = waiters.map(name => Player { name, is_robot: robots.has(name) })
   Game {
-    players: waiters.map(name => Player { name }),
+    players,
     round_count: min_rounds.round_up(waiters.size),  // so that all load first equally often
-    deal: deal.deal(waiters, edit rng),
+    deal: deal_round(players, edit rng),
   }
+}
+
+// This is the only time that robots plan.
+fn deal_round(players: [Player], edit rng: Rng) -> Deal {
+  waiters = players.map(player => player.name)
+  Deal { guests, hands } = deal.deal(waiters, edit rng)
+  planned = List.filled_by(players.size, at => {
+    if players[at].is_robot { robot.plan(hands[at], waiters, guests) } else { hands[at] }
+  })
+
+  Deal { guests, hands: planned }
 }
 
 pub fn Game.guests(self) -> [Order] { @deal.guests }
@@ -117,11 +140,14 @@ pub fn Game.unready(self) -> List<Name> {
   claim result == awaited(@players) and result.all_distinct(name => name)
 
   @players
-    .filter(player => not player.is_ready and player.presence is :here)
+    .filter(player => not player.is_ready and player.is_person_here())
     .map(player => player.name)
 }
 
-pub fn Game.is_deserted(self) -> Bool { not @players.any(player => player.presence is :here) }
+pub fn Game.is_deserted(self) -> Bool { not @players.any(player => player.is_person_here()) }
+
+// Whether this round was dealt to two or more people, even if they've since gone.
+pub fn Game.has_several_people(self) -> Bool { @players.count(player => not player.is_robot) > 1 }
 
 fn has_ended(round: Int, round_count: Int, players: [Player]) -> Bool {
   round > round_count or players.is_empty()
@@ -146,9 +172,7 @@ pub fn Game.finish_round(edit self, edit rng: Rng) -> Outcome {
   })
 
   @round += 1
-  if not has_ended(@round, @round_count, @players) {
-    @deal = deal.deal(@players.map(player => player.name), edit rng)
-  }
+  if not has_ended(@round, @round_count, @players) { @deal = deal_round(@players, edit rng) }
 
   settled
 }
@@ -200,6 +224,7 @@ pub spec fn Game.follows(self, before: Game) -> Bool {
     and (every player in @players {
       any was in before.players {
         was.name == player.name
+          and was.is_robot == player.is_robot
           and was.presence == player.presence
           and player.tips == was.tips + settled.tips(player.name)
       }
@@ -269,7 +294,9 @@ pub fn Game.after_ready(self, waiter: Name) -> Game {
   game
 }
 
-pub spec fn Player.is_awaited(self) -> Bool { not @is_ready and @presence is :here }
+pub spec fn Player.is_awaited(self) -> Bool {
+  not @is_robot and not @is_ready and @presence is :here
+}
 
 pub spec fn awaited(players: [Player]) -> [Name] {
   players.filter(player => player.is_awaited()).map(player => player.name)

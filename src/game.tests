@@ -61,3 +61,29 @@ test "a player who is away isn't waited for, but earns tips and is dealt in" (se
   game.mark_presence("bob", :here)
   expect game.unready() == ["bob", "ann"]
 }
+
+test "robots have a plan as each round is dealt, earn tips, and are never waited for" (seed: Int) {
+  var rng = random.new(seed)
+  waiters = names[..rng.between(2, 4)]
+  robots = rng.sample(waiters, rng.between(1, waiters.size - 1))
+  var game = Game(waiters, edit rng, robots), totals = Map.of(waiters, name => (name, 0))
+  expect game.has_several_people() == (waiters.size - robots.size >= 2)
+  while not game.is_over() {
+    for name in waiters {
+      expect game.hand_of(name).has_plan() == robots.has(name)
+      expect game.unready().has(name) != robots.has(name)
+    }
+
+    round = game.finish_round(edit rng)
+    for name in waiters { totals[name] += round.tips(name) }
+  }
+
+  expect game.players.all(player => player.tips == totals[player.name])
+}
+
+test "a game that has only robots here is deserted" {
+  var rng = random.new(1), game = Game(names[..2], edit rng, robots: ["bob"])
+  expect not game.is_deserted()
+  game.mark_presence("ann", each(:away, :left))
+  expect game.is_deserted()
+}

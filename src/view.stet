@@ -35,6 +35,7 @@ fn describe_orders(game: Game) -> Text {
 
     row.push("{player.tips}")
     match player.presence {
+      :here if player.is_robot => row.push("robot")
       :here => if player.is_ready { row.push("ready") }
       :away | :left => row.push(player.presence.name)
     }

@@ -111,3 +111,10 @@ test "away and left take the place of ready" {
   rows = describe_orders(game).lines().map(line => line.words().list()[4..].join(" "))
   expect rows == ["tips", if is_ready { "0 ready" } else { "0" }, "0 away", "0 left"]
 }
+
+test "a robot is marked as one, in place of ready" {
+  var rng = random.new(1), game = Game(names[..3], edit rng, robots: ["bob"])
+  game.mark_ready("cy")
+  rows = describe_orders(game).lines().map(line => line.words().list()[4..].join(" "))
+  expect rows == ["tips", "0", "0 robot", "0 ready"]
+}
