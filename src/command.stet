@@ -16,12 +16,14 @@ pub type Command =
   | quit
 
 // What a waiter can do once they're in a hotel.
-pub type Move = start | look | plan(PlanChange) | ready | pass
+pub type Move = hire(Name) | fire(Name) | start | look | plan(PlanChange) | ready | pass
 
 pub table Mistake | advice: Str {
   unknown_command | "that isn't a command. Type help for a list."
   bad_join        | "type join NAME, or join NAME HOTEL."
   bad_rejoin      | "type rejoin NAME HOTEL CODE, as you were told when you joined."
+  bad_hire        | "type hire NAME, with a name for your robot."
+  bad_fire        | "type fire NAME, with the name of a robot."
   bad_name        | "a name has 1 to 16 letters (a to z), digits, - or _."
   bad_load        | "type load and your desserts, front first, as in load ice cake."
   bad_ring        | "type ring FLOOR at MINUTE, with a floor from 1 to 9 and the minute on a card of yours."
@@ -50,6 +52,10 @@ pub fn parse(line: Str) -> Command {
     ["join", ..] => fail Mistake.bad_join
     ["rejoin", waiter, hotel, code] => :rejoin(waiter, hotel, code)
     ["rejoin", ..] => fail Mistake.bad_rejoin
+    ["hire", robot] => :play(:hire(parse_name(robot)))
+    ["hire", ..] => fail Mistake.bad_hire
+    ["fire", robot] => :play(:fire(parse_name(robot)))
+    ["fire", ..] => fail Mistake.bad_fire
     ["start"] => :play(:start)
     ["look"] => :play(:look)
     ["load"] => fail Mistake.bad_load

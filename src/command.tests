@@ -17,6 +17,13 @@ test "rejoin takes three words, whatever their case" {
   expect parse("rejoin {each("", "ann", "ann ab12", "ann ritz ab12 now")}") fails :bad_rejoin
 }
 
+test "hire and fire take one name" {
+  expect parse("HIRE Otto") == :play(:hire("otto")) and parse("Fire OTTO") == :play(:fire("otto"))
+  expect parse(each("hire", "hire a b", "hire o! b")) fails :bad_hire
+  expect parse(each("fire", "fire a b")) fails :bad_fire
+  expect parse(each("hire o!", "fire o!", "hire abcdefghijklmnopq")) fails :bad_name
+}
+
 expect parse("dance") fails :unknown_command
 
 test "load lists desserts, with or without the accent" {

@@ -18,6 +18,8 @@ pub const commands = """
   join NAME [HOTEL]     join a hotel's staff, to play with whoever else is there
   rejoin NAME HOTEL CODE
                         take your seat back, with the code you got on joining
+  hire NAME             add a robot waiter to your hotel, between games
+  fire NAME             remove a robot waiter, between games
   start                 start a game with everybody in your hotel
   load DESSERT ...      choose the desserts you load, front first: load ice cake
   ring FLOOR at MINUTE  play your bell card for that minute: ring 6 at 2

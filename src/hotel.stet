@@ -22,6 +22,8 @@ pub table Refusal | advice: Str {
   hotel_full      | "that hotel has four waiters. Pick another with join NAME HOTEL."
   hotel_busy      | "that hotel is in the middle of a game. Pick another with join NAME HOTEL."
   no_such_seat    | "no seat matches that."
+  no_room_to_hire | "this hotel already has four waiters."
+  no_such_robot   | "no robot here has that name."
   already_started | "the game has already started."
   not_started     | "no game is running. Type start when everybody is here."
   empty_plan      | "your plan for this round is empty. Use load and ring, or type pass."
@@ -37,7 +39,7 @@ data Countdown { ends: MonotonicTime, needs_reminder: Bool }
 pub type Hotel {
   name: Name,
   planning_time: Duration,
-  seats: Map<Name, Seat> = Map(),  // one for each waiter, here or away, in order of arrival
+  seats: Map<Name, Seat> = Map(),  // one for each person or robot, in order of arrival
   game: Game? = none,
   countdown: Countdown? = none,       // for the round that's being planned
   ready_from: MonotonicTime? = none,  // only for a round that began because the last one ran out
@@ -84,9 +86,20 @@ pub fn Hotel.new(name: Name, planning_time: Duration) -> Hotel {
   Hotel { name, planning_time }
 }
 
-pub fn Hotel.is_empty(self) -> Bool { @seats.is_empty() }
+// Those who are away count too.
+pub fn Hotel.people_count(self) -> Int { @seats.count((_, seat) => not seat.is_robot()) }
+
+// In the order that they were hired.
+fn Hotel.robots(self) -> List<Name> { @seats.keys().filter(name => @seats[name].is_robot()) }
+
+fn Hotel.describe_staff(self) -> Text {
+  @seats.map((name, seat) => if seat.is_robot() { "{name} (robot)" } else { "{name}" }).join(", ")
+}
 
 pub fn Hotel.holder_of(self, waiter: Name) -> Holder? { @seats.get(waiter)?.holder }
+
+// Whether a round for two or more people is being planned.
+fn Hotel.is_busy(self) -> Bool { @game is some(game) and game.has_several_people() }
 
 pub fn Hotel.has_deadline(self) -> Bool { @countdown is not none }
 
@@ -130,15 +143,20 @@ pub fn Hotel.join(edit self, waiter: Name, holder: Holder) {
   claim keeps_seats(old self, self, waiter)
   claim if succeeds { @seats.keys() == old @seats.keys() + [waiter] }
 
-  if @game is some(game) and game.players.size > 1 { fail Refusal.hotel_busy }
+  if @is_busy() { fail Refusal.hotel_busy }
   if @seats.has(waiter) { fail Refusal.name_taken }
-  if @seats.size >= max_waiters { fail Refusal.hotel_full }
+  if @people_count() >= max_waiters { fail Refusal.hotel_full }
   if @take_game() is not none {
     @tell_everyone("Your game for one is over, because {waiter} has arrived.")
   }
 
+  if @seats.size >= max_waiters {
+    robot = @robots().last() else panic("a full hotel with room for a person has a robot")
+    @unseat(robot, "{robot} makes room for {waiter}.")
+  }
+
   @seats[waiter] = Seat(holder)
-  @tell_everyone("{waiter} joins the staff of hotel {@name}: {@seats.keys().join(", ")}.")
+  @tell_everyone("{waiter} joins the staff of hotel {@name}: {@describe_staff()}.")
   @seats[waiter].tell_code("If you're cut off, connect again and type: rejoin {waiter} {@name}")
   @tell(waiter, "Type start when everybody is here.")
 }
@@ -180,7 +198,7 @@ pub fn Hotel.leave(edit self, waiter: Name) {
   claim before Hotel.run_lift(hotel) { moves_only(old self, hotel, waiter, :left) }
   claim Hotel.run_lift called or moves_only(old self, self, waiter, :left)
 
-  @unseat(waiter)
+  @unseat(waiter, view.describe_leaving(waiter))
   @go_on_without(waiter, :left)
 }
 
@@ -203,7 +221,7 @@ pub fn Hotel.cut_off(edit self, waiter: Name) {
       and identical(self, Hotel { ..old self, game: @game, seats: @seats })
   }
 
-  if @game is none { return @unseat(waiter) }
+  if @game is none { return @unseat(waiter, view.describe_leaving(waiter)) }
   @seats[waiter].vacate()
   @tell_everyone("{waiter} was cut off.")
   prove @seats.get(waiter) == (old @seats[waiter]).held_by(none)
@@ -211,11 +229,11 @@ pub fn Hotel.cut_off(edit self, waiter: Name) {
   @go_on_without(waiter, :away)
 }
 
-fn Hotel.unseat(edit self, waiter: Name) {
+fn Hotel.unseat(edit self, waiter: Name, news: Str) {
   claim unseats_only(old self, self, waiter) and @seats.size <= old @seats.size
 
   @seats.retain((name, _) => name != waiter)
-  @tell_everyone("{waiter} has left.")
+  @tell_everyone(news)
 }
 
 fn Hotel.go_on_without(edit self, waiter: Name, presence: Presence) {
@@ -270,6 +288,8 @@ pub fn Hotel.play(edit self, waiter: Name, move: Move, now: MonotonicTime) {
   }
 
   match move {
+    :hire(robot) => @hire(waiter, robot)
+    :fire(robot) => @fire(waiter, robot)
     :start => @start(waiter)
     :look => @look(waiter, now)
     :plan(change) => @change_plan(waiter, change)
@@ -283,6 +303,20 @@ fn Hotel.is_too_soon(self, now: MonotonicTime) -> Bool {
   @ready_from is some(moment) and now < moment
 }
 
+fn Hotel.hire(edit self, waiter: Name, robot: Name) {
+  if @game is not none { fail Refusal.already_started }
+  if @seats.has(robot) { fail Refusal.name_taken }
+  if @seats.size >= max_waiters { fail Refusal.no_room_to_hire }
+  @seats[robot] = Seat.for_robot()
+  @tell_everyone("{waiter} hires {robot} for hotel {@name}: {@describe_staff()}.")
+}
+
+fn Hotel.fire(edit self, waiter: Name, robot: Name) {
+  if @game is not none { fail Refusal.already_started }
+  if not @robots().has(robot) { fail Refusal.no_such_robot }
+  @unseat(robot, "{waiter} fires {robot}.")
+}
+
 // Each deal has a seed of its own, so that earlier deals give away nothing about it.
 fn fresh_rng() -> random.Rng { random.new(Random.bytes(8).load_le64(0)) }
 
@@ -291,7 +325,7 @@ fn Hotel.start(edit self, waiter: Name) {
 
   if @game is not none { fail Refusal.already_started }
   var rng = fresh_rng()
-  @game = Game(@seats.keys(), edit rng)
+  @game = Game(@seats.keys(), edit rng, @robots())
   @tell_everyone("{waiter} starts the game.")
   @begin_round()
   @tell_everyone(help.first_steps)
@@ -299,15 +333,14 @@ fn Hotel.start(edit self, waiter: Name) {
 
 fn Hotel.begin_round(edit self) {
   claim @seats.keys() == old @seats.keys()
-  claim @seats.size <= 1 or @countdown is not none
-  claim if @seats.size > 1 {
+  claim if has_rivals(self) {
     any Clock.monotonic returned now { @countdown?.ends == now + @planning_time }
   }
 
   now = Clock.monotonic()
 
-  // A waiter who is alone holds nobody up, and can take their time.
-  if @seats.size > 1 {
+  // A person who is alone holds nobody up but robots, and can take their time.
+  if @is_busy() {
     ends = now + @planning_time
     @countdown = Countdown { ends, needs_reminder: @planning_time > reminder_time }
   }
@@ -438,12 +471,13 @@ fn Hotel.run_lift(edit self) {
   claim @game?.round != (old @game)?.round and is_fresh(self)
   claim if has_its_players(old self) { cannot_stall(self) }
 
-  // The game goes on, with the tips paid, unless that was its last round or nobody is here.
+  // The game goes on, with the tips paid, unless that was its last round or no person is here.
   claim if old @game is some(was) {
     if @game is some(game) {
       game.follows(was) and not game.is_over()
     } else {
-      was.is_ending() or every player in was.players { player.presence is not :here }
+      was.is_ending()
+        or every player in was.players { player.is_robot or player.presence is not :here }
     }
   }
 
@@ -484,7 +518,7 @@ fn Hotel.close_game(edit self, game: Game) {
       @seats.has(name) == ((old @seats).has(name) and not is_away(game.players[..at], name))
     }
 
-    if player.presence is :away { @unseat(player.name) }
+    if player.presence is :away { @unseat(player.name, view.describe_leaving(player.name)) }
   }
 }
 
@@ -535,7 +569,7 @@ spec fn cannot_stall(hotel: Hotel) -> Bool {
     and is_timed(hotel)
 }
 
-spec fn is_timed(hotel: Hotel) -> Bool { hotel.seats.size <= 1 or hotel.countdown is not none }
+spec fn is_timed(hotel: Hotel) -> Bool { not has_rivals(hotel) or hotel.countdown is not none }
 
 // Whether the round is sound, allowing that a waiter who is leaving has already lost their seat.
 spec fn can_go_on_without(hotel: Hotel, waiter: Name, presence: Presence) -> Bool {
@@ -551,8 +585,10 @@ spec fn has_its_players(hotel: Hotel) -> Bool {
   every player in game.players { player.presence is :left or hotel.seats.has(player.name) }
 }
 
-// Whether the round, if any, was dealt to two or more.
-spec fn has_rivals(hotel: Hotel) -> Bool { hotel.game is some(game) and game.players.size >= 2 }
+// Whether the round, if any, was dealt to two or more people.
+spec fn has_rivals(hotel: Hotel) -> Bool {
+  hotel.game is some(game) and game.players.count(player => not player.is_robot) >= 2
+}
 
 spec fn is_fresh(hotel: Hotel) -> Bool {
   game = hotel.game else return true

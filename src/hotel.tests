@@ -12,6 +12,8 @@ fn Hotel.run_out_of_time(edit self) {
   _ = tasks.sleep(5s)
 }
 
+fn Hotel.has_person(self, waiter: Name) -> Bool { @holder_of(waiter) is not none }
+
 fn started(waiters: [Name]) -> Hotel {
   var hotel = Hotel("grand", 3m)
   for waiter in waiters { hotel.join(waiter, Holder(0)) }
@@ -62,17 +64,20 @@ fn visited(waiter_count: Int, visits: [Visit]) -> Hotel {
   var hotel = started(Waiter.all[..waiter_count].map(waiter => Name(waiter.name)))
   for visit in visits {
     match visit {
-      :plays(waiter, move) => if hotel.seats.has(waiter.name) {
+      :plays(waiter, move) => if hotel.has_person(waiter.name) {
         hotel.play_now(waiter.name, move) catch _ {}  // Many moves are rightly refused.
       }
-      :plans(waiter, seed) => if hotel.seats.has(waiter.name) and edit hotel.game is some(game) {
+      :plans(waiter, seed) => if hotel.has_person(waiter.name) and edit hotel.game is some(game) {
         var rng = random.new(seed)
         plan_at_random(edit game, waiter.name, edit rng)
       }
-      :comes_or_goes(waiter) => if hotel.seats.has(waiter.name) {
+      :comes_or_goes(waiter) => if hotel.has_person(waiter.name) {
         hotel.leave(waiter.name)
       } else {
-        hotel.join(waiter.name, Holder(0)) catch :hotel_busy { expect hotel.game is not none }
+        hotel.join(waiter.name, Holder(0)) catch refusal {
+          expect (refusal is :hotel_busy and hotel.game is not none)
+            or (refusal is :name_taken and hotel.robots().has(waiter.name))
+        }
       }
       :time_is_up => hotel.run_out_of_time()
     }
@@ -88,7 +93,7 @@ test "whatever has happened in a hotel, one waiter and the clock can finish the 
   var hotel = visited(each(1..=4), visits)
   for _ in 0..4 {
     if hotel.game is none { break }
-    match hotel.seats.keys() {
+    match hotel.seats.keys().filter(name => not hotel.seats[name].is_robot()) {
       [alone] => hotel.play_now(alone, :pass)
       else => hotel.run_out_of_time()
     }
@@ -102,11 +107,14 @@ test "whatever has happened in a hotel, the clock alone lets a newcomer in if th
 ) {
   var hotel = visited(each(1..=4), visits)
   for _ in 0..4 { hotel.run_out_of_time() }
-  if hotel.seats.size == 4 {
+  if Waiter.all.all(waiter => hotel.has_person(waiter.name)) {
     expect hotel.join("eve", Holder(0)) fails :hotel_full
   } else {
-    hotel.join("eve", Holder(0))
-    hotel.play_now("eve", :start)
-    hotel.play_now("eve", :pass)
+    // A robot may have been given any name, but there are only four seats.
+    newcomer = ["eve", "fay", "gus", "hal", "ida"].first_where(name => not hotel.seats.has(name))
+      else panic("one of five names is free")
+    hotel.join(newcomer, Holder(0))
+    hotel.play_now(newcomer, :start)
+    hotel.play_now(newcomer, :pass)
   }
 }

@@ -387,6 +387,7 @@ test "help and the rules are there before and after joining, and fit a terminal"
     rules = send("ann", "rules")
     expect commands.contains("ring FLOOR at MINUTE") and rules.contains("melts after minute 10")
     expect commands.contains("rejoin NAME HOTEL CODE")
+    expect commands.contains("\nhire NAME ") and commands.contains("\nfire NAME ")
     expect (commands + rules).lines().all(line => line.size <= 80)
 
     join_all(["ann"])
@@ -835,6 +836,207 @@ test "a waiter whom the server disconnects in mid-game can come back too" with s
     expect send("ann", "x".repeat(300)) == "Goodbye: that line was too long.\n"
     expect receive("bob") == "ann was cut off.\n"
     expect connect("ann2", "rejoin ann grand {codes["ann"]}").starts_with("ann is back.\n")
+  })
+}
+
+const name_taken = "Sorry: somebody in that hotel has that name.\n"
+const already_started = "Sorry: the game has already started.\n"
+const busy = "Sorry: that hotel is in the middle of a game. Pick another with join NAME HOTEL.\n"
+const no_deadline = "The lift leaves when you type ready.\n"
+
+// Each waiter in the last table on the screen, with their tips and any mark.
+fn read_table(screen: Str) -> List<Text> {
+  rows = screen.lines().map(line => line.words().list())
+  header = rows.find_last_where(row => row.first() == "waiter") else panic("no table: {screen}")
+  count = rows[header + 1..].find_where(row => row[0] == "Your") else panic("no plan: {screen}")
+  rows[header + 1..][..count].map(row => "{row[0]} {row[rows[header].size - 1..].join(" ")}")
+}
+
+fn read_waiters(screen: Str) -> List<Text> { read_table(screen).map(row => "{row.cut(' ').0}") }
+
+// What the trip logs on the screen give the waiter.
+fn read_tips(waiter: Str, screen: Str) -> Int {
+  screen.lines().sum(line => {
+    line.cut_text(", {waiter} +").1.map(coins => coins[..1].to_int() else panic("{line}")) else 0
+  })
+}
+
+test "ann hires a robot, plays a whole game against it, and can start another" with scenarios {
+  with_server(() => {
+    join_all(["ann"])
+    expect send("ann", "HIRE Otto") == "ann hires otto for hotel grand: ann, otto (robot).\n"
+    var screen = send("ann", "start")
+    expect screen.contains("== Round 1 of 4 ==") and read_table(screen) == ["ann 0", "otto 0 robot"]
+    expect screen.count("ring _") == 3 and screen.contains(no_deadline)
+
+    screen = send("ann", "pass")
+    expect screen.contains("== Trip log for round 1 ==\nLoaded, front first: otto's ")
+    expect screen.contains("== Round 2 of 4 ==")
+    expect read_table(screen)
+      == ["otto {read_tips("otto", screen)} robot", "ann {read_tips("ann", screen)}"]
+
+    screen.add(send("ann", "pass\npass\npass"))
+    (ann, otto) = (read_tips("ann", screen), read_tips("otto", screen))
+    totals = if otto > ann { "otto {otto}, ann {ann}" } else { "ann {ann}, otto {otto}" }
+    expect screen.contains("Tips: {totals}.\n") and screen.contains("otto wins!") == (otto > ann)
+    expect not screen.contains("otto is ready")
+
+    screen = send("ann", "start")
+    expect screen.contains("== Round 1 of 4 ==") and read_table(screen) == ["ann 0", "otto 0 robot"]
+  })
+}
+
+test "hire and fire are refused for the first reason that applies, and nothing changes"
+    with scenarios {
+  with_server(() => {
+    join_all(["ann"])
+    _ = send("ann", "hire otto")
+    expect send("ann", "hire otto\nhire ann") == name_taken.repeat(2)
+    expect send("ann", "fire ann\nfire zed") == "Sorry: no robot here has that name.\n".repeat(2)
+    expect send("ann", "hire\nhire a b").count("Sorry: type hire NAME") == 2
+    expect send("ann", "fire").starts_with("Sorry: type fire NAME")
+    expect send("ann", "hire o!").starts_with("Sorry: a name has 1 to 16 letters")
+
+    expect send("ann", "hire pia\nhire rex")
+      .ends_with("grand: ann, otto (robot), pia (robot), rex (robot).\n")
+    expect send("ann", "hire sam") == "Sorry: this hotel already has four waiters.\n"
+    expect send("ann", "hire pia") == name_taken
+
+    screen = send("ann", "start")
+    expect not screen.contains("cake") and screen.count("ring _") == 2
+    expect send("ann", "hire sam\nhire pia\nfire otto\nfire zed") == already_started.repeat(4)
+    expect send("ann", "fire o!").starts_with("Sorry: a name has 1 to 16 letters")
+    expect read_waiters(send("ann", "look")) == ["ann", "otto", "pia", "rex"]
+
+    expect connect("new", "hire sam\nfire otto") == "Sorry: type join NAME first.\n".repeat(2)
+    expect send("new", "hire").starts_with("Sorry: type hire NAME")
+  })
+}
+
+test "robots make room for newcomers, the last hired first" with scenarios {
+  with_server(() => {
+    _ = send("ann", "join ann\nhire otto\nhire pia\nhire rex\nstart")
+    expect connect("bob", "join pia") == name_taken and receive("ann") == ""
+
+    screen = send("bob", "join bob")
+    joining = "bob joins the staff of hotel grand: ann, otto (robot), pia (robot), bob.\n"
+    expect receive("ann")
+      == "Your game for one is over, because bob has arrived.\nrex makes room for bob.\n{joining}"
+    expect screen
+      == "{joining}If you're cut off, connect again and type: rejoin bob grand {read_code(screen)}\n"
+        + "Type start when everybody is here.\n"
+
+    for name in ["cy", "di"] { _ = send(name, "join {name}") }
+    expect receive("bob") == """
+      pia makes room for cy.
+      cy joins the staff of hotel grand: ann, otto (robot), bob, cy.
+      otto makes room for di.
+      di joins the staff of hotel grand: ann, bob, cy, di.
+
+      """
+    expect connect("eve", "join eve").starts_with("Sorry: that hotel has four waiters.")
+  })
+}
+
+test "anybody may fire a robot, and one that's hired again is the last hired" with scenarios {
+  with_server(() => {
+    _ = send("ann", "join ann\nhire otto\nhire pia")
+    _ = send("bob", "join bob")
+    expect receive("ann")
+      == "bob joins the staff of hotel grand: ann, otto (robot), pia (robot), bob.\n"
+    expect send("bob", "fire otto") == "bob fires otto.\n" and receive("ann") == "bob fires otto.\n"
+
+    hiring = "bob hires otto for hotel grand: ann, pia (robot), bob, otto (robot).\n"
+    expect send("bob", "hire otto") == hiring and receive("ann") == hiring
+    _ = send("cy", "join cy")
+    expect receive("ann")
+      == "otto makes room for cy.\ncy joins the staff of hotel grand: ann, pia (robot), bob, cy.\n"
+  })
+}
+
+test "people who join while robots are being hired all get in" with scenarios {
+  with_server(() => {
+    join_all(["ann"])
+    lines = [
+      ("ann", "hire otto\nhire pia\nfire otto\nhire rex\nhire sam"),
+      ("bob", "join bob\nhire tom"),
+      ("cy", "join cy\nfire pia\nhire una"),
+      ("di", "join di"),
+    ]
+    _ = simulate(only: [], () => tasks.map(lines, ((player, typed)) => send(player, typed)))
+    expect read_waiters(send("ann", "start")).sorted() == ["ann", "bob", "cy", "di"]
+  })
+}
+
+test "a round for two people and a robot has a deadline, but never waits for the robot"
+    with scenarios {
+  with_planning_time(20, () => {
+    join_all(["ann", "bob"])
+    expect send("ann", "hire otto\nstart").contains("== Round 1 of 3 ==")
+    _ = receive("bob")
+    expect connect("cy", "join cy") == busy and send("cy", "join otto") == busy
+    expect send("ann", "pass").ends_with("ann is ready. Waiting for bob.\n")
+    expect receive("bob") == "ann is ready. Waiting for bob.\n"
+
+    sit_out_round("bob")
+    screen = receive("ann")
+    expect screen.contains("Loaded, front first: otto's ") and screen.contains(" otto rings ")
+    expect screen.contains("== Round 2 of 3 ==") and read_waiters(screen) == ["bob", "otto", "ann"]
+    wait(1s)
+    expect send("ann", "pass") == too_soon
+    wait(6s)
+    expect send("ann", "pass").ends_with("ann is ready. Waiting for bob.\n")
+    expect send("bob", "pass").contains("== Trip log for round 2 ==\nLoaded, front first: otto's ")
+  })
+}
+
+test "a game gives way to a newcomer once a round is dealt to one person and a robot"
+    with scenarios {
+  with_server(() => {
+    join_all(["ann", "bob"])
+    _ = send("ann", "hire otto\nstart")
+    _ = send("bob", "quit")
+    expect send("ann", "look").ends_with(" seconds.\n") and connect("cy", "join cy") == busy
+
+    screen = send("ann", "pass")
+    expect screen.contains("== Round 2 of 3 ==") and read_waiters(screen) == ["otto", "ann"]
+    expect screen.count("ring _ at") == 2 + 3 and screen.ends_with(no_deadline)
+    wait(20m)
+    _ = send("cy", "join cy")
+    expect receive("ann")
+      == "Your game for one is over, because cy has arrived.\n"
+        + "cy joins the staff of hotel grand: ann, otto (robot), cy.\n"
+  })
+}
+
+test "somebody who is away counts as a person, and the robots go once nobody is connected"
+    with scenarios {
+  with_server(() => {
+    codes = Map.of(["ann", "bob"], name => (name, read_code(send(name, "join {name}"))))
+    _ = send("ann", "hire otto\nstart")
+    close("bob")
+    wait(1s)
+    screen = send("ann", "pass")
+    expect screen.contains("== Round 2 of 3 ==") and screen.ends_with("or in 180 seconds.\n")
+    expect read_waiters(screen) == ["bob", "otto", "ann"]
+    expect read_mark("bob", screen) == "away" and read_mark("otto", screen) == "robot"
+    expect connect("cy", "join cy") == busy
+    expect send("cy", "rejoin otto grand {codes["ann"]}") == no_seat
+
+    close("ann")
+    wait(1s)
+    for name, code in codes { expect send("cy", "rejoin {name} grand {code}") == no_seat }
+    expect send("cy", "join otto").starts_with("otto joins the staff of hotel grand: otto.\n")
+  })
+}
+
+test "the robots go with the last person, however and whenever that person goes" with scenarios {
+  (lines, quits) = (each("", "start", "start\npass\npass\npass"), each(false, true))
+  with_server(() => {
+    _ = send("ann", "join ann\nhire otto\n{lines}")
+    if quits { _ = send("ann", "quit") } else { close("ann") }
+    wait(1s)
+    expect connect("bob", "join bob").starts_with("bob joins the staff of hotel grand: bob.\n")
   })
 }
 

@@ -20,8 +20,8 @@ fn Outbox.add(edit self, lines: Str) {
 pub type Holder = distinct Int
 
 pub type Seat {
-  code: Text,  // private, so that it can only leave through this seat's own outbox
-  pub readonly holder: Holder?,  // none while the waiter is away
+  code: Text?,  // private, so that it can only leave through this seat's own outbox
+  pub readonly holder: Holder?,  // none for a robot, and while a person is away
   outbox: Outbox = Outbox {},
 }
   claim every method { @code == old @code }
@@ -30,11 +30,17 @@ pub fn Seat.new(holder: Holder) -> Seat {
   Seat { code: clock.random_id(code_radix.pow(code_size)).to_radix(code_radix, code_size), holder }
 }
 
+// It has no code, so no connection can ever take it.
+pub fn Seat.for_robot() -> Seat { Seat { code: none, holder: none } }
+
+pub fn Seat.is_robot(self) -> Bool { @code is none }
+
 // Returns false if the code is wrong. Mail that the last holder wasn't sent is dropped.
 pub fn Seat.take_back(edit self, code: Str, holder: Holder) -> Bool {
   claim result == (old self).has_code(code)
 
-  if not sha256.constant_time_eq(code, @code) { return false }
+  own_code = @code else return false
+  if not sha256.constant_time_eq(code, own_code) { return false }
   @holder = holder
   @outbox = Outbox {}
   true
@@ -49,7 +55,10 @@ pub fn Seat.tell(edit self, lines: Str) {
   if @holder is not none { @outbox.add(lines) }
 }
 
-pub fn Seat.tell_code(edit self, introduction: Str) { @tell("{introduction} {@code}") }
+pub fn Seat.tell_code(edit self, introduction: Str) {
+  code = @code else panic("only a person joins")
+  @tell("{introduction} {code}")
+}
 
 pub fn Seat.has_mail(self) -> Bool { not @outbox.text.is_empty() }
 

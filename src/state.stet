@@ -12,8 +12,8 @@ const hotel_changed = tasks.Notify.new()
 
 pub shared port Shared = SharedState<State>
 
-// A hotel exists only while somebody in it is connected, so the limit on connections limits these
-// too.
+// A hotel and its robots exist only while a person in it is connected, so the limit on connections
+// limits these too.
 pub type State {
   planning_time: Duration,
   hotels: Table<Name, Hotel> = Table(),
@@ -45,7 +45,7 @@ fn change_hotel<E>(place: Place, change: pure fn(edit Hotel) fails E allowing cl
   shared_state.change(Shared, (state, tx) => {
     if not state.is_held(place) { return }
     change(edit state.hotels.at_to_edit(place.hotel))
-    if state.hotels.at(place.hotel).is_empty() { state.hotels.remove(place.hotel) }
+    if state.hotels.at(place.hotel).people_count() == 0 { state.hotels.remove(place.hotel) }
     tx.wake_all(hotel_changed.derive_from_text(place.hotel))
   })
 }
@@ -142,7 +142,7 @@ pub fn keep_time() {
 
 fn tick(name: Name) {
   shared_state.change(Shared, (state, tx) => {
-    edit hotel = state.hotels.get_to_edit(name) else return  // Its last waiter has just left.
+    edit hotel = state.hotels.get_to_edit(name) else return  // Its last person has just left.
     hotel.tick(Clock.monotonic())
     tx.wake_all(hotel_changed.derive_from_text(name))
   })

@@ -64,6 +64,8 @@ pub fn describe_ready(waiter: Name, unready: [Name]) -> Text {
   "{waiter} is ready. Waiting for {unready.join(", ")}."
 }
 
+pub fn describe_leaving(waiter: Name) -> Text { "{waiter} has left." }
+
 pub fn describe_departure(time_left: Duration?) -> Text {
   left = time_left else return "The lift leaves when you type ready."
   seconds = max(left.ms().ceil_div(1000), 0)  // The lift may be a moment overdue.
