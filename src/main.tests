@@ -8,7 +8,7 @@ import ./client { connect, no_seat, read_code, read_mark, receive, replaced, sen
 import ./deal
 import ./dessert { Dessert }
 import ./lift { Floor }
-import ./model { Deed, Model, Waiter }
+import ./model { Deed, Model, Robot, Waiter }
 import ./name { Name }
 
 fn with_server(scenario: fn()) {
@@ -1048,6 +1048,19 @@ test "however waiters come and go, the seats, plans and deadlines follow the mod
     var hotel = Model()
     for waiter in Waiter.all[..1 + Sim.below(3)] { hotel.act(waiter, :joins) }
     hotel.act(:ann, :starts)
+    for (waiter, deed) in deeds { hotel.act(waiter, deed) }
+  })
+}
+
+test "however people and robots come and go, the staff and the rounds follow the model" (
+  deeds: Deeds,
+) with scenarios {
+  with_planning_time(model.planning_seconds, () => {
+    var hotel = Model()
+    hotel.act(:ann, :joins)
+    for robot in Robot.all[..1 + Sim.below(3)] { hotel.act(:ann, :hires(robot)) }
+    for waiter in Waiter.all[1..1 + Sim.below(3)] { hotel.act(waiter, :joins) }
+    if Sim.below(2) == 0 { hotel.act(:ann, :starts) }
     for (waiter, deed) in deeds { hotel.act(waiter, deed) }
   })
 }

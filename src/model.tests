@@ -7,12 +7,16 @@ pub const planning_seconds = 60
 
 pub type Waiter = ann | bob | cy
 
+pub type Robot = otto | pia | cy  // A person may want that last name too.
+
 pub type Deed =
   | joins
   | rejoins
   | tries_code_of(Waiter)
   | drops
   | quits
+  | hires(Robot)
+  | fires(Robot)
   | starts
   | loads
   | passes
@@ -25,10 +29,11 @@ data Seat {
 }
 
 pub type Model {
-  seats: Map<Text, Seat> = Map(),
+  seats: Map<Text, Seat> = Map(),  // the people
+  robots: List<Text> = [],         // in the order that they were hired
   codes: Map<Text, Text> = Map(),  // the last that each name was given, even if it has left
   connection_count: Int = 0,
-  dealt: List<Text> = [],  // empty between games
+  dealt: List<Text> = [],  // the people in this round, or empty between games
   round: Int = 0,
   round_count: Int = 0,
   began: MonotonicTime,
@@ -52,13 +57,15 @@ pub fn Model.act(edit self, waiter: Waiter, deed: Deed) {
       expect send(connection, "quit") == "Goodbye.\n"
       @seats.swap_remove(name)
     }
+    (:hires(robot), some(connection)) => @hire(name, connection, robot.name)
+    (:fires(robot), some(connection)) => @fire(name, connection, robot.name)
     (:starts, some(connection)) if @dealt.is_empty() => {
       @expect_no_other_code(name, send(connection, "start"))
-      @round_count = if @seats.size == 2 { 4 } else { 3 }
+      @round_count = if @waiter_count() is 2 | 4 { 4 } else { 3 }
       @deal(1)
     }
     (:loads | :passes, some(connection)) if not @dealt.is_empty() => {
-      reply = send(connection, if deed is :loads { "load cake" } else { "pass" })
+      reply = send(connection, if deed is :loads { "load ice" } else { "pass" })
       @expect_no_other_code(name, reply)
       @seats[name].plan = reply.lines()[..2].join("\n")
       if deed is :passes { @seats[name].is_ready = true }
@@ -74,7 +81,47 @@ pub fn Model.act(edit self, waiter: Waiter, deed: Deed) {
 
   is_awaited = @seats.any((_, seat) => seat.connection is not none and not seat.is_ready)
   if not @dealt.is_empty() and not is_awaited { @deal(@round + 1) }
+  if @seats.is_empty() { @robots = [] }
   for seated in @seats.keys() { @expect_screen(seated) }
+}
+
+fn Model.waiter_count(self) -> Int { @seats.size + @robots.size }
+
+fn Model.has_waiter(self, name: Str) -> Bool { @seats.has(name) or @robots.has(name) }
+
+fn Model.expect_staff(self, reply: Str) {
+  listed = reply.lines()[0].cut_text("grand: ").1 else panic("no staff in {reply}")
+  staff = listed.trim_suffix(".").split_text(", ").list()
+  expect staff.filter(waiter => waiter.ends_with(" (robot)")).join(" ")
+    == @robots.map(robot => "{robot} (robot)").join(" ")
+  expect staff.size == @waiter_count() and @seats.all((name, _) => staff.has(name))
+}
+
+fn Model.hire(edit self, name: Str, connection: Str, robot: Str) {
+  reply = send(connection, "hire {robot}")
+  if not @dealt.is_empty() {
+    expect reply == "Sorry: the game has already started.\n"
+  } else if @has_waiter(robot) {
+    expect reply == "Sorry: somebody in that hotel has that name.\n"
+  } else if @waiter_count() == 4 {
+    expect reply == "Sorry: this hotel already has four waiters.\n"
+  } else {
+    expect reply.starts_with("{name} hires {robot} for ")
+    @robots.push(robot)
+    @expect_staff(reply)
+  }
+}
+
+fn Model.fire(edit self, name: Str, connection: Str, robot: Str) {
+  reply = send(connection, "fire {robot}")
+  if not @dealt.is_empty() {
+    expect reply == "Sorry: the game has already started.\n"
+  } else if not @robots.has(robot) {
+    expect reply == "Sorry: no robot here has that name.\n"
+  } else {
+    expect reply == "{name} fires {robot}.\n"
+    @robots.retain(other => other != robot)
+  }
 }
 
 fn Model.connect(edit self, line: Str) -> (Text, Text) {
@@ -85,12 +132,14 @@ fn Model.connect(edit self, line: Str) -> (Text, Text) {
 
 fn Model.join(edit self, name: Str) {
   (connection, reply) = @connect("join {name}")
-  is_accepted = @dealt.size <= 1 and not @seats.has(name)
+  is_accepted = @dealt.size <= 1 and not @has_waiter(name)
   expect reply.starts_with(if is_accepted { "{name} joins" } else { "Sorry" })
   @expect_no_other_code(if is_accepted { name } else { "a stranger" }, reply)
   if not is_accepted { return }
   @dealt = []
+  if @waiter_count() == 4 { _ = @robots.pop() }
   @seats[name] = Seat { connection }
+  @expect_staff(reply)
   @codes[name] = read_code(reply)
 }
 
@@ -133,15 +182,21 @@ fn Model.expect_screen(edit self, name: Str) {
   if @dealt.is_empty() { return }
 
   lines = screen.lines()
-  expect lines[lines.size - @dealt.size - 6] == "== Round {@round} of {@round_count} =="
+  expect lines[lines.size - @dealt.size - @robots.size - 6]
+    == "== Round {@round} of {@round_count} =="
   plan = lines.last_items(3)[..2].join("\n")
   expect @seats[name].plan.is_empty() or plan == @seats[name].plan
   @seats[name].plan = plan
+  expect screen.ends_with(" seconds.\n") == (@dealt.size > 1)
+  for robot in @robots { expect read_mark(robot, screen) == "robot" }
   for player in @dealt {
-    expect read_mark(player, screen) == match @seats.get(player) {
+    // These people never ring, so only a robot's bells can earn them anything.
+    mark = read_mark(player, screen)
+    tips = if @robots.is_empty() { 0 } else { mark.to_int() else 0 }
+    expect mark == match @seats.get(player) {
       none => "left"
       some(seat) if seat.connection is none => "away"
-      some(seat) => if seat.is_ready { "ready" } else { "0" }
+      some(seat) => if seat.is_ready { "ready" } else { "{tips}" }
     }
   }
 }
