@@ -7,6 +7,7 @@ import server/scenarios { checkpoint, close, send_sigterm, wait, write_bytes }
 import ./client { connect, no_seat, read_code, read_mark, receive, replaced, send, sit_out_round }
 import ./deal
 import ./dessert { Dessert }
+import ./game { Game }
 import ./lift { Floor }
 import ./model { Deed, Model, Robot, Waiter }
 import ./name { Name }
@@ -1173,22 +1174,30 @@ fn Event.happen(self, world: Int) -> Text {
 
 // Everybody passes until `round`, whose cards differ. Returns all that ann and her friend are sent
 // before that round's trip log, which has to be the same in both worlds.
-fn heard_in_both_worlds(waiters: [Name], round: Int, first_seed: u32, events: [Event]) -> Text {
+fn heard_in_both_worlds(
+  people: [Name],
+  round: Int,
+  first_seed: u32,
+  events: [Event],
+  robots: [Name] = [],
+) -> Text {
+  waiters = people + robots
   loads_first = (round - 1) % waiters.size
   twins = twin_seeds(waiters[loads_first..] + waiters[..loads_first], first_seed)
   var heard: List<Text> = ["", ""], seen_by_bob = Set<Text>()
   for world, seed in twins {
-    codes = waiters.map(waiter => if waiter == "ann" { u64(0) } else { seed })
+    codes = people.map(waiter => if waiter == "ann" { u64(0) } else { seed })
     coming = codes + List.filled(round - 1, u64(0)) + [seed]
     scenarios.run(
       () => with Random = Seeds { coming } { main() },
       settings: ["--listen", "127.0.0.1:8090"],
       () => {
-        join_all(waiters.map(waiter => waiter[..]))
+        join_all(people.map(waiter => waiter[..]))
+        for robot in robots { _ = send("ann", "hire {robot}") }
         wait_for_millisecond(400)
         var screen = send("ann", "start")
         for _ in 1..round {
-          for waiter in waiters {
+          for waiter in people {
             wait_for_millisecond(400)
             reply = send(waiter, "pass")
             if waiter == "ann" { screen.add(reply) }
@@ -1196,13 +1205,18 @@ fn heard_in_both_worlds(waiters: [Name], round: Int, first_seed: u32, events: [E
         }
 
         seen_by_bob.add(receive("bob"))
-        for event in events { screen.add(event.happen(world)) }
+        for event in events {
+          screen.add(event.happen(world))
+          if event is :ann_pries and people.size == 1 { break }  // Her friend has ended the round.
+        }
+
         heard[world] = (screen + receive("ann")).cut_text("== Trip log for round {round}").0
       },
     )
   }
 
-  expect seen_by_bob.size == 2 and heard[0].contains("== Round {round} of")
+  expect seen_by_bob.size == 2 or not people.has("bob")
+  expect heard[0].contains("== Round {round} of")
   expect heard[0] == heard[1]
   heard[0]
 }
@@ -1231,4 +1245,26 @@ test "whatever happens before the lift runs, ann hears nothing of a rival's card
   events: Events,
 ) with scenarios {
   _ = heard_in_both_worlds(staff[..2 + Sim.below(3)], 1 + Sim.below(3), first_seed, events)
+}
+
+const robot_staff: List<Name> = ["otto", "pia", "rex"]
+
+test "ann hears nothing of a robot's cards or plan, whether or not bob is playing" (
+  first_seed: u32,
+  events: Events,
+) with scenarios {
+  people = staff[Sim.below(2)..2]
+  robots = robot_staff[..1 + Sim.below(4 - people.size)]
+  _ = heard_in_both_worlds(people, 1 + Sim.below(3), first_seed, events, robots)
+}
+
+test "a robot's plan is the same whatever cards its rivals are dealt" (first_seed: u32) {
+  waiters = staff[..2 + Sim.below(3)]
+  robots = waiters[Sim.below(2)..]  // ann is one of them in this test, and bob may be.
+  hands = twin_seeds(waiters, first_seed).map(seed => {
+    var rng = random.new(seed)
+    copy Game(waiters, edit rng, robots).hand_of("ann")
+  })
+
+  expect hands[0].has_plan() and hands[0] == hands[1]
 }
