@@ -23,6 +23,8 @@ fn card_periods(waiter_count: Int) -> List<Period> {
 
 // The minutes on one waiter's cards, earliest first.
 pub fn draw_minutes(waiter_count: Int, edit rng: Rng) -> List<Minute> {
+  claim result.all_distinct(minute => minute)
+
   card_periods(waiter_count).map(period => rng.between(period.first, period.last))
 }
 

@@ -50,6 +50,10 @@ pub fn Game.new(waiters: [Name], edit rng: Rng, robots: [Name] = []) -> Game {
       Player { name, is_robot: robots.has(name), tips: 0, is_ready: false, presence: :here }
     })
 
+  claim any deal_round(players, _) returned dealt {
+    players == result.players and dealt == result.deal
+  }
+
   players = waiters.map(name => Player { name, is_robot: robots.has(name) })
   Game {
     players,
@@ -60,6 +64,9 @@ pub fn Game.new(waiters: [Name], edit rng: Rng, robots: [Name] = []) -> Game {
 
 // This is the only time that robots plan.
 fn deal_round(players: [Player], edit rng: Rng) -> Deal {
+  claim result.hands.map(hand => hand.waiter) == players.map(player => player.name)
+  claim any deal.deal returned dealt { has_robot_plans(dealt, result, players) }
+
   waiters = players.map(player => player.name)
   Deal { guests, hands } = deal.deal(waiters, edit rng)
   planned = List.filled_by(players.size, at => {
@@ -164,6 +171,8 @@ pub fn Game.finish_round(edit self, edit rng: Rng) -> Outcome {
   claim @follows(old self)
   claim every player in @players { not player.is_ready and player.presence is not :left }
   claim @is_over() == (old self).is_ending()
+  claim @is_over()
+    or any deal_round(players, _) returned dealt { players == @players and dealt == @deal }
 
   settled = outcome.settle(@deal)
   staying = (@players[1..] + @players[..1]).filter(player => player.presence is not :left)
@@ -193,6 +202,22 @@ pub fn Game.leaders(self) -> List<Name> {
 }
 
 // The rest of this file defines the terms that the claims use.
+
+// Whether `after` is the deal `before` with a plan for each robot, which comes from nothing but its
+// own hand, the loading order and the guests.
+spec fn has_robot_plans(before: Deal, after: Deal, players: [Player]) -> Bool {
+  waiters = before.hands.map(hand => hand.waiter)
+  after.guests == before.guests
+    and after.hands.size == before.hands.size == players.size
+    and every at, hand in before.hands {
+      if players[at].is_robot {
+        robot.is_planned(hand, after.hands[at])
+          and after.hands[at] == robot.plan(hand, waiters, before.guests)
+      } else {
+        after.hands[at] == hand
+      }
+    }
+}
 
 // Whether nothing has changed since `before` but the players.
 pub spec fn Game.keeps_round(self, before: Game) -> Bool {

@@ -73,7 +73,7 @@ pub type Hotel {
   }
 
   // Only these give a seat to a connection, and only the seat that they name.
-  claim every method except [join, rejoin] { keeps_seats(old self, self, none) }
+  claim every method except [join, welcome, rejoin] { keeps_seats(old self, self, none) }
 
   // In mid-game, only leaving costs anybody their seat.
   claim every pub method except [leave] { @game is none or @seats.keys() == old @seats.keys() }
@@ -136,29 +136,57 @@ fn Hotel.tell_everyone(edit self, lines: Str) {
 }
 
 pub fn Hotel.join(edit self, waiter: Name, holder: Holder) {
-  // A newcomer ends a game for one, and can't touch any other.
+  // A newcomer ends a game for one, and can't touch any other. Only people can fill a hotel.
   claim succeeds
-    == (not has_rivals(old self) and not (old @seats).has(waiter) and old @seats.size < 4)
+    == (not has_rivals(old self)
+      and not (old @seats).has(waiter)
+      and (old @seats).count((_, seat) => not seat.is_robot()) < 4)
   claim if succeeds { @game is none } else { identical(self, old self) }
   claim keeps_seats(old self, self, waiter)
-  claim if succeeds { @seats.keys() == old @seats.keys() + [waiter] }
+
+  // The newcomer is last. Nobody makes room but the last robot, and only in a full hotel.
+  claim if succeeds {
+    displaced = if old @seats.size < 4 { none } else { last_robot(old self) }
+    @seats.keys() == (old @seats.keys()).filter(name => name != displaced) + [waiter]
+  }
+
+  claim keeps_people(old self, self)
 
   if @is_busy() { fail Refusal.hotel_busy }
   if @seats.has(waiter) { fail Refusal.name_taken }
   if @people_count() >= max_waiters { fail Refusal.hotel_full }
-  if @take_game() is not none {
-    @tell_everyone("Your game for one is over, because {waiter} has arrived.")
-  }
+  @end_game_for_one(waiter)
+  if @seats.size >= max_waiters { @make_room(waiter) }
+  @welcome(waiter, holder)
+}
 
-  if @seats.size >= max_waiters {
-    robot = @robots().last() else panic("a full hotel with room for a person has a robot")
-    @unseat(robot, "{robot} makes room for {waiter}.")
+fn Hotel.end_game_for_one(edit self, newcomer: Name) {
+  claim @game is none and @countdown is none and @ready_from is none
+  claim @seats.keys() == old @seats.keys() and keeps_robots(old self, self)
+  claim last_robot(self) == last_robot(old self)
+
+  if @take_game() is not none {
+    @tell_everyone("Your game for one is over, because {newcomer} has arrived.")
   }
+}
+
+fn Hotel.welcome(edit self, waiter: Name, holder: Holder) {
+  proved require not @seats.has(waiter)
+
+  claim @seats.keys() == old @seats.keys() + [waiter] and keeps_seats(old self, self, waiter)
 
   @seats[waiter] = Seat(holder)
   @tell_everyone("{waiter} joins the staff of hotel {@name}: {@describe_staff()}.")
   @seats[waiter].tell_code("If you're cut off, connect again and type: rejoin {waiter} {@name}")
   @tell(waiter, "Type start when everybody is here.")
+}
+
+fn Hotel.make_room(edit self, newcomer: Name) {
+  claim last_robot(old self) is some(robot) and unseats_only(old self, self, robot)
+  claim keeps_people(old self, self)
+
+  robot = @robots().last() else panic("a full hotel with room for a person has a robot")
+  @unseat(robot, "{robot} makes room for {newcomer}.")
 }
 
 pub fn Hotel.rejoin(edit self, waiter: Name, code: Str, holder: Holder, now: MonotonicTime) {
@@ -183,9 +211,12 @@ pub fn Hotel.rejoin(edit self, waiter: Name, code: Str, holder: Holder, now: Mon
   edit seat = @seats.get(waiter) else fail Refusal.no_such_seat
   if not seat.take_back(code, holder) { fail Refusal.no_such_seat }
   @tell_everyone("{waiter} is back.")
+  prove keeps_robots(old self, self)
   edit game = @game else return
   game.mark_presence(waiter, :here)
+  spec back = self
   @show_round(waiter, now)
+  prove keeps_robots(back, self)
 }
 
 pub fn Hotel.leave(edit self, waiter: Name) {
@@ -197,6 +228,15 @@ pub fn Hotel.leave(edit self, waiter: Name) {
   claim before Hotel.run_lift(_) { awaits_only(old self, waiter) }
   claim before Hotel.run_lift(hotel) { moves_only(old self, hotel, waiter, :left) }
   claim Hotel.run_lift called or moves_only(old self, self, waiter, :left)
+
+  // The lift doesn't wait for the waiter. If it waits for others, they're told just what happened.
+  claim if old @game is some(was) { (@game?.round != was.round) == awaits_only(old self, waiter) }
+  claim if old @game is some(was) and @game?.round == was.round {
+    moves_only(old self, self, waiter, :left)
+      and unseats_only(old self, self, waiter)
+      and others_were_told(old self, self, waiter, view.describe_leaving(waiter))
+      and identical(self, Hotel { ..old self, game: @game, seats: @seats })
+  }
 
   @unseat(waiter, view.describe_leaving(waiter))
   @go_on_without(waiter, :left)
@@ -225,12 +265,14 @@ pub fn Hotel.cut_off(edit self, waiter: Name) {
   @seats[waiter].vacate()
   @tell_everyone("{waiter} was cut off.")
   prove @seats.get(waiter) == (old @seats[waiter]).held_by(none)
-  prove @seats.has(waiter) and if cannot_stall(old self) { cannot_stall(self) }
+  prove @seats.has(waiter) and keeps_robots(old self, self)
+  prove if cannot_stall(old self) { can_go_on_without(self, waiter, :away) }
   @go_on_without(waiter, :away)
 }
 
 fn Hotel.unseat(edit self, waiter: Name, news: Str) {
   claim unseats_only(old self, self, waiter) and @seats.size <= old @seats.size
+  claim others_were_told(old self, self, waiter, news)
 
   @seats.retain((name, _) => name != waiter)
   @tell_everyone(news)
@@ -273,6 +315,23 @@ pub fn Hotel.play(edit self, waiter: Name, move: Move, now: MonotonicTime) {
       } else {
         fails and game == was
       }
+  }
+
+  // A robot is hired or fired exactly when it may be, and no person loses their seat to that.
+  claim if move is :hire(robot) {
+    succeeds == (old @game is none and not (old @seats).has(robot) and old @seats.size < 4)
+      and if succeeds {
+        @seats.keys() == old @seats.keys() + [robot] and has_robot(self, robot)
+      }
+  }
+
+  claim if move is :fire(robot) {
+    succeeds == (old @game is none and has_robot(old self, robot))
+      and if succeeds { unseats_only(old self, self, robot) }
+  }
+
+  claim if move is :hire(_) | :fire(_) {
+    keeps_people(old self, self) and (succeeds or identical(self, old self))
   }
 
   // Unless it's too soon, a waiter can always be ready, by passing if they have no plan, and the
@@ -321,18 +380,24 @@ fn Hotel.fire(edit self, waiter: Name, robot: Name) {
 fn fresh_rng() -> random.Rng { random.new(Random.bytes(8).load_le64(0)) }
 
 fn Hotel.start(edit self, waiter: Name) {
+  require not @seats[waiter].is_robot()  // A game needs a person to wait for.
+
   claim if cannot_stall(old self) { cannot_stall(self) }
 
   if @game is not none { fail Refusal.already_started }
   var rng = fresh_rng()
   @game = Game(@seats.keys(), edit rng, @robots())
+  prove @game is some(game)
+    and any player in game.players { player.name == waiter and player.is_awaited() }
+  prove has_its_players(self)
   @tell_everyone("{waiter} starts the game.")
   @begin_round()
   @tell_everyone(help.first_steps)
 }
 
 fn Hotel.begin_round(edit self) {
-  claim @seats.keys() == old @seats.keys()
+  claim @seats.keys() == old @seats.keys() and is_timed(self) and keeps_robots(old self, self)
+  claim has_rivals(self) or @countdown == old @countdown
   claim if has_rivals(self) {
     any Clock.monotonic returned now { @countdown?.ends == now + @planning_time }
   }
@@ -502,6 +567,8 @@ fn Hotel.run_lift(edit self) {
     @close_game(game)
   } else {
     @game = game
+    prove keeps_robots(old self, self)
+    prove if has_its_players(old self) { has_its_players(self) }
     @begin_round()
   }
 }
@@ -559,8 +626,8 @@ pub fn Hotel.tick(edit self, now: MonotonicTime) {
 
 // The rest of this file defines the terms that the claims use.
 
-// A round only stays open for a waiter who is here and isn't ready, and it has a deadline unless
-// they're alone.
+// A round only stays open for a person who is here and isn't ready, and it has a deadline unless
+// they're the only person in it.
 spec fn cannot_stall(hotel: Hotel) -> Bool {
   game = hotel.game else return hotel.countdown is none and hotel.ready_from is none
   not game.is_over()
@@ -575,15 +642,23 @@ spec fn is_timed(hotel: Hotel) -> Bool { not has_rivals(hotel) or hotel.countdow
 spec fn can_go_on_without(hotel: Hotel, waiter: Name, presence: Presence) -> Bool {
   game = hotel.game else return false
   not game.is_over() and is_timed(hotel) and every player in game.players {
-    hotel.seats.has(player.name)
-      or (if player.name == waiter { presence } else { player.presence }) is :left
+    matches_seat(hotel, player, if player.name == waiter { presence } else { player.presence })
   }
 }
 
 spec fn has_its_players(hotel: Hotel) -> Bool {
   game = hotel.game else return true
-  every player in game.players { player.presence is :left or hotel.seats.has(player.name) }
+  every player in game.players { matches_seat(hotel, player, player.presence) }
 }
+
+// A player has a seat unless they've left, and it's a robot's just if they're a robot.
+spec fn matches_seat(hotel: Hotel, player: Player, presence: Presence) -> Bool {
+  is_robot = is_robot_seat(hotel, player.name) else return presence is :left
+  is_robot == player.is_robot
+}
+
+// This is none if nobody has that name.
+spec fn is_robot_seat(hotel: Hotel, name: Name) -> Bool? { hotel.seats.get(name)?.is_robot() }
 
 // Whether the round, if any, was dealt to two or more people.
 spec fn has_rivals(hotel: Hotel) -> Bool {
@@ -628,11 +703,30 @@ spec fn moves_only(before: Hotel, after: Hotel, waiter: Name, presence: Presence
     })
 }
 
-// Whether no seat, except perhaps `taker`'s, is new, has a new code or has a new holder.
+// Whether no seat has a new code or a new holder, and none is new but a robot's. `taker`'s is let
+// off.
 spec fn keeps_seats(before: Hotel, after: Hotel, taker: Name?) -> Bool {
   every name, seat in after.seats {
-    name == taker or (before.seats.get(name) is some(was) and seat.is_kept(was))
+    name == taker
+      or if before.seats.get(name) is some(was) { seat.is_kept(was) } else { seat.is_robot() }
   }
+}
+
+// Whether the same people and the same robots have seats.
+spec fn keeps_robots(before: Hotel, after: Hotel) -> Bool {
+  every name: Name { is_robot_seat(after, name) == is_robot_seat(before, name) }
+}
+
+spec fn keeps_people(before: Hotel, after: Hotel) -> Bool {
+  every name, seat in before.seats { seat.is_robot() or after.seats.has(name) }
+}
+
+spec fn has_robot(hotel: Hotel, name: Name) -> Bool {
+  hotel.seats.get(name) is some(seat) and seat.is_robot()
+}
+
+spec fn last_robot(hotel: Hotel) -> Name? {
+  hotel.seats.keys().filter(name => has_robot(hotel, name)).last()
 }
 
 spec fn unseats_only(before: Hotel, after: Hotel, waiter: Name) -> Bool {

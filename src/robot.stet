@@ -18,6 +18,8 @@ data Plan { desserts: List<Dessert>, bells: List<Bell> }
 
 // Returns the robot's hand with a plan in it. `waiters` are in loading order.
 pub fn plan(hand: Hand, waiters: [Name], guests: Guests) -> Hand {
+  claim is_planned(hand, result)
+
   // A fixed seed keeps the plan from depending on the one that dealt the rivals' cards.
   var rng = random.new(0)
   var guesses = List.filled_by(guess_count, _ => guess_deal(waiters, guests, edit rng))
@@ -50,7 +52,10 @@ fn guess_deal(waiters: [Name], guests: Guests, edit rng: Rng) -> Deal {
 
 // Every way to load one or more of these dishes.
 fn list_loads(orders: [Order]) -> List<List<Order>> {
+  claim terminates
+
   orders.flat_map(front => {
+    // allow(deep-input): each level uses up one of a hand's three orders.
     behind = list_loads(orders.filter(order => order != front)) + [[]]
     behind.map(rest => [front] + rest)
   })
@@ -97,6 +102,8 @@ fn total_tips(hand: Hand, edit guesses: [Deal]) -> Int {
 }
 
 fn Plan.typed_into(self, hand: Hand) -> Hand {
+  claim is_planned(hand, result)
+
   var planned = copy hand
   {
     planned.load(@desserts)
@@ -106,4 +113,14 @@ fn Plan.typed_into(self, hand: Hand) -> Hand {
   }
 
   planned
+}
+
+// Whether `after` has the same orders and cards as `before`, and loads a dish and plays a card.
+// Every Hand's plan is one that a person could type.
+pub spec fn is_planned(before: Hand, after: Hand) -> Bool {
+  after.waiter == before.waiter
+    and after.orders == before.orders
+    and after.cards.map(card => card.minute) == before.cards.map(card => card.minute)
+    and after.dishes.size > 0
+    and any card in after.cards { card.floor is not none }
 }

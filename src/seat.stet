@@ -26,6 +26,9 @@ pub type Seat {
 }
   claim every method { @code == old @code }
 
+  // No connection ever holds a robot's seat.
+  claim @code is not none or @holder is none
+
 pub fn Seat.new(holder: Holder) -> Seat {
   Seat { code: clock.random_id(code_radix.pow(code_size)).to_radix(code_radix, code_size), holder }
 }
@@ -81,4 +84,6 @@ pub fn Seat.after(self, lines: Str) -> Seat {
 }
 
 // This is what `take_back` or `vacate` makes of a seat.
-pub spec fn Seat.held_by(self, holder: Holder?) -> Seat { Seat { code: @code, holder } }
+pub spec fn Seat.held_by(self, holder: Holder?) -> Seat {
+  Seat { code: @code, holder: if @code is none { none } else { holder } }
+}

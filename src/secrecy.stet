@@ -125,22 +125,78 @@ pub fn own_plan_tells_nothing(
   proof_only(in_a == in_b and look_alike(a, b, viewer))
 }
 
+// Whether the waiter was told just who is awaited.
+spec fn heard_own_ready(before: Hotel, after: Hotel, waiter: Name) -> Bool {
+  seat = before.seats.get(waiter) else return after.seats.get(waiter) is none
+  after.game is some(game)
+    and after.seats.get(waiter) == seat.after(view.describe_ready(waiter, game.unready()))
+}
+
+// Says all that a `ready` does, so that the next proof needn't look inside `play`.
+fn Hotel.try_ready(edit self, waiter: Name, now: MonotonicTime) -> Refusal? {
+  proved require @game is not none
+
+  claim succeeds
+    and result
+      == if (old self).is_too_soon(now) {
+        Refusal.too_soon
+      } else if (old self).running_game().hand_of(waiter).has_plan() {
+        none
+      } else {
+        Refusal.empty_plan
+      }
+
+  claim if succeeds and result is not none { identical(self, old self) }
+  claim if succeeds and result is none {
+    (@game?.round != (old @game)?.round) == awaits_only(old self, waiter)
+  }
+
+  claim if succeeds
+      and result is none
+      and old @game is some(was)
+      and @game is some(game)
+      and game.round == was.round {
+    game == was.after_ready(waiter)
+      and @seats.keys() == old @seats.keys()
+      and identical(self, Hotel { ..old self, game: @game, seats: @seats })
+      and heard_own_ready(old self, self, waiter)
+  }
+
+  @play(waiter, :ready, now) catch Refusal(why) { return why }
+  none
+}
+
 pub fn own_ready_tells_nothing(
   edit a: Hotel,
   edit b: Hotel,
   viewer: Name,
   now: MonotonicTime,
-) -> ProofOnly<Bool> fails nothing {
+) -> ProofOnly<Bool> {
   proved require look_alike(a, b, viewer)
-  claim result
+  claim succeeds and result
 
   spec round = a.game?.round
   (hand_a, hand_b) = (a.running_game().hand_of(viewer), b.running_game().hand_of(viewer))
   prove hand_a == hand_b
-  in_a = a.try_move(viewer, :ready, now)
-  in_b = b.try_move(viewer, :ready, now)
+  was_seat = copy a.seats.get(viewer)
+  in_a = a.try_ready(viewer, now)
+  in_b = b.try_ready(viewer, now)
   prove in_a == in_b
   prove (a.game?.round == round) == (b.game?.round == round)
+  prove if a.game?.round == round {
+    a.game is some(game) and b.game is some(other) and game.looks_like(other, viewer)
+  }
+
+  // The prover only uses what's claimed of these calls once it has seen that they return.
+  if a.game is some(game) and was_seat is some(seat) {
+    _ = seat.after(view.describe_ready(viewer, game.unready()))
+  }
+
+  prove if a.game?.round == round and a.game is some(game) and b.game is some(other) {
+    game.unready() == other.unready()
+  }
+
+  prove if in_a is not none { a.seats.get(viewer) == b.seats.get(viewer) }
   prove if a.game?.round == round { a.seats.get(viewer) == b.seats.get(viewer) }
   proof_only(in_a == in_b and stay_alike(a, b, viewer, round))
 }
@@ -211,18 +267,31 @@ pub fn looking_tells_nothing(
   proof_only(look_alike(a, b, viewer))
 }
 
-// While there are rivals, asking to start or to join changes nothing, and has just one refusal.
+// In any game, asking to start, hire or fire changes nothing, and has just one refusal.
+pub fn staffing_tells_nothing(
+  edit hotel: Hotel,
+  waiter: Name,
+  move: Move,
+  now: MonotonicTime,
+) -> ProofOnly<Bool> {
+  proved require hotel.game is not none and move is :start | :hire(_) | :fire(_)
+  claim succeeds and result
+
+  before = copy hotel
+  hotel.play(waiter, move, now) catch Refusal.already_started {}
+  proof_only(identical(hotel, before))
+}
+
+// So does asking to join, while two or more people are playing.
 pub fn latecomers_learn_nothing(
   edit hotel: Hotel,
   waiter: Name,
   holder: Holder,
-  now: MonotonicTime,
 ) -> ProofOnly<Bool> {
   proved require has_rivals(hotel)
   claim succeeds and result
 
   before = copy hotel
-  hotel.play(waiter, :start, now) catch Refusal.already_started {}
   hotel.join(waiter, holder) catch :hotel_busy {}
   proof_only(identical(hotel, before))
 }
