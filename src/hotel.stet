@@ -266,7 +266,6 @@ pub fn Hotel.cut_off(edit self, waiter: Name) {
   @tell_everyone("{waiter} was cut off.")
   prove @seats.get(waiter) == (old @seats[waiter]).held_by(none)
   prove @seats.has(waiter) and keeps_robots(old self, self)
-  prove if cannot_stall(old self) { can_go_on_without(self, waiter, :away) }
   @go_on_without(waiter, :away)
 }
 

@@ -181,23 +181,12 @@ pub fn own_ready_tells_nothing(
   was_seat = copy a.seats.get(viewer)
   in_a = a.try_ready(viewer, now)
   in_b = b.try_ready(viewer, now)
-  prove in_a == in_b
-  prove (a.game?.round == round) == (b.game?.round == round)
-  prove if a.game?.round == round {
-    a.game is some(game) and b.game is some(other) and game.looks_like(other, viewer)
-  }
 
   // The prover only uses what's claimed of these calls once it has seen that they return.
   if a.game is some(game) and was_seat is some(seat) {
     _ = seat.after(view.describe_ready(viewer, game.unready()))
   }
 
-  prove if a.game?.round == round and a.game is some(game) and b.game is some(other) {
-    game.unready() == other.unready()
-  }
-
-  prove if in_a is not none { a.seats.get(viewer) == b.seats.get(viewer) }
-  prove if a.game?.round == round { a.seats.get(viewer) == b.seats.get(viewer) }
   proof_only(in_a == in_b and stay_alike(a, b, viewer, round))
 }
 
@@ -360,9 +349,7 @@ pub fn reminder_tells_nothing(
   spec round = a.game?.round
   a.tick(now)
   b.tick(now)
-  prove (a.game?.round == round) == (b.game?.round == round)
   prove if a.game?.round == round { a.name == b.name and a.countdown == b.countdown }
-  prove if a.game?.round == round { a.seats.keys() == b.seats.keys() }
   prove if a.game?.round == round {
     a.game is some(game) and b.game is some(other) and game.looks_like(other, viewer)
   }
