@@ -31,6 +31,32 @@ in mid-game, connect again and type it. Meanwhile your plan stands and you keep 
 lift doesn't wait for you. Your seat is kept until the game ends, or until nobody in the hotel is
 connected. Anybody who has your code can take your seat.
 
+## Playing against a robot
+
+The server plays any robots that you hire between games, up to four waiters in all:
+
+    join ann
+    hire otto
+    start
+
+`fire otto` removes one. A robot sees only what you would in its place. It plans as the round is
+dealt, so you never wait for it. If you're the only person, there's no deadline, and a newcomer ends
+your game. If the hotel is full, the robot that was hired last makes room for them.
+
+The *plain plan* is to load everything, lowest floor first, and ring those floors in that order,
+earliest card first. A robot expects that of its rivals, guesses their cards, and looks for what
+earns it most. These are the average coins a round, measured over 24,000 rounds for each row, when
+one person plays the plain plan and the rest are robots:
+
+| Waiters | Each robot | The person |
+|-|-|-|
+| 2 | 6.14 | 5.33 |
+| 3 | 3.58 | 2.89 |
+| 4 | 2.39 | 2.17 |
+
+On a four-core machine, a round with three robots usually appeared in 5 ms. Beside somebody who
+raced through such games, a reply in another hotel usually took 5 ms too, and at worst 33 ms.
+
 ## The rules
 
 - **The deal.** The hotel has nine floors above its kitchen, with at most one guest on each. Your
@@ -92,7 +118,7 @@ waiters take turns to load first is only tested.
 **Tips.** It's proved that desserts spoil and earn coins as the table above says, that each waiter
 who stays gains exactly what their own guests tipped, and that the winners are those with the most.
 It's also proved that each trip but the last leads to another round, with those totals, for
-everybody who stays, unless nobody is connected. Being away counts as staying. The number of rounds,
+everybody who stays, unless no person is connected. Being away counts as staying. The number of rounds,
 and printing the tips and the winners, are only tested.
 
 **Your plan.** It's proved that `load`, `ring` and `clear` are accepted whenever your hand allows
@@ -101,24 +127,36 @@ the lift runs, your cards and plan are left alone by a rival's moves, by their l
 clock.
 
 **Secrets.** It's proved that once a round has been shown, and until its lift runs, what you're sent
-doesn't depend on a rival's cards, plan or code. That covers your own moves and their refusals, a
-rival's moves, anybody's leaving, being cut off and coming back, and the reminder. You do learn that
-a rival is ready, but not whether they passed. These are only tested: what's sent as a round begins
-and as its lift leaves, and that the guests and your own cards don't settle which cards a rival has.
-The tests play a round twice, with different secrets, and compare every byte that one waiter is
-sent. Nothing checks how long a reply takes.
+doesn't depend on a rival's cards, plan or code, whether the rival is a person or a robot. That
+covers your own moves and their refusals, a rival's moves, anybody's leaving, being cut off and
+coming back, and the reminder. You do learn that a rival is ready, but not whether they passed.
+These are only tested: what's sent as a round begins, as its lift leaves and as a newcomer ends it,
+and that the guests and your own cards don't settle which cards a rival has. The tests play a round
+twice, with different secrets, and compare every byte that one waiter is sent. Nothing checks
+whether the time that a reply takes gives anything away.
 
-**Stalling.** It's proved that a round only stays open while somebody who is neither away nor gone
-isn't ready, and that it has a deadline if there are two or more waiters. Nothing moves that
-deadline, and the lift leaves when the hotel is told that it has passed. It never leaves sooner
-unless all who are here are ready, and only your own `ready` or `pass` makes you ready. The
-deadline's length, the timer that tells the hotel, noticing a dropped connection and keeping a quiet
-one, even in mid-line, are only tested.
+**Stalling.** It's proved that a round only stays open while a person who is neither away nor gone
+isn't ready, and never for a robot. It has a deadline if it was dealt to two or more people. Nothing
+moves that deadline, and the lift leaves when the hotel is told that it has passed. It never leaves
+sooner unless all the people who are here are ready, and only your own `ready` or `pass` makes you
+ready. It's checked on every `start` that a person asked for it. The deadline's length, that a round
+for one person has none, the timer that tells the hotel, noticing a dropped connection and keeping a
+quiet one, even in mid-line, are only tested.
 
 **Late moves and newcomers.** It's proved that `ready` and `pass` are refused as too soon for just
 the first 5 seconds of a round that follows a timeout, and that this changes nothing. It's proved
-that a newcomer gets in exactly when their name is free, there's room, and no round for two or more
-is being planned, and that this ends any game for one. What its waiter is then told is only tested.
+that a newcomer gets in exactly when their name is free, there are fewer than four people, and no
+round for two or more people is being planned, and that this ends any other game. Nobody makes room
+but the robot that was hired last, and only in a full hotel. What the waiters are then told is only
+tested.
+
+**Robots.** It's proved that each round is dealt with a plan for each robot, which is worked out
+from nothing but its own hand, the loading order and the guests. It's checked on every deal that the
+plan loads a dish, plays a card and could be typed. It's proved that `hire` works exactly when no
+game is running, the name is free and there's room, and `fire` when no game is running and it names
+a robot. Neither changes anything if it's refused, or costs a person their seat, and no connection
+ever holds a robot's seat. Which refusal you get, and that the robots go with the last person, are
+only tested. test/robots.stet measures their tips and their speed.
 
 **Your seat.** It's proved that `rejoin` works exactly when it has the seat's code, and otherwise
 changes nothing, and that nothing else gives your seat to another connection or changes its code.
@@ -136,12 +174,13 @@ The rest is only tested:
 - The deal, the commands, the text of the trip log, and players who act at once or stop reading.
   Whole conversations run on a simulated network, and test/run.stet plays 100 full games at once
   against the built server.
-- Random rounds are also compared with a separate model of the rules, and random comings and
-  goings with a model of the seats.
+- Random rounds are also compared with a separate model of the rules, and random comings,
+  goings, hirings and firings with a model of the seats.
 
 ## The code
 
 In src/, the rules are lift, dessert, trip, hand, deal, outcome and game, none of which does any
-input or output. command reads a line, and view, trip_log and help write the text. seat holds one
-waiter's code and mail, hotel runs one group's games, state shares the hotels among connections, and
-talk handles each connection. secrecy is the part of hotel that proves it keeps secrets.
+input or output. robot chooses a robot's plan. command reads a line, and view, trip_log and help
+write the text. seat holds one waiter's code and mail, hotel runs one group's games, state shares
+the hotels among connections, and talk handles each connection. secrecy is the part of hotel that
+proves it keeps secrets.
