@@ -2,7 +2,10 @@
 
 ## Open questions
 
-None.
+- Is it right that a preview leaves out everybody else's plan? It was asked for as the trip "if the
+  lift left now", in any game. But that trip would show my rivals' dishes and bells, and even its
+  tips would give them away, against rules 5 and 13. So those rules are kept, and where a rival has a
+  plan, as a robot always does, the real trip may differ from the preview.
 
 ## Rules that must always hold
 
@@ -22,6 +25,8 @@ None.
     another waiter's cards or plan, even another robot's.
 13. I'm told nothing of a robot's cards or plan before the lift runs.
 14. Robots never make a hotel too full for a person, and the lift never waits for one.
+15. A preview changes nothing: no cards, plan, tips, readiness or deadline. It never sends the lift.
+16. A preview follows the same rules for the lift, spoiling and tips as a real trip does.
 
 ## Other rules that a player would notice
 
@@ -48,6 +53,9 @@ None.
 - `ready` is refused while the plan is empty, so that one which arrives late doesn't throw away the
   next round. `pass` sits a round out, and looks the same as `ready` to the others.
 - A waiter who is ready can still change their plan until the lift leaves.
+- `preview` shows me alone the trip that my plan would make if everybody else passed, and my tips for
+  just that trip. So their desserts are all still in the kitchen, and their guests still tip them for
+  a dish of mine. It works at any time in a round, and is otherwise refused as `look` is.
 - At the deadline, the lift leaves with the plans as they stand. The unready are reminded 30 seconds
   before, if the planning time is longer than that. A round that's dealt to one person has no
   deadline.
