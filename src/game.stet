@@ -162,6 +162,12 @@ fn has_ended(round: Int, round_count: Int, players: [Player]) -> Bool {
 
 pub fn Game.is_over(self) -> Bool { has_ended(@round, @round_count, @players) }
 
+// The trip that the waiter's plan would make if everybody else passed. The other hands are left
+// out, since even the tips from a trip with them would give away their plans.
+pub fn Game.preview(self, waiter: Name) -> Outcome {
+  outcome.settle(Deal { guests: @deal.guests, hands: [@hand_of(waiter)] })
+}
+
 // Runs the lift with the plans as they stand, pays the tips, and deals the next round if any.
 pub fn Game.finish_round(edit self, edit rng: Rng) -> Outcome {
   require not @is_over()

@@ -1,3 +1,6 @@
+import ./helpers { plan_at_random }
+import ./trip_log
+
 const names: List<Name> = ["ann", "bob", "cy", "di"]
 
 // Sends the waiter's ice to its guest with their first card. Returns the tip, if nobody interferes.
@@ -86,4 +89,22 @@ test "a game that has only robots here is deserted" {
   expect not game.is_deserted()
   game.mark_presence("ann", each(:away, :left))
   expect game.is_deserted()
+}
+
+test "whatever the others plan, a preview is the trip that the lift makes once they pass" (
+  seed: Int,
+) {
+  var rng = random.new(seed)
+  waiters = names[..rng.between(1, 4)]
+  var game = Game(waiters, edit rng)
+  while not game.is_over() {
+    for name in waiters { plan_at_random(edit game, name, edit rng) }
+    viewer = waiters[rng.below(waiters.size)]
+    previewed = game.preview(viewer)
+
+    for rival in waiters.filter(name => name != viewer) { game.change_plan(rival, :clear) }
+    real = game.finish_round(edit rng)
+    expect trip_log.describe(previewed) == trip_log.describe(real)
+    expect previewed.tips(viewer) == real.tips(viewer)
+  }
 }
