@@ -16,7 +16,7 @@ pub type Command =
   | quit
 
 // What a waiter can do once they're in a hotel.
-pub type Move = hire(Name) | fire(Name) | start | look | plan(PlanChange) | ready | pass
+pub type Move = hire(Name) | fire(Name) | start | look | preview | plan(PlanChange) | ready | pass
 
 pub table Mistake | advice: Str {
   unknown_command | "that isn't a command. Type help for a list."
@@ -58,6 +58,7 @@ pub fn parse(line: Str) -> Command {
     ["fire", ..] => fail Mistake.bad_fire
     ["start"] => :play(:start)
     ["look"] => :play(:look)
+    ["preview"] => :play(:preview)
     ["load"] => fail Mistake.bad_load
     ["load", ..] => :play(:plan(:load(words[1..].map(word => parse_dessert(word)))))
     ["ring", floor, "at", minute] => {

@@ -24,6 +24,11 @@ test "hire and fire take one name" {
   expect parse(each("hire o!", "fire o!", "hire abcdefghijklmnopq")) fails :bad_name
 }
 
+test "preview takes no more words" {
+  expect parse(" PREVIEW ") == :play(:preview)
+  expect parse(each("preview 2", "preview bob", "preview my plan")) fails :unknown_command
+}
+
 expect parse("dance") fails :unknown_command
 
 test "load lists desserts, with or without the accent" {

@@ -11,7 +11,8 @@ pub const greeting = """
 
 pub const first_steps = """
   Plan in secret: load your desserts (load ice souffle), fill in the floors on
-  your bell cards (ring FLOOR at MINUTE), and then type ready.
+  your bell cards (ring FLOOR at MINUTE), see what your plan would do by itself
+  (preview), and then type ready.
   """
 
 pub const commands = """
@@ -24,6 +25,7 @@ pub const commands = """
   load DESSERT ...      choose the desserts you load, front first: load ice cake
   ring FLOOR at MINUTE  play your bell card for that minute: ring 6 at 2
   clear                 take back your whole plan
+  preview               show your plan's trip and tips if everybody else passed
   ready                 let the lift go (you can change your plan until it does)
   pass                  load nothing, ring nothing, and let the lift go
   look                  show the round and your plan again

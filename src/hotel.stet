@@ -350,6 +350,7 @@ pub fn Hotel.play(edit self, waiter: Name, move: Move, now: MonotonicTime) {
     :fire(robot) => @fire(waiter, robot)
     :start => @start(waiter)
     :look => @look(waiter, now)
+    :preview => @preview(waiter)
     :plan(change) => @change_plan(waiter, change)
     :ready | :pass if @is_too_soon(now) => fail Refusal.too_soon
     :ready => @ready(waiter)
@@ -435,6 +436,11 @@ fn Hotel.show_round(edit self, waiter: Name, now: MonotonicTime) {
   @tell(waiter, view.describe_round(game, waiter))
   time_left = @countdown.map(countdown => countdown.ends - now)
   @tell(waiter, view.describe_departure(time_left))
+}
+
+fn Hotel.preview(edit self, waiter: Name) {
+  game = @game else fail Refusal.not_started
+  @tell(waiter, view.describe_preview(game, waiter))
 }
 
 fn Hotel.change_plan(edit self, waiter: Name, change: PlanChange) {

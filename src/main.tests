@@ -389,6 +389,7 @@ test "help and the rules are there before and after joining, and fit a terminal"
     expect commands.contains("ring FLOOR at MINUTE") and rules.contains("melts after minute 10")
     expect commands.contains("rejoin NAME HOTEL CODE")
     expect commands.contains("\nhire NAME ") and commands.contains("\nfire NAME ")
+    expect commands.contains("\npreview ")
     expect (commands + rules).lines().all(line => line.size <= 80)
 
     join_all(["ann"])
@@ -1038,6 +1039,152 @@ test "the robots go with the last person, however and whenever that person goes"
     if quits { _ = send("ann", "quit") } else { close("ann") }
     wait(1s)
     expect connect("bob", "join bob").starts_with("bob joins the staff of hotel grand: bob.\n")
+  })
+}
+
+// ann is alone in round 1. Her ice is for 3, her souffle for 5 and her cake for 2, and her cards
+// are for minutes 2, 6 and 10.
+fn with_known_deal(scenario: fn()) {
+  coming: List<u64> = [0, 27_250]  // her code, and then the deal
+  scenarios.run(
+    () => with Random = Seeds { coming } { main() },
+    settings: ["--listen", "127.0.0.1:8090"],
+    () => {
+      screen = send("ann", "join ann\nstart")
+      expect screen.contains("\n  ann     3    5        2     0\n")
+      expect screen.contains("ring _ at 2, ring _ at 6, ring _ at 10.")
+      expect screen.ends_with("(preview), and then type ready.\n")
+      scenario()
+    },
+  )
+}
+
+// The rows of the trip in which a dish gets off or the lift reverses, without their pictures.
+fn read_events(screen: Str) -> List<Text> {
+  screen.lines()
+    .filter(line => line.contains(" to ") or line.contains("reverses"))
+    .map(row => "{row[..3].trim()}: {row[27..]}")
+}
+
+test "a preview has the round, the trip and the tips, and nothing else" with scenarios {
+  with_known_deal(() => {
+    _ = send("ann", "load cake\nring 3 at 2")
+    expect send("ann", "PREVIEW") == """
+      == Preview of round 1 ==
+      Loaded, front first: ann's cake.
+      min  K 1 2 3 4 5 6 7 8 9   > < moving   O stop   = resting   * call
+        1  = . . . . . . . . .
+        2  . > . * . . . . . .   ann rings 3.
+        3  . . > * . . . . . .
+        4  . . . > . . . . . .
+        5  . . . O . . . . . .   ann's cake (for 2) to 3: wrong guest, ann +1.
+      Still in the lift: nothing.
+      Still in the kitchen: ann's ice, ann's souffle.
+      Your tips would be: 1 coin.
+
+      """
+  })
+}
+
+test "ann previews a slip, mends her plan, and gets the trip that she was shown" with scenarios {
+  with_known_deal(() => {
+    _ = send("ann", "load ice cake souffle\nring 3 at 2\nring 2 at 6\nring 5 at 10")
+    round = send("ann", "look")
+    slip = send("ann", "preview")
+    expect read_events(slip) == [
+      "5: ann's ice to 3: as ordered, ann +5.",
+      "6: ann rings 2. The lift reverses with a jolt.",
+      "7: ann's cake to 2: as ordered, ann +3.",
+      "10: ann rings 5. The lift reverses with a jolt.",
+      "13: ann's souffle to 5: sunk.",
+    ]
+    expect slip.ends_with("\nYour tips would be: 8 coins.\n") and send("ann", "preview") == slip
+    expect send("ann", "look") == round
+    expect round.starts_with("== Round 1 of 3 ==") and read_table(round) == ["ann 0"]
+
+    _ = send("ann", "load ice souffle cake\nring 5 at 6\nring 2 at 10")
+    mended = send("ann", "preview")
+    expect read_events(mended) == [
+      "5: ann's ice to 3: as ordered, ann +5.",
+      "8: ann's souffle to 5: as ordered, ann +4.",
+      "10: ann rings 2. The lift reverses with a jolt.",
+      "13: ann's cake to 2: as ordered, ann +3.",
+    ]
+    expect mended.ends_with("\nYour tips would be: 12 coins.\n")
+
+    trip = mended.trim_prefix("== Preview of round 1 ==\n").cut_text("Your tips").0
+    expect send("ann", "ready")
+      .contains("== Trip log for round 1 ==\n{trip}Your tips this round: 12 coins.\n")
+    next = send("ann", "preview")
+    expect next.starts_with("== Preview of round 2 ==\n")
+    expect next.ends_with("\nYour tips would be: 0 coins.\n")
+  })
+}
+
+test "a preview shows an ice that would melt" with scenarios {
+  with_known_deal(() => {
+    _ = send("ann", "load souffle ice\nring 5 at 6\nring 3 at 10")
+    preview = send("ann", "preview")
+    expect read_events(preview) == [
+      "11: ann's souffle to 5: as ordered, ann +4.",
+      "12: The lift reverses with a jolt.",
+      "14: ann's ice to 3: melted.",
+    ]
+    expect preview.ends_with("\nStill in the kitchen: ann's cake.\nYour tips would be: 4 coins.\n")
+  })
+}
+
+test "an empty plan can be previewed, and is still refused by ready" with scenarios {
+  with_known_deal(() => {
+    expect send("ann", "preview") == """
+      == Preview of round 1 ==
+      Loaded, front first: nothing.
+      The lift delivers nothing.
+      Still in the lift: nothing.
+      Still in the kitchen: ann's ice, ann's souffle, ann's cake.
+      Your tips would be: 0 coins.
+
+      """
+    expect send("ann", "ready").starts_with("Sorry: your plan for this round is empty.")
+    expect send("ann", "load ice\npreview").contains("\nStill in the lift: ann's ice.\n")
+  })
+}
+
+test "outside a game, a preview is refused as look is" with scenarios {
+  no_game = "Sorry: no game is running. Type start when everybody is here.\n"
+  no_command = "Sorry: that isn't a command. Type help for a list.\n"
+  with_server(() => {
+    expect connect("ann", "preview") == "Sorry: type join NAME first.\n"
+    expect send("ann", "preview 2") == no_command
+    join_all(["ann"])
+    expect send("ann", "preview") == no_game
+    expect send("ann", "start\npreview 2").ends_with(no_command)
+    expect send("ann", "pass\npass\npass").contains("== Game over ==")
+    expect send("ann", "preview") == no_game
+  })
+}
+
+test "previews leave readiness and the deadline alone, and are never too soon" with scenarios {
+  with_planning_time(20, () => {
+    join_all(["ann", "bob"])
+    began = Clock.monotonic()
+    _ = send("ann", "start\nload ice\nready")
+    _ = receive("bob")
+    for _ in 0..5 {
+      wait(2s)
+      expect send("ann", "preview")
+        .starts_with("== Preview of round 1 ==\nLoaded, front first: ann's ice.\n")
+    }
+
+    expect receive("bob") == "" and read_mark("ann", send("ann", "look")) == "ready"
+    sit_out_round("ann")
+
+    // The server looks at the clock once a second.
+    expect 20s <= Clock.monotonic() - began < 21500ms
+
+    wait(1s)
+    expect send("ann", "preview").starts_with("== Preview of round 2 ==\n")
+    expect send("ann", "pass") == too_soon
   })
 }
 

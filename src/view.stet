@@ -4,6 +4,7 @@ import ./dessert { Dessert }
 import ./game { Game }
 import ./hand { Card, Hand }
 import ./name { Name }
+import ./trip_log
 
 // The public table, and then the waiter's own cards and plan.
 pub fn describe_round(game: Game, waiter: Name) -> Text {
@@ -58,6 +59,15 @@ fn describe_card(card: Card) -> Text {
   } else {
     "ring _ at {card.minute}"
   }
+}
+
+pub fn describe_preview(game: Game, waiter: Name) -> Text {
+  outcome = game.preview(waiter)
+  [
+    "== Preview of round {game.round} ==",
+    trip_log.describe(outcome),
+    "Your tips would be: {outcome.tips(waiter).with_noun("coin", "coins")}.",
+  ].join("\n")
 }
 
 pub fn describe_ready(waiter: Name, unready: [Name]) -> Text {
