@@ -23,7 +23,7 @@ fn started(waiters: [Name]) -> Hotel {
 }
 
 type Card = Int where 0 <= it < 3
-type Secret = load(List<Dessert>) | ring(Card, Floor) | clear | look
+type Secret = load(List<Dessert>) | ring(Card, Floor) | clear | look | preview
 
 test "what bob sees doesn't depend on ann's plan" (secrets: List<Secret>) {
   var quiet = started(["ann", "bob"])
@@ -35,6 +35,7 @@ test "what bob sees doesn't depend on ann's plan" (secrets: List<Secret>) {
       :ring(card, floor) => :plan(:ring(Bell { floor, minute: cards[card].minute }))
       :clear => :plan(:clear)
       :look => :look
+      :preview => :preview
     }
 
     busy.play_now("ann", move) catch e { expect "{e}" == "you have only one of each dessert." }
@@ -44,8 +45,11 @@ test "what bob sees doesn't depend on ann's plan" (secrets: List<Secret>) {
   busy.play_now("ann", :ready)
   quiet.play_now("ann", :pass)
 
-  busy.play_now("bob", :look)
-  quiet.play_now("bob", :look)
+  for move in [Move.look, :preview] {
+    busy.play_now("bob", move)
+    quiet.play_now("bob", move)
+  }
+
   expect busy.take_mail("bob") == quiet.take_mail("bob")
 }
 

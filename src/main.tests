@@ -1188,6 +1188,39 @@ test "previews leave readiness and the deadline alone, and are never too soon" w
   })
 }
 
+test "waiters who preview at once each see their own plan, and no rival's or robot's"
+    with scenarios {
+  with_server(() => {
+    players = ["ann", "bob", "cy"]
+    join_all(players)
+    _ = send("ann", "hire otto\nstart")
+    tips = players.map(player => plan_ice(player))
+    replies = simulate(only: [], () => tasks.map(players, player => send(player, "preview")))
+    for i, player in players {
+      expect replies[i].starts_with(
+        "== Preview of round 1 ==\nLoaded, front first: {player}'s ice.\n"
+      )
+      expect replies[i].count(" rings ") == 1 and replies[i].contains(" {player} rings ")
+      expect replies[i].contains("otto's ice, otto's souffle.\n")
+      expect replies[i].ends_with("\nYour tips would be: {tips[i]} coins.\n")
+      expect replies[i].count("== Preview") == 1 and receive(player) == ""
+    }
+  })
+}
+
+test "a waiter who rejoins gets the same preview as before" with scenarios {
+  with_server(() => {
+    code = start_game(["ann", "bob"])["ann"]
+    _ = plan_ice("ann")
+    preview = send("ann", "preview")
+    expect preview.contains("Loaded, front first: ann's ice.")
+    close("ann")
+    _ = send("bob", "load cake")
+    _ = connect("ann", "rejoin ann grand {code}")
+    expect send("ann", "preview") == preview
+  })
+}
+
 type Deeds = List<(Waiter, Deed)> where it.size <= 40
 
 test "however waiters come and go, the seats, plans and deadlines follow the model" (deeds: Deeds)
@@ -1257,7 +1290,7 @@ fn twin_seeds(waiters: [Name], first_seed: u32) -> [u64; 2] {
 // A line that's answered to its sender alone. `ring` plays the card from one of the three periods.
 type Period = Int where 0 <= it < 3
 type Desserts = List<Dessert> where it.size <= 3
-type Secret = load(Desserts) | ring(Floor, Period) | clear | look
+type Secret = load(Desserts) | ring(Floor, Period) | clear | look | preview
 
 fn Secret.lines(self) -> Text {
   match self {
@@ -1266,6 +1299,7 @@ fn Secret.lines(self) -> Text {
       List.filled_by(4, at => "ring {floor} at {period * 4 + at + 1}").join("\n")
     :clear => "clear"
     :look => "look"
+    :preview => "preview"
   }
 }
 
@@ -1291,7 +1325,8 @@ fn pry() -> Text {
     for floor in 1..=9 { lines.add("ring {floor} at {minute}\n") }
   }
 
-  send("ann", "{lines}look\nclear\nready\njoin bob") + send("friend", "join bob\nlook")
+  send("ann", "{lines}preview\nlook\nclear\npreview\nready\njoin bob")
+    + send("friend", "join bob\nlook\npreview")
 }
 
 // The simulated network's delays vary by a few milliseconds from run to run, and ann is shown the
@@ -1376,13 +1411,16 @@ test "ann can't pry into a rival's cards or plan, or read them in the news" with
     :rival_is_ready(:bob, [false, true]),
     :ann_pries,
     :rival_plans(:bob, [:ring(5, 2), :look]),
+    :rival_plans(:bob, [:preview, :look]),
     :rival_quits(:bob),
     :ann_pries,
     :time_passes,
     :time_passes,
     :time_passes,
   ])
-  for news in ["no bell card", "bob is ready.", "bob has left.", "Hurry!", "Time is up."] {
+  for news in [
+    "no bell card", "== Preview", "bob is ready.", "bob has left.", "Hurry!", "Time is up.",
+  ] {
     expect heard.contains(news)
   }
 }

@@ -19,6 +19,7 @@ pub type Deed =
   | fires(Robot)
   | starts
   | loads
+  | previews
   | passes
   | stalls
 
@@ -70,6 +71,7 @@ pub fn Model.act(edit self, waiter: Waiter, deed: Deed) {
       @seats[name].plan = reply.lines()[..2].join("\n")
       if deed is :passes { @seats[name].is_ready = true }
     }
+    (:previews, some(connection)) => @expect_preview(name, send(connection, "preview"))
     (:stalls, some(connection)) if @dealt.size > 1 => {
       sit_out_round(connection)
       expect 59s < Clock.monotonic() - @began < 61500ms
@@ -172,6 +174,23 @@ fn Model.deal(edit self, round: Int) {
 
 fn Model.expect_no_other_code(self, name: Str, screen: Str) {
   expect @codes.all((owner, code) => owner == name or not screen.contains(code))
+}
+
+// These people never ring, and nobody else's bells count in a preview.
+fn Model.expect_preview(self, name: Str, reply: Str) {
+  if @dealt.is_empty() {
+    expect reply == "Sorry: no game is running. Type start when everybody is here.\n"
+    return
+  }
+
+  load = if @seats[name].plan.starts_with("Your load: ice") { "{name}'s ice" } else { "nothing" }
+  expect reply.lines().filter(line => not line.starts_with("Still in the kitchen: ")) == [
+    "== Preview of round {@round} ==",
+    "Loaded, front first: {load}.",
+    "The lift delivers nothing.",
+    "Still in the lift: {load}.",
+    "Your tips would be: 0 coins.",
+  ]
 }
 
 fn Model.expect_screen(edit self, name: Str) {

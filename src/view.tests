@@ -1,5 +1,6 @@
 import random { Rng }
 import ./helpers { plan_at_random, planned }
+import ./lift { Bell }
 import ./outcome { Outcome }
 
 const names: List<Name> = ["ann", "bob", "cy", "di"]
@@ -65,6 +66,23 @@ test "a plan lists its dishes front first, and each card with its own floor" {
     Your load: cake (for 9), then ice (for 3), then souffle (for 1).
     Your bell cards: ring 7 at 2, ring 1 at 8, ring 4 at 12.
     """
+}
+
+test "in a preview, a rival's guest tips the rival, whose desserts stay in the kitchen" {
+  var rng = random.new(1), game = Game(names[..2], edit rng, robots: ["bob"])
+  bell = Bell {
+    floor: game.hand_of("bob").orders[0].floor,
+    minute: game.hand_of("ann").cards[0].minute,
+  }
+
+  game.change_plan("ann", :load([:cake]))
+  game.change_plan("ann", :ring(bell))
+  expect describe_preview(game, "ann").ends_with("""
+    to {bell.floor}: wrong guest, bob +1.
+    Still in the lift: nothing.
+    Still in the kitchen: ann's ice, ann's souffle, bob's ice, bob's souffle, bob's cake.
+    Your tips would be: 0 coins.
+    """)
 }
 
 test "the time left is rounded up, and is never negative" {
