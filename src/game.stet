@@ -165,7 +165,19 @@ pub fn Game.is_over(self) -> Bool { has_ended(@round, @round_count, @players) }
 // The trip that the waiter's plan would make if everybody else passed. The other hands are left
 // out, since even the tips from a trip with them would give away their plans.
 pub fn Game.preview(self, waiter: Name) -> Outcome {
-  outcome.settle(Deal { guests: @deal.guests, hands: [@hand_of(waiter)] })
+  claim result.guests == @deal.guests and result.hands == [@hand_of(waiter)]
+
+  // If nobody else has a plan, the real trip has the same load, route and deliveries.
+  claim if outcome.settle(@deal) returns real {
+    if not @is_over()
+        and every hand in @deal.hands { hand.waiter == waiter or not hand.has_plan() } {
+      result.load == real.load and result.trip == real.trip
+    }
+  }
+
+  own = @hand_of(waiter)
+  proof outcome.passing_adds_nothing(@deal.hands, own)
+  outcome.settle(Deal { guests: @deal.guests, hands: [own] })
 }
 
 // Runs the lift with the plans as they stand, pays the tips, and deals the next round if any.

@@ -345,6 +345,20 @@ pub fn Hotel.play(edit self, waiter: Name, move: Move, now: MonotonicTime) {
     fails Refusal.too_soon and identical(self, old self)
   }
 
+  // A preview works at any time in a round. It's sent to the waiter alone, and changes nothing
+  // else.
+  claim if move is :preview {
+    if old @game is some(game) {
+      succeeds
+        and were_told(old self, self, [waiter], view.describe_preview(game, waiter))
+        and identical(self, Hotel { ..old self, seats: @seats })
+    } else {
+      fails Refusal.not_started and identical(self, old self)
+    }
+  }
+
+  claim if move is :preview { Hotel.run_lift never called }
+
   match move {
     :hire(robot) => @hire(waiter, robot)
     :fire(robot) => @fire(waiter, robot)

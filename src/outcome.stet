@@ -76,6 +76,38 @@ pub fn settle(deal: Deal) -> Outcome {
   Outcome { guests: deal.guests, hands: deal.hands, trip: trip.run(load, bells), load, kitchen }
 }
 
+// Waiters who have no plan make no difference to what's loaded or to the bells that ring.
+pub proof fn passing_adds_nothing(hands: [Hand], planner: Hand) {
+  claim if plans_alone(hands, planner) {
+    in_turns(hands) == in_turns([planner])
+      and hands.flat_map(hand => hand.bells()) == [planner].flat_map(hand => hand.bells())
+  }
+
+  if plans_alone(hands, planner) {
+    prove hands.filter(hand => hand.waiter == planner.waiter) == [planner]
+    filter_flat_map(hands, hand => hand.waiter == planner.waiter, hand => hand.bells())
+    passing_offers_nothing(hands, planner.waiter, 0)
+    passing_offers_nothing(hands, planner.waiter, 1)
+    passing_offers_nothing(hands, planner.waiter, 2)
+  }
+}
+
+spec fn plans_alone(hands: [Hand], planner: Hand) -> Bool {
+  hands.has(planner)
+    and hands.all_distinct(hand => hand.waiter)
+    and every hand in hands { hand.waiter == planner.waiter or not hand.has_plan() }
+}
+
+proof fn passing_offers_nothing(hands: [Hand], planner: Name, place: Int) {
+  require every hand in hands { hand.waiter == planner or hand.dishes.is_empty() }
+
+  claim offered(hands, place) == offered(hands.filter(hand => hand.waiter == planner), place)
+
+  if not hands.is_empty() {
+    passing_offers_nothing(hands[..hands.size - 1], planner, place)
+  }
+}
+
 spec fn in_turns(hands: [Hand]) -> [Order] {
   offered(hands, 0) + offered(hands, 1) + offered(hands, 2)
 }

@@ -256,6 +256,22 @@ pub fn looking_tells_nothing(
   proof_only(look_alike(a, b, viewer))
 }
 
+pub fn previewing_tells_nothing(
+  edit a: Hotel,
+  edit b: Hotel,
+  viewer: Name,
+  now: MonotonicTime,
+) -> ProofOnly<Bool> {
+  proved require look_alike(a, b, viewer)
+  claim succeeds and result
+
+  (game_a, game_b) = (a.running_game(), b.running_game())
+  proof view.preview_hides_rivals(game_a, game_b, viewer)
+  a.play(viewer, :preview, now)
+  b.play(viewer, :preview, now)
+  proof_only(look_alike(a, b, viewer))
+}
+
 // In any game, asking to start, hire or fire changes nothing, and has just one refusal.
 pub fn staffing_tells_nothing(
   edit hotel: Hotel,

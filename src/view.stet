@@ -70,6 +70,15 @@ pub fn describe_preview(game: Game, waiter: Name) -> Text {
   ].join("\n")
 }
 
+// A preview is the same whatever cards and plans the other waiters have.
+pub proof fn preview_hides_rivals(a: Game, b: Game, viewer: Name) {
+  require a.looks_like(b, viewer)
+
+  claim if describe_preview(a, viewer) returns in_a and describe_preview(b, viewer) returns in_b {
+    in_a == in_b
+  }
+}
+
 pub fn describe_ready(waiter: Name, unready: [Name]) -> Text {
   "{waiter} is ready. Waiting for {unready.join(", ")}."
 }
