@@ -1,6 +1,6 @@
 // Runs the built server, for what a simulation can't show: real sockets and many players. It
-// plays a whole game in each of many full hotels at once, and everybody loses their connection and
-// rejoins once.
+// plays a whole game in each of many full hotels at once. Everybody previews each plan, and loses
+// their connection and rejoins once.
 //
 // This starts in an empty folder, with the program's path in PROGRAM and a free port in PORT.
 import exec
@@ -34,7 +34,7 @@ fn full_plan(player: Int, screen: Str) -> Text {
     lines.add("ring {1 + (player + minute) % 9} at {minute}\n")
   }
 
-  lines + "ready\n"
+  lines
 }
 
 fn rejoin_line(screen: Str) -> Text {
@@ -73,7 +73,15 @@ fn main() {
       if full_plan(i, screen) != full_plan(i, screens[i]) { panic("the cards changed: {screen}") }
     }
 
-    for i, client in clients { client.add(full_plan(i, screens[i]).bytes) }
+    for i, client in clients { client.add("{full_plan(i, screens[i])}preview\n".bytes) }
+    for i, client in clients {
+      preview = read_through(client, "Your tips would be: ")
+      if not preview.contains("Loaded, front first: {name(i)}'s ice, {name(i)}'s souffle.\n") {
+        panic("the preview isn't of just this waiter's plan: {preview}")
+      }
+    }
+
+    for client in clients { client.add("ready\n".bytes) }
     ending = if round < round_count { " seconds.\n" } else { "to play again.\n" }
     screens = clients.map(client => read_through(client, ending))
     for i, screen in screens {
