@@ -31,6 +31,31 @@ in mid-game, connect again and type it. Meanwhile your plan stands and you keep 
 lift doesn't wait for you. Your seat is kept until the game ends, or until nobody in the hotel is
 connected. Anybody who has your code can take your seat.
 
+## Previewing your plan
+
+At any time in a round, `preview` shows you the trip that your plan would make, and what it would
+earn you. It changes nothing, and nobody else sees it. Here ann's cake is for floor 2, but she has
+rung 3:
+
+    load cake
+    ring 3 at 2
+    preview
+
+    == Preview of round 1 ==
+    Loaded, front first: ann's cake.
+    min  K 1 2 3 4 5 6 7 8 9   > < moving   O stop   = resting   * call
+      1  = . . . . . . . . .
+      2  . > . * . . . . . .   ann rings 3.
+      3  . . > * . . . . . .
+      4  . . . > . . . . . .
+      5  . . . O . . . . . .   ann's cake (for 2) to 3: wrong guest, ann +1.
+    Still in the lift: nothing.
+    Still in the kitchen: ann's ice, ann's souffle.
+    Your tips would be: 1 coin.
+
+Your rivals' plans are secret, even a robot's, so a preview shows what would happen if they all
+passed. Their dishes and bells may well change the real trip.
+
 ## Playing against a robot
 
 The server plays any robots that you hire between games, up to four waiters in all:
@@ -126,9 +151,14 @@ them, and then make just the change that you asked for. If one is refused, nothi
 the lift runs, your cards and plan are left alone by a rival's moves, by their leaving and by the
 clock.
 
+**Previews.** It's proved that `preview` works at any time in a round, is sent to you alone, changes
+nothing else and never sends the lift. Its trip is worked out from your hand and the guests, by the
+same proved rules as a real one. It's proved that if nobody else has a plan, the real trip has the
+same load, route and deliveries. Printing that trip and its tips is only tested.
+
 **Secrets.** It's proved that once a round has been shown, and until its lift runs, what you're sent
 doesn't depend on a rival's cards, plan or code, whether the rival is a person or a robot. That
-covers your own moves and their refusals, a rival's moves, anybody's leaving, being cut off and
+covers your own moves, previews and refusals, a rival's moves, anybody's leaving, being cut off and
 coming back, and the reminder. You do learn that a rival is ready, but not whether they passed.
 These are only tested: what's sent as a round begins, as its lift leaves and as a newcomer ends it,
 and that the guests and your own cards don't settle which cards a rival has. The tests play a round
