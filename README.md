@@ -10,9 +10,9 @@ habits, and the frontmost dish gets off at every stop, whoever ordered it. The m
     tmp/main --listen 127.0.0.1:7000
 
 A round ends when all are ready, or after `--planning-seconds` (180 by default, 600 at most). If its
-time runs out, nobody can type `ready` or `pass` in the first 5 seconds of the next round, so that a
-late one doesn't count there. That round's deadline doesn't move, so with 5 seconds or less to plan,
-expect it to run out too. Nothing is saved, and nothing is encrypted.
+time runs out, nobody can type `ready` or `pass` in the first 5 seconds of that game's next round,
+so that a late one doesn't count there. That round's deadline doesn't move, so with 5 seconds or
+less to plan, expect it to run out too. Nothing is saved, and nothing is encrypted.
 
 Each player connects with a line-by-line client, such as `nc 127.0.0.1 7000`, and types:
 
@@ -127,9 +127,15 @@ After each round, everybody gets the trip log:
 
 ## What's proved, and what's tested
 
-The proofs cover one hotel, from a waiter's move to the mail that's queued for each waiter. They
-don't cover a crash. Reading a command, passing it on under the right name, sending mail to the
-right connection and ignoring a connection that has lost its seat are only tested.
+The proofs cover one hotel, from a waiter's move to the messages that the hotel hands over for each
+waiter. They don't rule out a crash. Every rule below also relies on these jobs, which are only
+tested:
+
+- Reading a command, passing it on under the right name, and ignoring a connection that has lost its
+  seat.
+- Writing the text, such as a trip log, a preview, the tips and the winners.
+- Delivering each message, whole, to the right connection.
+- Keeping hotels apart, and closing one, with its robots, only when its last person has gone.
 
 **The lift.** It's proved that it never reverses while a call is waiting ahead, stops exactly where
 a call is waiting, and rests only when none is. The bells that ring are just the cards that were
@@ -140,70 +146,72 @@ holds six or there are no more. Dishes leave in that order, one at each stop unt
 empty. Every dessert ends the round in the kitchen, in the lift or on exactly one floor. That the
 waiters take turns to load first is only tested.
 
-**Tips.** It's proved that desserts spoil and earn coins as the table above says, that each waiter
-who stays gains exactly what their own guests tipped, and that the winners are those with the most.
-It's also proved that each trip but the last leads to another round, with those totals, for
-everybody who stays, unless no person is connected. Being away counts as staying. The number of rounds,
-and printing the tips and the winners, are only tested.
+**Tips.** It's proved that desserts spoil and earn coins as the table above says. Unless you quit,
+you gain exactly what your own guests tipped, and are dealt into the next round with that total,
+even if you're away. The game goes on to its last round as long as a person is connected, unless a
+newcomer ends a game for one. The winners are those with the most tips. The number of rounds is only
+tested.
 
 **Your plan.** It's proved that `load`, `ring` and `clear` are accepted whenever your hand allows
 them, and then make just the change that you asked for. If one is refused, nothing changes. Until
 the lift runs, your cards and plan are left alone by a rival's moves, by their leaving and by the
 clock.
 
-**Previews.** It's proved that `preview` works at any time in a round, is sent to you alone, changes
-nothing else and never sends the lift. Its trip is worked out from your hand and the guests, by the
-same proved rules as a real one. It's proved that if nobody else has a plan, the real trip has the
-same load, route and deliveries. Printing that trip and its tips is only tested.
+**Previews.** It's proved that `preview` works at any time in a round, answers nobody but you,
+changes nothing and never sends the lift. If nobody else has a plan, the real trip has the same
+load, route and deliveries. That's no promise about a game with a robot, which always has a plan.
 
 **Secrets.** It's proved that once a round has been shown, and until its lift runs, what you're sent
 doesn't depend on a rival's cards, plan or code, whether the rival is a person or a robot. That
-covers your own moves, previews and refusals, a rival's moves, anybody's leaving, being cut off and
-coming back, and the reminder. You do learn that a rival is ready, but not whether they passed.
-These are only tested: what's sent as a round begins, as its lift leaves and as a newcomer ends it,
-and that the guests and your own cards don't settle which cards a rival has. The tests play a round
-twice, with different secrets, and compare every byte that one waiter is sent. Nothing checks
+holds whatever anybody types, and whoever leaves, is cut off or comes back. You do learn that a
+rival is ready, but not whether they passed.
+
+It's only tested that nothing is given away as a round begins, as its lift leaves or as a newcomer
+ends it, and that you can't work out a rival's cards from the guests and your own. The tests play a
+round twice, with different secrets, and compare every byte that one waiter is sent. Nothing checks
 whether the time that a reply takes gives anything away.
 
-**Stalling.** It's proved that a round only stays open while a person who is neither away nor gone
-isn't ready, and never for a robot. It has a deadline if it was dealt to two or more people. Nothing
-moves that deadline, and the lift leaves when the hotel is told that it has passed. It never leaves
-sooner unless all the people who are here are ready, and only your own `ready` or `pass` makes you
-ready. It's checked on every `start` that a person asked for it. The deadline's length, that a round
-for one person has none, the timer that tells the hotel, noticing a dropped connection and keeping a
-quiet one, even in mid-line, are only tested.
+**Stalling.** It's proved that the lift only waits for people who are here and aren't ready, and
+never for a robot. A round that's dealt to two or more people has a deadline, which nothing moves.
+The lift leaves when the timer reports that deadline, and no sooner unless all the people who are
+here are ready. Only your own `ready` or `pass` makes you ready.
 
-**Late moves and newcomers.** It's proved that `ready` and `pass` are refused as too soon for just
-the first 5 seconds of a round that follows a timeout, and that this changes nothing. It's proved
-that a newcomer gets in exactly when their name is free, there are fewer than four people, and no
-round for two or more people is being planned, and that this ends any other game. Nobody makes room
-but the robot that was hired last, and only in a full hotel. What the waiters are then told is only
-tested.
+These are only tested: the timer, the deadline's length, that a round for one person has no
+deadline, and that a dropped connection is noticed while a quiet one is kept, even in mid-line.
 
-**Robots.** It's proved that each round is dealt with a plan for each robot, which is worked out
-from nothing but its own hand, the loading order and the guests. It's checked on every deal that the
-plan loads a dish, plays a card and could be typed. It's proved that `hire` works exactly when no
-game is running, the name is free and there's room, and `fire` when no game is running and it names
-a robot. Neither changes anything if it's refused, or costs a person their seat, and no connection
-ever holds a robot's seat. Which refusal you get, and that the robots go with the last person, are
-only tested. test/robots.stet measures their tips and their speed.
+**Late moves.** It's proved that when a round runs out, `ready` and `pass` are refused as too soon
+for just the first 5 seconds of that game's next round, and that the refusal changes nothing. No
+other round has that wait, not even the first of a game that starts right after a timeout.
+
+**Newcomers.** It's proved that you get in exactly when your name is free, the hotel has fewer than
+four people, and no round for two or more people is being planned. Your arrival ends a game for one.
+Nobody makes room for you but the robot that was hired last, and only in a full hotel.
+
+**Robots.** It's proved that each robot gets a plan as the round is dealt, worked out from nothing
+but its own hand, the loading order and the guests. `hire` works exactly when no game is running,
+the name is free and there's room. `fire` works exactly when no game is running and it names a
+robot. Neither costs a person their seat, or changes anything if it's refused. No connection ever
+holds a robot's seat. Which refusal you get is only tested, and test/robots.stet measures the
+robots' tips and speed.
 
 **Your seat.** It's proved that `rejoin` works exactly when it has the seat's code, and otherwise
-changes nothing, and that nothing else gives your seat to another connection or changes its code.
-Being cut off and coming back change nobody's cards, plan, tips or readiness, and no deadline,
-except that the lift leaves at once if it was only waiting for you. Unless you quit, you keep your
-seat until the game ends. Only the seat's own module can read a code. That it's new each time, and
-that nobody else is sent it as you join or between rounds, are only tested.
+changes nothing. Nothing else gives your seat to another connection or changes its code. Unless you
+quit, you keep your seat until the game ends. That your code is new each time, and that nobody else
+is sent it as you join or between rounds, are only tested.
 
-It's checked on every deal that no two guests share a floor, and on every loading that each dish is
-still in the kitchen.
+It's proved that being cut off and coming back change nobody's cards, plan, tips or readiness, and
+put off no deadline. But the game goes on without you: the lift leaves at once if it was only
+waiting for you, and if you were the last person connected, the game ends and your seat goes too.
+
+These are checked each time, as the server runs: that no two guests share a floor, that each dish
+is still in the kitchen when it's loaded, that it's a person who starts a game, and that a robot's
+plan loads a dish, plays a card and could be typed.
 
 The rest is only tested:
 
 - Every cell of the public table, and the ranking of the totals, over random games.
-- The deal, the commands, the text of the trip log, and players who act at once or stop reading.
-  Whole conversations run on a simulated network, and test/run.stet plays 100 full games at once
-  against the built server.
+- The deal, and players who act at once or stop reading. Whole conversations run on a simulated
+  network, and test/run.stet plays 100 full games at once against the built server.
 - Random rounds are also compared with a separate model of the rules, and random comings,
   goings, hirings and firings with a model of the seats.
 
