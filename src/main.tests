@@ -528,6 +528,7 @@ test "a full server doesn't make room by dropping a waiter who is thinking" with
 }
 
 const too_soon = "Sorry: a new round has just begun. Look at it first.\n"
+const no_game = "Sorry: no game is running. Type start when everybody is here.\n"
 
 test "a pass or a ready that just misses the deadline doesn't count for the next round"
     with scenarios {
@@ -600,6 +601,70 @@ test "the wait to be ready puts off no deadline, and doesn't reach into the next
 
     expect send("ann", "pass").starts_with("Sorry: no game is running.")
     expect send("ann", "start\npass").ends_with("ann is ready. Waiting for bob.\n")
+  })
+}
+
+// ann and bob pass three rounds, and are dealt the last.
+fn reach_last_round() {
+  join_all(["ann", "bob"])
+  _ = send("ann", "start")
+  for _ in 1..4 {
+    for player in ["bob", "ann"] { _ = send(player, "pass") }
+  }
+}
+
+test "a pass that just misses a game's last deadline doesn't count in the next game"
+    with scenarios {
+  with_planning_time(20, () => {
+    reach_last_round()
+    sit_out_round("ann")
+    ran_out = Clock.monotonic()
+    expect send("ann", "pass") == no_game
+    wait(ran_out + 1s - Clock.monotonic())
+    expect send("bob", "start").contains("or in 20 seconds.")
+    wait(1s)
+    expect send("ann", "pass").ends_with(too_soon)
+    expect send("bob", "load ice").starts_with("Your load: ice")
+    expect send("bob", "ready") == too_soon
+    expect read_table(send("ann", "look")) == ["ann 0", "bob 0"]
+
+    wait(ran_out + 5500ms - Clock.monotonic())
+    expect send("ann", "pass").ends_with("ann is ready. Waiting for bob.\n")
+  })
+}
+
+test "after a game that didn't run out, a start and a pass are accepted at once" with scenarios {
+  with_planning_time(20, () => {
+    reach_last_round()
+    _ = send("bob", "pass")
+    expect send("ann", "pass\nstart\npass").ends_with("ann is ready. Waiting for bob.\n")
+  })
+}
+
+test "a late pass doesn't count in a newcomer's game either" with scenarios {
+  with_planning_time(20, () => {
+    join_all(["ann", "bob"])
+    _ = send("bob", "start\nquit")
+    sit_out_round("ann")
+    wait(1s)
+    _ = send("cy", "join cy\nstart")
+    wait(1s)
+    expect send("ann", "pass").ends_with(too_soon)
+  })
+}
+
+test "a hotel's wait to be ready outlasts its staff, and its robots don't" with scenarios {
+  with_planning_time(20, () => {
+    join_all(["ann", "bob"])
+    _ = send("bob", "hire otto\nstart\nquit")
+    sit_out_round("ann")
+    _ = send("ann", "quit")
+    wait(2s)
+    expect connect("cy", "join cy").starts_with("cy joins the staff of hotel grand: cy.\n")
+    expect send("cy", "start\npass").ends_with(too_soon)
+    expect send("di", "join di ritz\nstart\npass").contains("== Trip log")
+    wait(3s)
+    expect send("cy", "pass").contains("== Trip log")
   })
 }
 
@@ -1151,7 +1216,6 @@ test "an empty plan can be previewed, and is still refused by ready" with scenar
 }
 
 test "outside a game, a preview is refused as look is" with scenarios {
-  no_game = "Sorry: no game is running. Type start when everybody is here.\n"
   no_command = "Sorry: that isn't a command. Type help for a list.\n"
   with_server(() => {
     expect connect("ann", "preview") == "Sorry: type join NAME first.\n"
