@@ -63,14 +63,8 @@ pub type Hotel {
   // A new round begins with nobody who is ready or has left.
   claim every pub method { @game?.round == (old @game)?.round or is_fresh(self) }
 
-  // Only the clock makes anybody wait to be ready, and that wait ends with its round.
-  claim every method except [tick] {
-    if old @game is some(was) {
-      @ready_from == if @game?.round == was.round { old @ready_from } else { none }
-    } else {
-      @ready_from is none or @ready_from == old @ready_from
-    }
-  }
+  // Only the clock makes anybody wait to be ready, and nothing cuts that wait short.
+  claim every method except [tick] { @ready_from == old @ready_from }
 
   // Only these give a seat to a connection, and only the seat that they name.
   claim every method except [join, welcome, rejoin] { keeps_seats(old self, self, none) }
@@ -161,7 +155,7 @@ pub fn Hotel.join(edit self, waiter: Name, holder: Holder) {
 }
 
 fn Hotel.end_game_for_one(edit self, newcomer: Name) {
-  claim @game is none and @countdown is none and @ready_from is none
+  claim @game is none and @countdown is none
   claim @seats.keys() == old @seats.keys() and keeps_robots(old self, self)
   claim last_robot(self) == last_robot(old self)
 
@@ -341,8 +335,12 @@ pub fn Hotel.play(edit self, waiter: Name, move: Move, now: MonotonicTime) {
       and (@game?.round != was.round) == (succeeds and awaits_only(old self, waiter))
   }
 
-  claim if move is :ready | :pass and (old self).is_too_soon(now) {
+  claim if move is :ready | :pass and old @game is not none and (old self).is_too_soon(now) {
     fails Refusal.too_soon and identical(self, old self)
+  }
+
+  claim if move is :ready | :pass and old @game is none {
+    fails Refusal.not_started and identical(self, old self)
   }
 
   // A preview works at any time in a round. It's sent to the waiter alone, and changes nothing
@@ -621,11 +619,9 @@ pub fn Hotel.tick(edit self, now: MonotonicTime) {
   claim before Hotel.run_lift(hotel) { hotel.game == old @game }
   claim Hotel.run_lift called or (@game == old @game and @ready_from == old @ready_from)
 
-  // It's too soon to be ready for exactly the first 5 seconds of the next round, if there is one.
+  // It's too soon to be ready for exactly 5 seconds after a round runs out, even a game's last.
   claim if is_overdue(old self, now) {
-    every later: MonotonicTime {
-      @is_too_soon(later) == (@game is not none and later < now + 5s)
-    }
+    every later: MonotonicTime { @is_too_soon(later) == (later < now + 5s) }
   }
 
   if not @is_due(now) { return }
@@ -648,7 +644,7 @@ pub fn Hotel.tick(edit self, now: MonotonicTime) {
 // A round only stays open for a person who is here and isn't ready, and it has a deadline unless
 // they're the only person in it.
 spec fn cannot_stall(hotel: Hotel) -> Bool {
-  game = hotel.game else return hotel.countdown is none and hotel.ready_from is none
+  game = hotel.game else return hotel.countdown is none
   not game.is_over()
     and has_its_players(hotel)
     and (any player in game.players { player.is_awaited() })
