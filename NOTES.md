@@ -16,7 +16,8 @@
 5. Nobody learns my cards or my plan before the lift runs, and nobody else can change them.
 6. A waiter who stalls or walks out can't hold up the game for the rest of us.
 7. Being quiet, even in mid-line, never costs me planning time that I was told I have.
-8. A `ready` or a `pass` that just misses a deadline never counts for the next round.
+8. A `ready` or a `pass` that just misses a deadline never counts for the next round, even of another
+   game.
 9. Somebody who plays alone, or only with robots, can't keep me out of a hotel.
 10. Only my code gives anybody my seat, and nobody else is ever sent it.
 11. Being cut off and coming back changes nobody's cards, plan or tips, and never puts off a
@@ -52,6 +53,8 @@
   games delays other hotels by no more than that.
 - `ready` is refused while the plan is empty, so that one which arrives late doesn't throw away the
   next round. `pass` sits a round out, and looks the same as `ready` to the others.
+- The 5-second wait after a round runs out belongs to the hotel, even if everybody leaves meanwhile.
+  Between games, `ready` and `pass` are still refused because no game is running.
 - A waiter who is ready can still change their plan until the lift leaves.
 - `preview` shows me alone the trip that my plan would make if everybody else passed, and my tips for
   just that trip. So their desserts are all still in the kitchen, and their guests still tip them for

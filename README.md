@@ -10,9 +10,9 @@ habits, and the frontmost dish gets off at every stop, whoever ordered it. The m
     tmp/main --listen 127.0.0.1:7000
 
 A round ends when all are ready, or after `--planning-seconds` (180 by default, 600 at most). If its
-time runs out, nobody can type `ready` or `pass` in the first 5 seconds of that game's next round,
-so that a late one doesn't count there. That round's deadline doesn't move, so with 5 seconds or
-less to plan, expect it to run out too. Nothing is saved, and nothing is encrypted.
+time runs out, nobody in that hotel can type `ready` or `pass` for 5 seconds, so that a late one
+doesn't count in the next round, even of a new game. That round's deadline doesn't move, so with 5
+seconds or less to plan, expect it to run out too. Nothing is saved, and nothing is encrypted.
 
 Each player connects with a line-by-line client, such as `nc 127.0.0.1 7000`, and types:
 
@@ -180,8 +180,9 @@ These are only tested: the timer, the deadline's length, that a round for one pe
 deadline, and that a dropped connection is noticed while a quiet one is kept, even in mid-line.
 
 **Late moves.** It's proved that when a round runs out, `ready` and `pass` are refused as too soon
-for just the first 5 seconds of that game's next round, and that the refusal changes nothing. No
-other round has that wait, not even the first of a game that starts right after a timeout.
+for the next 5 seconds, in any round of any game in that hotel, and that the refusal changes
+nothing. Nothing else starts that wait or cuts it short. That it outlasts a hotel's last person is
+only tested.
 
 **Newcomers.** It's proved that you get in exactly when your name is free, the hotel has fewer than
 four people, and no round for two or more people is being planned. Your arrival ends a game for one.

@@ -42,7 +42,7 @@ pub type Hotel {
   seats: Map<Name, Seat> = Map(),  // one for each person or robot, in order of arrival
   game: Game? = none,
   countdown: Countdown? = none,       // for the round that's being planned
-  ready_from: MonotonicTime? = none,  // only for a round that began because the last one ran out
+  ready_from: MonotonicTime? = none,  // set when a round runs out, and kept from game to game
 }
   // Only these change the game, and each says what it does to the hands.
   claim every pub method except [join, rejoin, leave, cut_off, play, tick] { @game == old @game }
@@ -78,6 +78,13 @@ pub fn Hotel.new(name: Name, planning_time: Duration) -> Hotel {
   claim cannot_stall(result)
 
   Hotel { name, planning_time }
+}
+
+// What's left once the last person has gone: no robots, but the same wait to be ready.
+pub fn Hotel.emptied(self) -> Hotel {
+  claim cannot_stall(result)
+
+  Hotel { name: @name, planning_time: @planning_time, ready_from: @ready_from }
 }
 
 // Those who are away count too.
@@ -364,13 +371,13 @@ pub fn Hotel.play(edit self, waiter: Name, move: Move, now: MonotonicTime) {
     :look => @look(waiter, now)
     :preview => @preview(waiter)
     :plan(change) => @change_plan(waiter, change)
-    :ready | :pass if @is_too_soon(now) => fail Refusal.too_soon
+    :ready | :pass if @game is not none and @is_too_soon(now) => fail Refusal.too_soon
     :ready => @ready(waiter)
     :pass => @pass(waiter)
   }
 }
 
-fn Hotel.is_too_soon(self, now: MonotonicTime) -> Bool {
+pub fn Hotel.is_too_soon(self, now: MonotonicTime) -> Bool {
   @ready_from is some(moment) and now < moment
 }
 
@@ -426,10 +433,9 @@ fn Hotel.begin_round(edit self) {
   for waiter in @seats.keys() { @show_round(waiter, now) }
 }
 
-// Leaves the hotel with no game, and with none of its round's timers.
+// Leaves the hotel with no game and no deadline.
 fn Hotel.take_game(edit self) -> Game? {
   @countdown = none
-  @ready_from = none
   @game.take()
 }
 
@@ -629,7 +635,7 @@ pub fn Hotel.tick(edit self, now: MonotonicTime) {
   if now >= countdown.ends {
     @tell_everyone("Time is up. The lift leaves with the plans as they stand.")
     @run_lift()
-    if @game is not none { @ready_from = now + looking_time }
+    @ready_from = now + looking_time
     return
   }
 

@@ -586,8 +586,7 @@ test "whatever is sent too late for one round, nobody is ready in the next until
   })
 }
 
-test "the wait to be ready puts off no deadline, and doesn't reach into the next game"
-    with scenarios {
+test "the wait to be ready puts off no deadline" with scenarios {
   with_planning_time(3, () => {
     join_all(["ann", "bob"])
     _ = send("ann", "start")
@@ -600,7 +599,8 @@ test "the wait to be ready puts off no deadline, and doesn't reach into the next
     }
 
     expect send("ann", "pass").starts_with("Sorry: no game is running.")
-    expect send("ann", "start\npass").ends_with("ann is ready. Waiting for bob.\n")
+    screen = send("ann", "start\npass")
+    expect screen.contains("or in 3 seconds.") and screen.ends_with(too_soon)
   })
 }
 
@@ -695,7 +695,9 @@ test "a game that's down to one waiter gives way once a round is dealt to them a
     }
 
     sit_out_round("ann")
-    expect send("cy", "join cy\nstart\npass").ends_with("cy is ready. Waiting for ann.\n")
+    expect send("cy", "join cy\nstart\npass").ends_with(too_soon)
+    wait(5s)
+    expect send("cy", "pass").ends_with("cy is ready. Waiting for ann.\n")
     expect receive("ann")
       .starts_with("Your game for one is over, because cy has arrived.\ncy joins")
   })

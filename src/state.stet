@@ -13,7 +13,7 @@ const hotel_changed = tasks.Notify.new()
 pub shared port Shared = SharedState<State>
 
 // A hotel and its robots exist only while a person in it is connected, so the limit on connections
-// limits these too.
+// limits these too. Just after a round has run out, an empty hotel is kept for a few seconds.
 pub type State {
   planning_time: Duration,
   hotels: Table<Name, Hotel> = Table(),
@@ -39,13 +39,19 @@ fn State.is_held(self, place: Place) -> Bool {
   @hotels.get(place.hotel) is some(hotel) and hotel.holder_of(place.waiter) == place.holder
 }
 
+fn State.close_if_empty(edit self, name: Name, now: MonotonicTime) {
+  hotel = @hotels.at(name)
+  if hotel.people_count() > 0 { return }
+  if hotel.is_too_soon(now) { @hotels.put(name, hotel.emptied()) } else { @hotels.remove(name) }
+}
+
 // Does nothing if the connection has lost its seat.
 fn change_hotel<E>(place: Place, change: pure fn(edit Hotel) fails E allowing clock.Rerunnable)
     fails E {
   shared_state.change(Shared, (state, tx) => {
     if not state.is_held(place) { return }
     change(edit state.hotels.at_to_edit(place.hotel))
-    if state.hotels.at(place.hotel).people_count() == 0 { state.hotels.remove(place.hotel) }
+    state.close_if_empty(place.hotel, Clock.monotonic())
     tx.wake_all(hotel_changed.derive_from_text(place.hotel))
   })
 }
@@ -125,13 +131,15 @@ pub fn Member.tell(self, lines: Str) {
   })
 }
 
-// Sends reminders and runs the lifts whose time is up, until the server stops.
+// Sends reminders, runs the lifts whose time is up and closes empty hotels, until the server stops.
 pub fn keep_time() {
   while tasks.sleep(1s) is :woke {
     now = Clock.monotonic()
     due = shared_state.read(
       Shared,
-      state => state.hotels.keys_where((_, hotel) => hotel.is_due(now)),
+      state => state.hotels.keys_where(
+        (_, hotel) => hotel.is_due(now) or hotel.people_count() == 0
+      ),
     )
     for hotel in due {
       // A bug in one hotel's round mustn't stop the server.
@@ -143,7 +151,9 @@ pub fn keep_time() {
 fn tick(name: Name) {
   shared_state.change(Shared, (state, tx) => {
     edit hotel = state.hotels.get_to_edit(name) else return  // Its last person has just left.
-    hotel.tick(Clock.monotonic())
+    now = Clock.monotonic()
+    hotel.tick(now)
+    state.close_if_empty(name, now)
     tx.wake_all(hotel_changed.derive_from_text(name))
   })
 }
