@@ -356,6 +356,8 @@ test "a round that ends early doesn't shorten the next" with scenarios {
   })
 }
 
+const too_silent = "Goodbye: you were silent for too long.\n"
+
 test "a waiter who is alone has no deadline, short of the idle timeout" with scenarios {
   with_server(() => {
     join_all(["ann"])
@@ -363,7 +365,7 @@ test "a waiter who is alone has no deadline, short of the idle timeout" with sce
     wait(29m)
     expect receive("ann") == ""
     wait(5m)
-    expect receive("ann") == "Goodbye: you were silent for too long.\n"
+    expect receive("ann") == too_silent
   })
 }
 
@@ -468,6 +470,35 @@ test "a game only puts off the idle timeout until it's over" with scenarios {
   })
 }
 
+test "a waiter who waited long isn't dropped as she's dealt a round for one" with scenarios {
+  typed = each("", "ring ")
+  with_planning_time(90, () => {
+    join_all(["ann"])
+    joined = Clock.monotonic()
+    _ = write_bytes("ann", typed, 0s)
+    wait(29m)
+    _ = send("bob", "join bob\nhire otto\nstart\nquit")
+    wait(2m)
+    screen = receive("ann")
+    expect screen.contains("== Round 2 of 3 ==") and screen.ends_with(no_deadline)
+    wait(joined + 60m - Clock.monotonic())
+    expect receive("ann") == ""
+    wait(55s)
+    expect receive("ann") == too_silent
+  })
+}
+
+test "somebody who only joins and quits doesn't restart a waiter's 30 minutes" with scenarios {
+  with_planning_time(90, () => {
+    join_all(["ann"])
+    wait(29m)
+    _ = send("bob", "join bob\nquit")
+    expect receive("ann").ends_with("bob has left.\n")
+    wait(1m)
+    expect receive("ann") == too_silent
+  })
+}
+
 test "a waiter who thinks in mid-line hears the news, and can finish the line" with scenarios {
   with_server(() => {
     join_all(["ann", "bob"])
@@ -489,7 +520,7 @@ test "with no deadline, a silence may last 30 minutes, wherever in a line it com
     wait(29m + 50s)
     expect receive("ann") == ""
     wait(4m)
-    expect receive("ann") == "Goodbye: you were silent for too long.\n"
+    expect receive("ann") == too_silent
   })
 }
 
