@@ -499,6 +499,50 @@ test "somebody who only joins and quits doesn't restart a waiter's 30 minutes" w
   })
 }
 
+type Ending = runs_out | bob_passes | bob_quits | bob_drops
+
+test "however the last round with a deadline ends, a waiter then has just 30 minutes" (
+  lobby_minutes: LobbyMinutes,
+  endings: [Ending; 4],
+  typed: TypedSoFar,
+) with scenarios {
+  with_planning_time(300, () => {
+    join_all(["ann", "bob"])
+    _ = write_bytes("ann", "pass"[..typed], 0s)
+    wait(1m * lobby_minutes)
+    _ = send("bob", "start")
+    var is_bob_here = true
+    for ending in endings {
+      _ = receive("ann")
+      if ending is :runs_out or not is_bob_here {
+        sit_out_round("ann")
+        continue
+      }
+
+      wait(5s)
+      _ = write_bytes("ann", "{"pass"[typed..]}\n{"pass"[..typed]}", 1s)
+      wait(4m)
+      is_bob_here = ending is :bob_passes
+      if ending is :bob_drops {
+        close("bob")
+      } else {
+        _ = send("bob", if is_bob_here { "pass" } else { "quit" })
+      }
+
+      expect receive("ann").contains("== Trip log")
+      if ending is :bob_quits { break }
+    }
+
+    ended = Clock.monotonic()
+    wait(15m)
+    _ = send("cy", "join cy\nhire otto\nquit")
+    wait(ended + 29m + 55s - Clock.monotonic())
+    expect not receive("ann").contains(too_silent)
+    wait(10s)
+    expect receive("ann").ends_with(too_silent)
+  })
+}
+
 test "a waiter who thinks in mid-line hears the news, and can finish the line" with scenarios {
   with_server(() => {
     join_all(["ann", "bob"])
