@@ -28,6 +28,7 @@
 14. Robots never make a hotel too full for a person, and the lift never waits for one.
 15. A preview changes nothing: no cards, plan, tips, readiness or deadline. It never sends the lift.
 16. A preview follows the same rules for the lift, spoiling and tips as a real trip does.
+17. Silence never disconnects me within 30 minutes of being dealt a round.
 
 ## Other rules that a player would notice
 
@@ -80,4 +81,5 @@
 - A line that isn't a command gets advice. The connection is closed after a line of over 256 bytes,
   a minute in which a reply can't be sent, or 64 KiB of news that can't be sent.
 - It's also closed after 30 minutes of silence, between lines or within one, but never while the
-  waiter's round has a deadline. News still arrives in mid-line.
+  waiter's round has a deadline. The 30 minutes start again when such a round ends, however it ends,
+  and when a round is dealt. Other news doesn't restart them, and still arrives in mid-line.

@@ -177,7 +177,8 @@ The lift leaves when the timer reports that deadline, and no sooner unless all t
 here are ready. Only your own `ready` or `pass` makes you ready.
 
 These are only tested: the timer, the deadline's length, that a round for one person has no
-deadline, and that a dropped connection is noticed while a quiet one is kept, even in mid-line.
+deadline, and that a dropped connection is noticed while a quiet one is kept, even in mid-line, for
+30 minutes after a round is dealt or one with a deadline ends.
 
 **Late moves.** It's proved that when a round runs out, `ready` and `pass` are refused as too soon
 for the next 5 seconds, in any round of any game in that hotel, and that the refusal changes

@@ -17,6 +17,9 @@ const reminder_time = 30s  // This long before the lift leaves, the unready are 
 // After a round runs out, a `ready` or a `pass` that comes this soon was probably meant for it.
 const looking_time = 5s
 
+// People read the rules, wait for friends and think, even in mid-line.
+pub const silence_limit = 30m
+
 pub table Refusal | advice: Str {
   name_taken      | "somebody in that hotel has that name."
   hotel_full      | "that hotel has four waiters. Pick another with join NAME HOTEL."
@@ -41,8 +44,9 @@ pub type Hotel {
   planning_time: Duration,
   seats: Map<Name, Seat> = Map(),  // one for each person or robot, in order of arrival
   game: Game? = none,
-  countdown: Countdown? = none,       // for the round that's being planned
-  ready_from: MonotonicTime? = none,  // set when a round runs out, and kept from game to game
+  countdown: Countdown? = none,        // for the round that's being planned
+  ready_from: MonotonicTime? = none,   // set when a round runs out, and kept from game to game
+  quiet_until: MonotonicTime? = none,  // Nobody is disconnected for silence before this.
 }
   // Only these change the game, and each says what it does to the hands.
   claim every pub method except [join, rejoin, leave, cut_off, play, tick] { @game == old @game }
@@ -102,7 +106,10 @@ pub fn Hotel.holder_of(self, waiter: Name) -> Holder? { @seats.get(waiter)?.hold
 // Whether a round for two or more people is being planned.
 fn Hotel.is_busy(self) -> Bool { @game is some(game) and game.has_several_people() }
 
-pub fn Hotel.has_deadline(self) -> Bool { @countdown is not none }
+// Whether its waiters are kept, however long ago they last typed.
+pub fn Hotel.allows_silence(self, now: MonotonicTime) -> Bool {
+  @countdown is not none or (@quiet_until is some(moment) and now < moment)
+}
 
 pub fn Hotel.has_mail(self, waiter: Name) -> Bool { @seats[waiter].has_mail() }
 
@@ -422,6 +429,7 @@ fn Hotel.begin_round(edit self) {
   }
 
   now = Clock.monotonic()
+  @quiet_until = now + silence_limit
 
   // A person who is alone holds nobody up but robots, and can take their time.
   if @is_busy() {
@@ -435,7 +443,7 @@ fn Hotel.begin_round(edit self) {
 
 // Leaves the hotel with no game and no deadline.
 fn Hotel.take_game(edit self) -> Game? {
-  @countdown = none
+  if @countdown.take() is not none { @quiet_until = Clock.monotonic() + silence_limit }
   @game.take()
 }
 

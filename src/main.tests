@@ -457,7 +457,7 @@ test "however quiet the waiters have been, all who are dealt in see the game to 
   })
 }
 
-test "a game only puts off the idle timeout until it's over" with scenarios {
+test "a game only puts off the idle timeout until 30 minutes after it's over" with scenarios {
   typed = each("", "ring ")
   with_server(() => {
     join_all(["ann", "bob"])
@@ -465,8 +465,12 @@ test "a game only puts off the idle timeout until it's over" with scenarios {
     wait(29m)
     _ = send("bob", "start")
     wait(13m)
-    expect receive("ann").ends_with("to play again.\nGoodbye: you were silent for too long.\n")
-    expect receive("bob").ends_with("to play again.\nann has left.\n")
+    expect receive("ann").ends_with("to play again.\n")
+    wait(28m)
+    _ = send("bob", "help")
+    expect receive("ann") == ""
+    wait(2m)
+    expect receive("ann") == too_silent and receive("bob") == "ann has left.\n"
   })
 }
 

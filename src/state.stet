@@ -97,7 +97,7 @@ pub fn Member.play(self, move: Move) {
   change_hotel(@place, hotel => hotel.play(@place.waiter, move, Clock.monotonic()))
 }
 
-// This is woken whenever the member may have been sent something.
+// This is woken whenever the member may have been sent something, or may no longer be silent.
 pub fn Member.mail_signal(self) -> tasks.Notify { hotel_changed.derive_from_text(@place.hotel) }
 
 pub fn Member.has_mail(self) -> Bool {
@@ -106,9 +106,10 @@ pub fn Member.has_mail(self) -> Bool {
   })
 }
 
-pub fn Member.has_deadline(self) -> Bool {
+pub fn Member.may_be_silent(self) -> Bool {
+  now = Clock.monotonic()
   shared_state.read(Shared, state => {
-    state.is_held(@place) and state.hotels.at(@place.hotel).has_deadline()
+    state.is_held(@place) and state.hotels.at(@place.hotel).allows_silence(now)
   })
 }
 
@@ -131,16 +132,18 @@ pub fn Member.tell(self, lines: Str) {
   })
 }
 
-// Sends reminders, runs the lifts whose time is up and closes empty hotels, until the server stops.
+// Until the server stops, this sends reminders, runs the lifts whose time is up, closes empty
+// hotels and wakes the members who may no longer be silent.
 pub fn keep_time() {
+  var now = Clock.monotonic()
   while tasks.sleep(1s) is :woke {
-    now = Clock.monotonic()
-    due = shared_state.read(
-      Shared,
-      state => state.hotels.keys_where(
-        (_, hotel) => hotel.is_due(now) or hotel.people_count() == 0
-      ),
-    )
+    before = replace(edit now, Clock.monotonic())
+    due = shared_state.read(Shared, state => state.hotels.keys_where((_, hotel) => {
+      hotel.is_due(now)
+        or hotel.people_count() == 0
+        or hotel.allows_silence(now) != hotel.allows_silence(before)
+    }))
+
     for hotel in due {
       // A bug in one hotel's round mustn't stop the server.
       tasks.isolated(() => tick(hotel)) catch why { Log.line("a round couldn't be ended: {why}") }

@@ -4,12 +4,13 @@ import tasks
 import server/listener { Connection }
 import ./command
 import ./help
+import ./hotel { silence_limit }
 import ./state { Member }
 
 const max_line_size = 256
 
 pub const options: listener.Options = listener.Options {
-  idle_timeout: 30m,  // People read the rules, wait for friends and think, even in mid-line.
+  idle_timeout: silence_limit,
   shutdown_timeout: 4s,
   files_per_connection: 0,
   memory_per_connection: 96 << 10,  // Most of this is for a full outbox.
@@ -54,12 +55,15 @@ fn serve_member(edit connection: Connection, take member: Member) {
     connection.send(outbox.text)
     if outbox.is_last { return }
 
-    // A waiter gets all the time that they were told they have, however long they were silent
-    // before. A deadline always comes and goes with mail, so this is never out of date.
-    connection.idle_timeout = if member.has_deadline() { forever } else { options.idle_timeout }
+    // The listener counts silence from the last input, so its limit is off while the hotel allows
+    // more than that.
+    may_be_silent = member.may_be_silent()
+    connection.idle_timeout = if may_be_silent { forever } else { silence_limit }
     connection.mark_idle()
-    bytes = connection.read_line_or(max_line_size, member.mail_signal(), () => member.has_mail())
-      else continue
+    bytes = connection.read_line_or(max_line_size, member.mail_signal(), () => {
+      member.has_mail() or member.may_be_silent() != may_be_silent
+    }) else continue
+
     line = bytes.utf8_lossy()
     if line.is_blank() { continue }
     {
