@@ -1353,6 +1353,54 @@ test "waiters who preview at once each see their own plan, and no rival's or rob
   })
 }
 
+// Starts a game for ann and either bob or a robot. Her cake is for 2, and she plans
+// to send it there with her card for minute 2.
+fn with_cake_planned(is_robot: Bool, scenario: fn()) {
+  seed = List.filled_by(1000, at => u64(at)).first_where(seed => {
+    var rng = random.new(seed)
+    hand = deal.deal(["ann", "bob"], edit rng).hands[0]
+    hand.orders[2].floor == 2 and hand.cards[0].minute == 2
+  }) else panic("such a deal is common")
+
+  coming = List.filled(3, seed)  // the codes, and then the deal
+  scenarios.run(
+    () => with Random = Seeds { coming } { main() },
+    settings: ["--listen", "127.0.0.1:8090"],
+    () => {
+      join_all(["ann", "bob"][..if is_robot { 1 } else { 2 }])
+      if is_robot { _ = send("ann", "hire otto") }
+      _ = send("ann", "start\nload cake\nring 2 at 2")
+      scenario()
+    },
+  )
+}
+
+test "against a rival, a preview says that it leaves them out" with scenarios {
+  rival = each("is a robot", "load ice", "pass", "is cut off", "quit")
+  with_cake_planned(rival == "is a robot", () => {
+    match rival {
+      "is a robot" => {}
+      "is cut off" => close("bob")
+      else => _ = send("bob", rival)
+    }
+
+    _ = receive("ann")
+    preview = send("ann", "preview")
+    expect read_events(preview) == ["4: ann's cake to 2: as ordered, ann +3."]
+    expect preview.ends_with("\nIf everybody else passed, your tips would be: 3 coins.\n")
+    if rival == "quit" {
+      expect send("ann", "ready\npreview").ends_with("\nYour tips would be: 0 coins.\n")
+    }
+  })
+}
+
+test "alone, a preview just gives the tips" with scenarios {
+  with_known_deal(() => {
+    expect send("ann", "load cake\nring 2 at 2\npreview")
+      .ends_with("\nYour tips would be: 3 coins.\n")
+  })
+}
+
 test "a waiter who rejoins gets the same preview as before" with scenarios {
   with_server(() => {
     code = start_game(["ann", "bob"])["ann"]
