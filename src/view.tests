@@ -1,4 +1,5 @@
 import random { Rng }
+import ./game { Presence }
 import ./helpers { plan_at_random, planned }
 import ./lift { Bell }
 import ./outcome { Outcome }
@@ -83,6 +84,33 @@ test "in a preview, a rival's guest tips the rival, whose desserts stay in the k
     Still in the kitchen: ann's ice, ann's souffle, bob's ice, bob's souffle, bob's cake.
     Your tips would be: 0 coins.
     """)
+}
+
+test "a preview only promises tips that are then paid, and otherwise says what it supposes" (
+  seed: Int,
+  presences: [Presence; 3],
+) {
+  var rng = random.new(seed)
+  count = 1 + rng.below(4)
+  people = 1 + rng.below(count)
+  var game = Game(names[..count], edit rng, robots: names[people..count])
+  while not game.is_over() {
+    for player in copy game.players {
+      if not player.is_robot { plan_at_random(edit game, player.name, edit rng) }
+    }
+
+    for at, rival in names[1..people] { game.mark_presence(rival, presences[at]) }
+    is_alone = describe_orders(game).lines().size == 2
+    preview = describe_preview(game, "ann")
+    supposed = game.preview("ann").tips("ann")
+    paid = game.finish_round(edit rng).tips("ann")
+    expect preview.lines().last()
+      == if is_alone {
+        "Your tips would be: {paid.with_noun("coin", "coins")}."
+      } else {
+        "If everybody else passed, your tips would be: {supposed.with_noun("coin", "coins")}."
+      }
+  }
 }
 
 test "the time left is rounded up, and is never negative" {
