@@ -2,10 +2,7 @@
 
 ## Open questions
 
-- Is it right that a preview leaves out everybody else's plan? It was asked for as the trip "if the
-  lift left now", in any game. But that trip would show my rivals' dishes and bells, and even its
-  tips would give them away, against rules 5 and 13. So those rules are kept, and where a rival has a
-  plan, as a robot always does, the real trip may differ from the preview.
+None.
 
 ## Rules that must always hold
 
@@ -60,6 +57,8 @@
 - `preview` shows me alone the trip that my plan would make if everybody else passed, and my tips for
   just that trip. So their desserts are all still in the kitchen, and their guests still tip them for
   a dish of mine. It works at any time in a round, and is otherwise refused as `look` is.
+- A preview's last line says that it leaves the others out whenever the round's table lists another
+  waiter, even one who is a robot, is away or has left.
 - At the deadline, the lift leaves with the plans as they stand. The unready are reminded 30 seconds
   before, if the planning time is longer than that. A round that's dealt to one person has no
   deadline.

@@ -54,7 +54,9 @@ rung 3:
     Your tips would be: 1 coin.
 
 Your rivals' plans are secret, even a robot's, so a preview shows what would happen if they all
-passed. Their dishes and bells may well change the real trip.
+passed. Their dishes and bells may well change the real trip, so with rivals it ends like this:
+
+    If everybody else passed, your tips would be: 1 coin.
 
 ## Playing against a robot
 

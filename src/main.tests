@@ -1347,7 +1347,9 @@ test "waiters who preview at once each see their own plan, and no rival's or rob
       )
       expect replies[i].count(" rings ") == 1 and replies[i].contains(" {player} rings ")
       expect replies[i].contains("otto's ice, otto's souffle.\n")
-      expect replies[i].ends_with("\nYour tips would be: {tips[i]} coins.\n")
+      expect replies[i].ends_with(
+        "\nIf everybody else passed, your tips would be: {tips[i]} coins.\n"
+      )
       expect replies[i].count("== Preview") == 1 and receive(player) == ""
     }
   })

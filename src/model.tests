@@ -189,7 +189,11 @@ fn Model.expect_preview(self, name: Str, reply: Str) {
     "Loaded, front first: {load}.",
     "The lift delivers nothing.",
     "Still in the lift: {load}.",
-    "Your tips would be: 0 coins.",
+    if @dealt.size + @robots.size > 1 {
+      "If everybody else passed, your tips would be: 0 coins."
+    } else {
+      "Your tips would be: 0 coins."
+    },
   ]
 }
 

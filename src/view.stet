@@ -63,10 +63,16 @@ fn describe_card(card: Card) -> Text {
 
 pub fn describe_preview(game: Game, waiter: Name) -> Text {
   outcome = game.preview(waiter)
+  your_tips = if game.players.size > 1 {
+    "If everybody else passed, your tips"
+  } else {
+    "Your tips"
+  }
+
   [
     "== Preview of round {game.round} ==",
     trip_log.describe(outcome),
-    "Your tips would be: {outcome.tips(waiter).with_noun("coin", "coins")}.",
+    "{your_tips} would be: {outcome.tips(waiter).with_noun("coin", "coins")}.",
   ].join("\n")
 }
 

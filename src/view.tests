@@ -82,7 +82,7 @@ test "in a preview, a rival's guest tips the rival, whose desserts stay in the k
     to {bell.floor}: wrong guest, bob +1.
     Still in the lift: nothing.
     Still in the kitchen: ann's ice, ann's souffle, bob's ice, bob's souffle, bob's cake.
-    Your tips would be: 0 coins.
+    If everybody else passed, your tips would be: 0 coins.
     """)
 }
 

@@ -75,7 +75,7 @@ fn main() {
 
     for i, client in clients { client.add("{full_plan(i, screens[i])}preview\n".bytes) }
     for i, client in clients {
-      preview = read_through(client, "Your tips would be: ")
+      preview = read_through(client, "If everybody else passed, your tips would be: ")
       if not preview.contains("Loaded, front first: {name(i)}'s ice, {name(i)}'s souffle.\n") {
         panic("the preview isn't of just this waiter's plan: {preview}")
       }
