@@ -756,7 +756,7 @@ test "a newcomer ends a game for one, unless their name is taken" with scenarios
 
     expect send("bob", "join bob").starts_with("bob joins the staff of hotel grand: ann, bob.\n")
     expect receive("ann")
-      == "Your game for one is over, because bob has arrived.\n"
+      == "Your game for one is over, because bob has arrived.\nTips so far: ann 0.\n"
         + "bob joins the staff of hotel grand: ann, bob.\n"
     screen = send("ann", "start")
     expect screen.contains("== Round 1 of 4 ==") and screen.count("  0\n") == 2
@@ -1186,6 +1186,29 @@ test "the robots go with the last person, however and whenever that person goes"
     wait(1s)
     expect connect("bob", "join bob").starts_with("bob joins the staff of hotel grand: bob.\n")
   })
+}
+
+test "a waiter whose game a passer-by ends is told the tips so far" with scenarios {
+  coming: List<u64> = [0, 45, 3, 31]  // her code, and then the deals
+  scenarios.run(
+    () => with Random = Seeds { coming } { main() },
+    settings: ["--listen", "127.0.0.1:8090"],
+    () => {
+      _ = send("ann", "join ann\nhire otto\nhire pia\nhire rex\nstart")
+      _ = plan_ice("ann")
+      screen = send("ann", "ready\npass\npass")
+      expect screen.contains("== Round 4 of 4 ==")
+      expect read_table(screen) == ["rex 7 robot", "ann 5", "otto 9 robot", "pia 2 robot"]
+      expect not send("zed", "join zed").contains("Tips")
+      expect receive("ann") == """
+        Your game for one is over, because zed has arrived.
+        Tips so far: otto 9, rex 7, ann 5, pia 2.
+        rex makes room for zed.
+        zed joins the staff of hotel grand: ann, otto (robot), pia (robot), zed.
+
+        """
+    },
+  )
 }
 
 // ann is alone in round 1. Her ice is for 3, her souffle for 5 and her cake for 2, and her cards
