@@ -1211,6 +1211,29 @@ test "a waiter whose game a passer-by ends is told the tips so far" with scenari
   )
 }
 
+type RobotCount = Int where 0 <= it <= 3
+type RoundsPlayed = Int where 0 <= it <= 4
+
+test "whenever and however her game ends, a waiter gets the totals, with ties in order of arrival" (
+  robot_count: RobotCount,
+  rounds_played: RoundsPlayed,
+) with scenarios {
+  waiters = ["ann", "otto", "pia", "rex"][..1 + robot_count]
+  with_server(() => {
+    join_all(["ann"])
+    for robot in waiters[1..] { _ = send("ann", "hire {robot}") }
+    var screen = send("ann", "start{"\npass".repeat(rounds_played)}")
+    is_over = screen.contains("== Game over ==")
+    expect not send("zed", "join zed").contains("Tips")
+    screen.add(receive("ann"))
+
+    ranked = waiters.sorted_by(waiter => -read_tips(waiter, screen))
+    totals = ranked.map(waiter => "{waiter} {read_tips(waiter, screen)}").join(", ")
+    expect screen.lines().filter(line => line.starts_with("Tips"))
+      == [if is_over { "Tips: {totals}." } else { "Tips so far: {totals}." }]
+  })
+}
+
 // ann is alone in round 1. Her ice is for 3, her souffle for 5 and her cake for 2, and her cards
 // are for minutes 2, 6 and 10.
 fn with_known_deal(scenario: fn()) {
