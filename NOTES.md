@@ -35,6 +35,8 @@ None.
 - A newcomer may also join while the round is one that was dealt to a single person, with any number
   of robots, even if its game began with more. That ends the game, with no trip and no winner. A
   taken name doesn't. Somebody who is away counts as a person.
+- The person whose game a newcomer ends is sent the tips so far, and the newcomer isn't. The most
+  tips come first, and a tie is in the order that the finished game would have given it.
 - If a newcomer would be refused only because the hotel is full, the robot that was hired last makes
   room, and the newcomer is last in the order of arrival. A robot's name is taken like any other, so
   in a round for two or more people, the refusal is still that the hotel is in mid-game.

@@ -62,13 +62,16 @@ passed. Their dishes and bells may well change the real trip, so with rivals it 
 
 The server plays any robots that you hire between games, up to four waiters in all:
 
-    join ann
+    join ann anns-place
     hire otto
     start
 
-`fire otto` removes one. A robot sees only what you would in its place. It plans as the round is
-dealt, so you never wait for it. If you're the only person, there's no deadline, and a newcomer ends
-your game. If the hotel is full, the robot that was hired last makes room for them.
+Make up a hotel of your own, as ann does here. If you're the only person, a newcomer ends your game,
+with the tips so far and no winner, and everybody who names no hotel arrives in `grand`. If the
+hotel is full, the robot that was hired last makes room for them.
+
+`fire otto` removes a robot. A robot sees only what you would in its place. It plans as the round is
+dealt, so you never wait for it, and if you're the only person, there's no deadline.
 
 The *plain plan* is to load everything, lowest floor first, and ring those floors in that order,
 earliest card first. A robot expects that of its rivals, guesses their cards, and looks for what

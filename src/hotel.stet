@@ -173,9 +173,9 @@ fn Hotel.end_game_for_one(edit self, newcomer: Name) {
   claim @seats.keys() == old @seats.keys() and keeps_robots(old self, self)
   claim last_robot(self) == last_robot(old self)
 
-  if @take_game() is not none {
-    @tell_everyone("Your game for one is over, because {newcomer} has arrived.")
-  }
+  game = @take_game() else return
+  tips = view.describe_tips_so_far(game)
+  @tell_everyone("Your game for one is over, because {newcomer} has arrived.\n{tips}")
 }
 
 fn Hotel.welcome(edit self, waiter: Name, holder: Holder) {

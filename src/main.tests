@@ -777,8 +777,9 @@ test "a game that's down to one waiter gives way once a round is dealt to them a
     expect send("cy", "join cy\nstart\npass").ends_with(too_soon)
     wait(5s)
     expect send("cy", "pass").ends_with("cy is ready. Waiting for ann.\n")
-    expect receive("ann")
-      .starts_with("Your game for one is over, because cy has arrived.\ncy joins")
+    expect receive("ann").starts_with(
+      "Your game for one is over, because cy has arrived.\nTips so far: ann 0.\ncy joins"
+    )
   })
 }
 
@@ -1069,7 +1070,8 @@ test "robots make room for newcomers, the last hired first" with scenarios {
     screen = send("bob", "join bob")
     joining = "bob joins the staff of hotel grand: ann, otto (robot), pia (robot), bob.\n"
     expect receive("ann")
-      == "Your game for one is over, because bob has arrived.\nrex makes room for bob.\n{joining}"
+      == "Your game for one is over, because bob has arrived.\n"
+        + "Tips so far: ann 0, otto 0, pia 0, rex 0.\nrex makes room for bob.\n{joining}"
     expect screen
       == "{joining}If you're cut off, connect again and type: rejoin bob grand {read_code(screen)}\n"
         + "Type start when everybody is here.\n"
@@ -1151,8 +1153,10 @@ test "a game gives way to a newcomer once a round is dealt to one person and a r
     expect screen.count("ring _ at") == 2 + 3 and screen.ends_with(no_deadline)
     wait(20m)
     _ = send("cy", "join cy")
+    (ann, otto) = (read_tips("ann", screen), read_tips("otto", screen))
+    totals = if ann > otto { "ann {ann}, otto {otto}" } else { "otto {otto}, ann {ann}" }
     expect receive("ann")
-      == "Your game for one is over, because cy has arrived.\n"
+      == "Your game for one is over, because cy has arrived.\nTips so far: {totals}.\n"
         + "cy joins the staff of hotel grand: ann, otto (robot), cy.\n"
   })
 }

@@ -1,7 +1,7 @@
 // What a waiter is shown of a game.
 import unicode
 import ./dessert { Dessert }
-import ./game { Game }
+import ./game { Game, Player }
 import ./hand { Card, Hand }
 import ./name { Name }
 import ./trip_log
@@ -97,10 +97,18 @@ pub fn describe_departure(time_left: Duration?) -> Text {
   "The lift leaves when all have typed ready, or in {seconds.with_noun("second", "seconds")}."
 }
 
+fn list_totals(players: [Player]) -> Text {
+  players.sorted_by(player => -player.tips).map(player => "{player.name} {player.tips}").join(", ")
+}
+
+// Ties are listed as they would be at the end, and the loading order turns once in each round.
+pub fn describe_tips_so_far(game: Game) -> Text {
+  first = (game.round_count + 1 - game.round) % game.players.size
+  "Tips so far: {list_totals(game.players[first..] + game.players[..first])}."
+}
+
 pub fn describe_result(game: Game) -> Text {
-  ranked = game.players.sorted_by(player => -player.tips)
-  totals = ranked.map(player => "{player.name} {player.tips}").join(", ")
   leaders = game.leaders()
   verdict = if leaders.size == 1 { "wins" } else { "share the win" }
-  "== Game over ==\nTips: {totals}.\n{leaders.join(" and ")} {verdict}!"
+  "== Game over ==\nTips: {list_totals(game.players)}.\n{leaders.join(" and ")} {verdict}!"
 }

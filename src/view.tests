@@ -145,6 +145,15 @@ test "a tie is a shared win" {
   expect describe_result(game) == "== Game over ==\nTips: ann 0, bob 0.\nann and bob share the win!"
 }
 
+test "the tips so far list a tie as the result then does, even after somebody has left" {
+  var rng = random.new(1), game = Game(names[..each(3..=4)], edit rng)
+  if each(false, true) { game.mark_presence("bob", :left) }
+  for _ in 0..each(1..=2) { _ = game.finish_round(edit rng) }
+  totals = describe_tips_so_far(game).trim_prefix("Tips so far: ")
+  while not game.is_over() { _ = game.finish_round(edit rng) }
+  expect describe_result(game).lines()[1] == "Tips: {totals}"
+}
+
 test "away and left take the place of ready" {
   var rng = random.new(1), game = Game(names[..3], edit rng)
   is_ready = each(false, true)
