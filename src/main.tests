@@ -3,10 +3,11 @@
 import random
 import sim
 import tasks
-import server/scenarios { checkpoint, close, send_sigterm, wait, write_bytes }
+import server/scenarios { checkpoint, close, send_sigterm, wait, write_bytes, write_bytes_until }
 import ./client { connect, no_seat, read_code, read_mark, receive, replaced, send, sit_out_round }
 import ./deal
 import ./dessert { Dessert }
+import ./flood { hires_and_fires, is_prompt, keep_asking, listen, long_name }
 import ./game { Game }
 import ./lift { Floor }
 import ./model { Deed, Model, Robot, Waiter }
@@ -1463,6 +1464,115 @@ test "a waiter who rejoins gets the same preview as before" with scenarios {
     _ = send("bob", "load cake")
     _ = connect("ann", "rejoin ann grand {code}")
     expect send("ann", "preview") == preview
+  })
+}
+
+test "a rival who keeps rejoining is let in each time, and brings ann little news" with scenarios {
+  crowd = each(1, 20, 100)
+  with_server(() => {
+    _ = flood.join("ann")
+    rejoin = flood.join(long_name(0))
+    _ = send("ann", "start")
+    end = Clock.monotonic() + 5s
+    (news, replies) = tasks.all(
+      () => listen("ann", end),
+      () => keep_asking("rival", crowd, _ => rejoin, " seconds.\n", end),
+    )
+    expect news.size <= 50_000
+    expect replies.all(reply => reply.contains("{long_name(0)} is back.\n== Round 1 of 4 =="))
+  })
+}
+
+test "a flood of rejoins makes none of ann's moves wait, nor her deadline, nor another hotel"
+    with scenarios {
+  (crowd, is_her_seat) = each((1, false), (20, false), (20, true))
+  with_planning_time(10, () => {
+    rejoin = flood.join("ann")
+    rivals_line = flood.join(long_name(0))
+    line = if is_her_seat { "rejoin ann {flood.hotel} 000000000000" } else { rivals_line }
+    answer = if is_her_seat { no_seat } else { " is back." }
+    started = Clock.monotonic()
+    _ = send("ann", "start")
+    _ = tasks.all(
+      () => {
+        wait(2s)
+        expect is_prompt("ann", "load ice", "Your load: ice")
+        for i in 0..20 { expect is_prompt("ann{i}", rejoin, "Your load: ice") }
+        expect is_prompt("cy", "join cy ritz\n{hires_and_fires("x", 9)}start", "== Round 1")
+        expect is_prompt("ann19", "look", "== Round 1")
+        expect listen("ann19", started + 11500ms).contains("Time is up.")
+        wait(5s)
+        expect is_prompt("ann19", "load ice\nready\npass", "Your load: nothing")
+        expect is_prompt("ann19", "quit", "Goodbye.")
+      },
+      () => keep_asking("rival", crowd, _ => line, answer, started + 18s),
+    )
+  })
+}
+
+test "hiring and firing in a flood doesn't cost ann her seat, or keep cy out" with scenarios {
+  with_server(() => {
+    for name in ["ann", "bob"] { _ = flood.join(name) }
+    end = Clock.monotonic() + 5s
+    _ = tasks.all(
+      () => expect listen("ann", end).size <= 50_000,
+      () => write_bytes_until("bob", hires_and_fires("x", 5000), 5s, _ => false),
+      () => {
+        wait(1s)
+        _ = flood.join("cy")
+        expect Clock.monotonic() < end - 2s
+      },
+    )
+    expect is_prompt("ann", "start", "== Round 1")
+  })
+}
+
+test "nor do strangers who keep joining and quitting" with scenarios {
+  crowd = each(20, 200)
+  with_server(() => {
+    _ = flood.join("ann")
+    end = Clock.monotonic() + 5s
+    (news, replies) = tasks.all(
+      () => listen("ann", end),
+      () => keep_asking(
+        "stranger",
+        crowd,
+        i => "join {long_name(i)} {flood.hotel}\nquit",
+        "Goodbye.",
+        end,
+      ),
+    )
+    expect news.size <= 50_000
+    expect replies.all(
+      reply => reply.contains(" joins the staff ") or reply.contains("has four waiters")
+    )
+    expect is_prompt("ann", "start", "== Round 1")
+  })
+}
+
+test "ordinary comings and goings don't wait, and nor do 20 quick games" with scenarios {
+  players = ["ann", "bob", "cy", "di"]
+  with_server(() => {
+    var rejoins = List<Text>()
+    for player in players {
+      began = Clock.monotonic()
+      rejoins.push(flood.join(player))
+      expect Clock.monotonic() - began < 150ms  // It takes 100 ms to see that a reply has ended.
+      if player == "ann" {
+        expect is_prompt("ann", "hire x\nhire y\nhire z\nfire x\nfire y\nfire z", "fires z.")
+      }
+    }
+
+    for i, player in players {
+      expect is_prompt("{player}2", rejoins[i], "{player} is back.")
+    }
+
+    for _ in 0..20 {
+      expect is_prompt("ann2", "start", "ann starts the game.")
+      for _ in 0..4 {
+        for player in players { expect is_prompt("{player}2", "pass", "{player} is ready.") }
+      }
+    }
   })
 }
 
