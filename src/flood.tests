@@ -1,6 +1,6 @@
 // Plays the people who flood a hotel in a scenario test, and measures the news that it brings ann.
 import tasks
-import server/scenarios { close, wait, write_bytes, write_bytes_until }
+import server/scenarios { close, wait, write_bytes_until }
 import ./client { read_code }
 
 // The longest names make the most news.
@@ -58,4 +58,70 @@ pub fn is_prompt(connection: Str, lines: Str, marker: Str) -> Bool {
   reply =
     write_bytes_until(connection, "{lines}\n", 30ms, so_far => so_far.bytes().contains(marker))
   reply.bytes().contains(marker)
+}
+
+// What a stranger does between joining and going.
+pub type Errand = nothing | hires | rejoins | starts | plays
+
+// Sends the lines, and reads until they've all been answered.
+fn get_answers(connection: Str, lines: Str) -> Text {
+  ask(connection, "{lines}\nring", "Sorry: type ring FLOOR")
+}
+
+fn visit(name: Str, errands: [Errand], quits: Bool) {
+  welcome = get_answers(name, "join {name} {hotel}")
+  if not welcome.contains("Type start when") { return close(name) }
+  var connection: Text = name
+  for at, errand in errands {
+    match errand {
+      :nothing => {}
+      :hires => _ = get_answers(connection, hires_and_fires("robot-{name[6..]}", 10))
+      :starts => _ = get_answers(connection, "start")
+      :plays => _ = get_answers(connection, "look\nload ice\nready\npass\n".repeat(10))
+      :rejoins => {
+        rejoin = "rejoin {name} {hotel} {read_code(welcome)}"
+        _ = tasks.map_index(19, number => get_answers("{name}-{number}", rejoin))
+        close(connection)
+        connection = "{name}-back-{at}"
+        _ = get_answers(connection, rejoin)
+        for number in 0..19 { close("{name}-{number}") }
+      }
+    }
+  }
+
+  if quits { _ = get_answers(connection, "quit") }
+  close(connection)
+}
+
+// Six strangers keep joining until `end`. Each runs the errands, and then quits or just goes.
+pub fn keep_visiting(errands: [Errand], end: MonotonicTime) {
+  _ = tasks.map_index(6, number => {
+    while Clock.monotonic() < end { visit(long_name(number), errands, quits: number % 2 == 0) }
+  })
+}
+
+const staff_news = [
+  " joins ", " hires ", " fires ", " makes room ", " has left.", " is back.", " was cut off.",
+  " has arrived.", "Tips so far",
+]
+
+// What ann was sent in a short while: all of it, and just the news of the staff.
+data Reading { began: MonotonicTime, size: Int, news_size: Int }
+
+// ann sends `lines` a few times a second until `end`, and checks every 10 seconds of what she
+// reads.
+pub fn expect_little_news(lines: Str, end: MonotonicTime) {
+  var readings = List<Reading>()
+  while Clock.monotonic() < end {
+    began = Clock.monotonic()
+    reply = write_bytes_until("ann", lines, 300ms, _ => false)
+    expect not reply.is_closed()
+    text = reply.bytes().utf8_lossy()
+    news = text.lines().filter(line => staff_news.any(words => line.contains(words)))
+    news_size = news.sum(line => line.size + 1)
+    readings.push(Reading { began, size: text.size, news_size })
+    recent = readings.filter(reading => reading.began >= Clock.monotonic() - 10s)
+    expect recent.sum(reading => reading.news_size) <= 50_000
+    expect recent.sum(reading => reading.size) <= 10 * 20_000
+  }
 }

@@ -7,7 +7,7 @@ import server/scenarios { checkpoint, close, send_sigterm, wait, write_bytes, wr
 import ./client { connect, no_seat, read_code, read_mark, receive, replaced, send, sit_out_round }
 import ./deal
 import ./dessert { Dessert }
-import ./flood { hires_and_fires, is_prompt, keep_asking, listen, long_name }
+import ./flood { Errand, hires_and_fires, is_prompt, keep_asking, listen, long_name }
 import ./game { Game }
 import ./lift { Floor }
 import ./model { Deed, Model, Robot, Waiter }
@@ -1547,6 +1547,19 @@ test "nor do strangers who keep joining and quitting" with scenarios {
       reply => reply.contains(" joins the staff ") or reply.contains("has four waiters")
     )
     expect is_prompt("ann", "start", "== Round 1")
+  })
+}
+
+test "whatever others keep doing, ann is sent little enough for a slow link" with scenarios {
+  errands = [each(Errand.nothing, :hires, :starts), each(Errand.all)]
+  own_lines = each("", "start\npass\n")
+  with_planning_time(1, () => {
+    _ = flood.join("ann")
+    end = Clock.monotonic() + 11s
+    _ = tasks.all(
+      () => flood.expect_little_news(own_lines, end),
+      () => flood.keep_visiting(errands, end),
+    )
   })
 }
 
