@@ -26,6 +26,7 @@ None.
 15. A preview changes nothing: no cards, plan, tips, readiness or deadline. It never sends the lift.
 16. A preview follows the same rules for the lift, spoiling and tips as a real trip does.
 17. Silence never disconnects me within 30 minutes of being dealt a round.
+18. While I read 20 KB a second, nobody without my code can get me disconnected.
 
 ## Other rules that a player would notice
 
@@ -76,6 +77,9 @@ None.
 - `rejoin` takes the seat back, with its cards, plan and readiness. Missed news isn't repeated. If
   the old connection is still open, even between games, it's closed and has no further effect.
 - A wrong name, hotel or code gets the same refusal, even one that couldn't be a name or a code.
+- A `join`, `rejoin`, `hire` or `fire` that has to wait is judged when its turn comes, so a `join` may
+  find that a game has started meanwhile. Later lines on that connection wait behind it. One that
+  would be refused as it arrives is refused at once, and no refusal uses up a turn.
 - The round's table marks a waiter `away`, `left` or `robot` in place of `ready`.
 - A tie for the most tips is a shared win.
 - The trip log stops once the lift is empty or has come to rest for good.

@@ -31,6 +31,21 @@ in mid-game, connect again and type it. Meanwhile your plan stands and you keep 
 lift doesn't wait for you. Your seat is kept until the game ends, or until nobody in the hotel is
 connected. Anybody who has your code can take your seat.
 
+## Floods
+
+However many connections they use, other people's comings, goings, hirings and firings bring you at
+most 50 KB of news in any 10 seconds, so they can't throw you off a link that carries 20 KB a second.
+Commands that come too fast wait their turn, and aren't refused for that:
+
+- Each seat may `rejoin`, `hire` or `fire` 20 times at once, and then five times a second. Nobody
+  else can use up those turns.
+- A hotel lets 20 people `join` at once, and then about eight a second, in order of arrival. It lets
+  in fewer while its seats are making news too. A flood on one connection at a time holds up your
+  `join` for 2 seconds at most, but one on many connections can make it wait longer.
+
+Nothing else waits for a turn, and each hotel has its own. In one that has been quiet for a minute,
+the first 20 such commands don't wait.
+
 ## Previewing your plan
 
 At any time in a round, `preview` shows you the trip that your plan would make, and what it would

@@ -333,15 +333,13 @@ test "a waiter who stops reading doesn't hold up the others" with scenarios {
 
 test "a waiter who falls too far behind the news is told so, and leaves" with scenarios {
   with_server(() => {
-    join_all(["bob"])
+    _ = flood.join("bob")
     stop_reading("bob")
-    for i in 0..700 {
-      _ = write_bytes("p{i}", "join a-very-long-name\nquit\n", 20ms)
-    }
+    flood.keep_visiting([:hires], Clock.monotonic() + 40s)
 
     reply = write_bytes("bob", "", 1s)
     expect reply.bytes().ends_with("\nGoodbye: you fell too far behind.\n") and reply.is_closed()
-    expect send("ann", "join ann").contains("hotel grand: ann.")
+    expect send("ann", "join ann {flood.hotel}").contains("hotel {flood.hotel}: ann.")
   })
 }
 
@@ -1560,6 +1558,84 @@ test "whatever others keep doing, ann is sent little enough for a slow link" wit
       () => flood.expect_little_news(own_lines, end),
       () => flood.keep_visiting(errands, end),
     )
+  })
+}
+
+test "commands that wait are all carried out, in order, and the news still comes" with scenarios {
+  with_server(() => {
+    for name in ["ann", "bob"] { _ = flood.join(name) }
+    _ = write_bytes("bob", "{hires_and_fires("x", 30)}fire x\nhire y\n", 0s)
+    wait(2s)
+    _ = flood.join("cy")
+    screen = listen("bob", Clock.monotonic() + 10s)
+    expect screen.count("bob fires x.\n") == 30 and screen.count("Sorry") == 1
+    expect screen.cut_text("cy joins").1 is some(rest) and rest.contains("bob fires x.")
+    expect screen.cut_text("Sorry: no robot here has that name.\n").1 is some(last)
+      and last.starts_with("bob hires y ")
+  })
+}
+
+test "others' floods don't make ann's own hiring wait, or what she types after it" with scenarios {
+  with_server(() => {
+    _ = flood.join("ann")
+    _ = tasks.all(
+      () => {
+        wait(5s)
+        expect is_prompt("ann", "{hires_and_fires("x", 10)}quit", "Goodbye.")
+      },
+      () => flood.keep_visiting([:rejoins], Clock.monotonic() + 6s),
+    )
+  })
+}
+
+test "a waiter can take their seat back from a connection that's still flooding" with scenarios {
+  with_server(() => {
+    rejoin = flood.join("ann")
+    _ = write_bytes("ann", hires_and_fires("x", 500), 1s)
+    expect write_bytes_until("ann2", "{rejoin}\n", 400ms, _ => false).bytes().contains("is back.")
+    expect receive("ann").ends_with(replaced) and receive("ann2") == ""
+  })
+}
+
+test "a start that was held up behind a flood still leaves 30 minutes" with scenarios {
+  with_server(() => {
+    join_all(["ann"])
+    _ = flood.ask("ann", "{hires_and_fires("x", 300)}start", "== Round 1")
+    wait(29m + 50s)
+    expect receive("ann") == ""
+    wait(15s)
+    expect receive("ann") == too_silent
+  })
+}
+
+test "newcomers who have to wait get in in order of arrival" with scenarios {
+  with_server(() => {
+    _ = flood.join("ann")
+    for i in 0..60 {
+      _ = write_bytes("p{i}", "join p{i} {flood.hotel}\nquit\n", 5ms)
+    }
+
+    news = listen("ann", Clock.monotonic() + 10s)
+    expect news.lines().filter(line => line.ends_with(" has left.")).join(" ")
+      == List.filled_by(60, i => "p{i} has left.").join(" ")
+  })
+}
+
+test "a shutdown says goodbye to those who are waiting their turn" with scenarios {
+  with_server(() => {
+    _ = flood.join("ann")
+    _ = write_bytes("ann", hires_and_fires("x", 500), 0s)
+    for i in 0..60 {
+      _ = write_bytes("p{i}", "join p{i} {flood.hotel}\nquit\n", 0s)
+    }
+
+    wait(500ms)
+    since = checkpoint()
+    send_sigterm()
+    expect since.exit_codes() == [0] and checkpoint().at - since.at < 2000
+    for waiter in ["ann", "p59"] {
+      expect receive(waiter).ends_with("Goodbye: the server is shutting down.\n")
+    }
   })
 }
 

@@ -1,14 +1,16 @@
 // The hotels, which all connections share. A change runs on a draft, so if it fails or panics, the
 // hotel stays as it was and the other connections carry on.
 import clock
-import shared_state { SharedState, Table, Visitor }
+import shared_state { KeyQueue, SharedState, Table, Visitor }
 import tasks
 import ./name { Name }
 import ./command { Move }
 import ./hotel { Hotel, Refusal }
+import ./pace { Pace, StaffChange }
 import ./seat { Holder, Outbox }
 
 const hotel_changed = tasks.Notify.new()
+const line_moved = tasks.Notify.new()
 
 pub shared port Shared = SharedState<State>
 
@@ -17,10 +19,17 @@ pub shared port Shared = SharedState<State>
 pub type State {
   planning_time: Duration,
   hotels: Table<Name, Hotel> = Table(),
+  paces: Table<Name, Pace> = Table(),                    // for each hotel that has a person in it
+  lines: Table<Line, KeyQueue<TicketNumber>> = Table(),  // only those that aren't empty
   holder_count: Int = 0,
+  ticket_count: Int = 0,
 }
 
-fn State.visit_tables(edit self, edit visitor: Visitor) { @hotels.visit(edit visitor) }
+fn State.visit_tables(edit self, edit visitor: Visitor) {
+  @hotels.visit(edit visitor)
+  @paces.visit(edit visitor)
+  @lines.visit_with_rows(edit visitor, KeyQueue.visit)
+}
 
 pub fn new(planning_time: Duration) -> SharedState<State> {
   shared_state.new(State { planning_time }, State.visit_tables)
@@ -29,6 +38,68 @@ pub fn new(planning_time: Duration) -> SharedState<State> {
 fn State.new_holder(edit self) -> Holder {
   @holder_count += 1
   Holder(@holder_count)
+}
+
+// A command fails with this if it would have been accepted, but has to wait its turn.
+pub data NotYet { hotel: Name, waiter: Name, change: StaffChange }
+
+// Newcomers wait in one line for the hotel. Each seat has another, which only its code gets into.
+data Line { hotel: Name, seat: Name? }
+
+fn NotYet.line(self) -> Line {
+  Line { hotel: @hotel, seat: if @change is :join { none } else { @waiter } }
+}
+
+pub type TicketNumber = distinct Int
+
+// With no ticket, it's only a command's turn if nobody is in its line.
+fn State.is_turn(self, request: NotYet, ticket: TicketNumber?, now: MonotonicTime) -> Bool {
+  if @lines.get(request.line())?.first() != ticket { return false }
+  pace = @paces.get(request.hotel) else return true
+  pace.allows(request.change, request.waiter, now)
+}
+
+// Call this after making the change, so that one which is refused neither waits nor uses a turn.
+fn State.take_turn(edit self, request: NotYet, ticket: TicketNumber?) {
+  now = Clock.monotonic()
+  if not @is_turn(request, ticket, now) { fail request }
+  @paces.get_or_insert(request.hotel, Pace()).record(request.change, request.waiter, now)
+}
+
+// A place in a line, which is given up when this is dropped.
+pub unique type Ticket { request: NotYet, pub readonly number: TicketNumber }
+  cleanup leave_line(request, number)
+
+pub fn Ticket.new(request: NotYet) -> Ticket {
+  number = shared_state.change(Shared, (state, _) => {
+    state.ticket_count += 1
+    last = TicketNumber(state.ticket_count)
+    state.lines.get_or_insert(request.line(), KeyQueue()).push_back(last)
+    last
+  })
+
+  Ticket { request, number }
+}
+
+fn leave_line(request: NotYet, number: TicketNumber) {
+  shared_state.change(Shared, (state, tx) => {
+    edit line = state.lines.get_to_edit(request.line()) else return
+    line.remove(number)
+    first = line.first() else return state.lines.remove(request.line())
+    tx.wake_all(line_moved.derive(Int(first)))
+  })
+}
+
+// This is woken when the ticket becomes the first in its line.
+pub fn Ticket.signal(self) -> tasks.Notify { line_moved.derive(Int(@number)) }
+
+pub fn Ticket.is_first(self) -> Bool {
+  shared_state.read(Shared, state => state.lines.at(@request.line()).first() == @number)
+}
+
+pub fn Ticket.is_called(self) -> Bool {
+  now = Clock.monotonic()
+  shared_state.read(Shared, state => state.is_turn(@request, @number, now))
 }
 
 // The seat that a connection was given. It may since have gone to another connection, and then its
@@ -42,15 +113,16 @@ fn State.is_held(self, place: Place) -> Bool {
 fn State.close_if_empty(edit self, name: Name, now: MonotonicTime) {
   hotel = @hotels.at(name)
   if hotel.people_count() > 0 { return }
+  @paces.remove(name)
   if hotel.is_too_soon(now) { @hotels.put(name, hotel.emptied()) } else { @hotels.remove(name) }
 }
 
 // Does nothing if the connection has lost its seat.
-fn change_hotel<E>(place: Place, change: pure fn(edit Hotel) fails E allowing clock.Rerunnable)
+fn change_hotel<E>(place: Place, change: pure fn(edit State) fails E allowing clock.Rerunnable)
     fails E {
   shared_state.change(Shared, (state, tx) => {
     if not state.is_held(place) { return }
-    change(edit state.hotels.at_to_edit(place.hotel))
+    change(edit state)
     state.close_if_empty(place.hotel, Clock.monotonic())
     tx.wake_all(hotel_changed.derive_from_text(place.hotel))
   })
@@ -59,10 +131,11 @@ fn change_hotel<E>(place: Place, change: pure fn(edit Hotel) fails E allowing cl
 // However the connection ends, this is dropped. If it still holds its seat, the waiter is cut off.
 pub unique type Member { place: Place } cleanup cut_off(place)
 
-pub fn join(hotel: Name, waiter: Name) -> Member {
+pub fn join(hotel: Name, waiter: Name, ticket: TicketNumber?) -> Member {
   place = shared_state.change(Shared, (state, tx) => {
     holder = state.new_holder()
     state.hotels.get_or_insert(hotel, Hotel(hotel, state.planning_time)).join(waiter, holder)
+    state.take_turn(NotYet { hotel, waiter, change: :join }, ticket)
     tx.wake_all(hotel_changed.derive_from_text(hotel))
     Place { hotel, waiter, holder }
   })
@@ -70,13 +143,14 @@ pub fn join(hotel: Name, waiter: Name) -> Member {
   Member { place }
 }
 
-pub fn rejoin(hotel_word: Str, waiter_word: Str, code: Str) -> Member {
+pub fn rejoin(hotel_word: Str, waiter_word: Str, code: Str, ticket: TicketNumber?) -> Member {
   hotel = Name.of(hotel_word) else fail Refusal.no_such_seat
   waiter = Name.of(waiter_word) else fail Refusal.no_such_seat
   place = shared_state.change(Shared, (state, tx) => {
     if not state.hotels.has(hotel) { fail Refusal.no_such_seat }
     holder = state.new_holder()
     state.hotels.at_to_edit(hotel).rejoin(waiter, code, holder, Clock.monotonic())
+    state.take_turn(NotYet { hotel, waiter, change: :rejoin }, ticket)
     tx.wake_all(hotel_changed.derive_from_text(hotel))
     Place { hotel, waiter, holder }
   })
@@ -84,17 +158,27 @@ pub fn rejoin(hotel_word: Str, waiter_word: Str, code: Str) -> Member {
   Member { place }
 }
 
-fn cut_off(place: Place) { change_hotel(place, hotel => hotel.cut_off(place.waiter)) }
+fn cut_off(place: Place) {
+  change_hotel(place, state => state.hotels.at_to_edit(place.hotel).cut_off(place.waiter))
+}
 
 // Gives up the seat, and returns the last of its mail.
 pub fn Member.leave(take self) -> Text {
   outbox = @take_mail()
-  change_hotel(@place, hotel => hotel.leave(@place.waiter))
+  change_hotel(@place, state => state.hotels.at_to_edit(@place.hotel).leave(@place.waiter))
   outbox.text
 }
 
 pub fn Member.play(self, move: Move) {
-  change_hotel(@place, hotel => hotel.play(@place.waiter, move, Clock.monotonic()))
+  Place { hotel, waiter, .. } = @place
+  change_hotel(@place, state => {
+    state.hotels.at_to_edit(hotel).play(waiter, move, Clock.monotonic())
+    match move {
+      :hire(_) => state.take_turn(NotYet { hotel, waiter, change: :hire }, ticket: none)
+      :fire(_) => state.take_turn(NotYet { hotel, waiter, change: :fire }, ticket: none)
+      :start | :look | :preview | :plan(_) | :ready | :pass => {}
+    }
+  })
 }
 
 // This is woken whenever the member may have been sent something, or may no longer be silent.

@@ -1,13 +1,14 @@
 // Handles one connection: it reads the player's lines, and sends replies and the hotel's news.
 import net
 import tasks
-import server/listener { Connection }
-import ./command
+import server/listener { Connection, EndReason }
+import ./command { Move }
 import ./help
-import ./hotel { silence_limit }
-import ./state { Member }
+import ./hotel { Refusal, silence_limit }
+import ./state { Member, NotYet, Ticket, TicketNumber }
 
 const max_line_size = 256
+const retry_time = 100ms  // how often a command that's next asks whether its turn has come
 
 pub const options: listener.Options = listener.Options {
   idle_timeout: silence_limit,
@@ -31,14 +32,17 @@ fn wait_for_join(edit connection: Connection) -> Member? {
     if line.is_blank() { continue }
     reply = {
       match command.parse(line) {
-        :join(waiter, hotel) => return state.join(hotel, waiter)
-        :rejoin(waiter, hotel, code) => return state.rejoin(hotel, waiter, code)
+        :join(waiter, hotel) =>
+          return get_seat(edit connection, ticket => state.join(hotel, waiter, ticket))
+        :rejoin(waiter, hotel, code) =>
+          return get_seat(edit connection, ticket => state.rejoin(hotel, waiter, code, ticket))
         :play(_) => "Sorry: type join NAME first."
         :help => help.commands
         :rules => help.rules
         :quit => break
       }
     } catch e {
+      if e is EndReason(reason) { fail reason }
       "Sorry: {e}"
     }
 
@@ -47,6 +51,42 @@ fn wait_for_join(edit connection: Connection) -> Member? {
 
   connection.send("Goodbye.\n")
   none
+}
+
+// Joins or rejoins, first waiting in line if it has to.
+fn get_seat(
+  edit connection: Connection,
+  attempt: fn(TicketNumber?) -> Member fails Refusal | NotYet,
+) -> Member {
+  ticket = { return attempt(none) } catch NotYet(request) { Ticket(request) }
+  loop {
+    wait_until_called(edit connection, ticket)
+    { return attempt(ticket.number) } catch NotYet {}
+  }
+}
+
+fn wait_until_called(edit connection: Connection, ticket: Ticket) {
+  while not ticket.is_called() {
+    prepare_to_wait(edit connection)
+    is_first = ticket.is_first()
+    timeout = if is_first { retry_time } else { 1s }
+    _ = connection.wait_for(ticket.signal(), timeout, () => ticket.is_first() != is_first)
+  }
+}
+
+// Only the waiter's own flood makes this wait, and not for long, so their mail can wait too.
+fn play_in_turn(edit connection: Connection, member: Member, move: Move) {
+  loop {
+    { return member.play(move) } catch NotYet {}
+    prepare_to_wait(edit connection)
+    _ = connection.wait_for(member.mail_signal(), retry_time, () => false)
+  }
+}
+
+// A read sends the replies so far and notices a shutdown, but other waits do neither.
+fn prepare_to_wait(edit connection: Connection) {
+  connection.flush()
+  if listener.is_draining() { fail EndReason.draining }
 }
 
 fn serve_member(edit connection: Connection, take member: Member) {
@@ -69,12 +109,13 @@ fn serve_member(edit connection: Connection, take member: Member) {
     {
       match command.parse(line) {
         :join(_, _) | :rejoin(_, _, _) => member.tell("Sorry: you've already joined.")
-        :play(move) => member.play(move)
+        :play(move) => play_in_turn(edit connection, member, move)
         :help => member.tell(help.commands)
         :rules => member.tell(help.rules)
         :quit => break
       }
     } catch e {
+      if e is EndReason(reason) { fail reason }
       member.tell("Sorry: {e}")
     }
   }
@@ -85,7 +126,7 @@ fn serve_member(edit connection: Connection, take member: Member) {
 }
 
 // The listener calls this whenever a connection ends, unless handle_connection returned normally.
-pub fn send_goodbye(socket: net.Conn, reason: listener.EndReason) {
+pub fn send_goodbye(socket: net.Conn, reason: EndReason) {
   why = match reason {
     :full => "the server is full"
     :draining => "the server is shutting down"
