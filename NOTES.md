@@ -80,6 +80,8 @@ None.
 - A `join`, `rejoin`, `hire` or `fire` that has to wait is judged when its turn comes, so a `join` may
   find that a game has started meanwhile. Later lines on that connection wait behind it. One that
   would be refused as it arrives is refused at once, and no refusal uses up a turn.
+- A client that hangs up while its `join` or `rejoin` waits loses its place in line. To tell, the
+  server sends blank lines to one that has closed its sending side, or has sent 32 KiB more.
 - The round's table marks a waiter `away`, `left` or `robot` in place of `ready`.
 - A tie for the most tips is a shared win.
 - The trip log stops once the lift is empty or has come to rest for good.

@@ -1,6 +1,6 @@
 // Plays the people who flood a hotel in a scenario test, and measures the news that it brings ann.
 import tasks
-import server/scenarios { close, wait, write_bytes_until }
+import server/scenarios { close, wait, write_bytes, write_bytes_until }
 import ./client { read_code }
 
 // The longest names make the most news.
@@ -68,7 +68,7 @@ fn get_answers(connection: Str, lines: Str) -> Text {
   ask(connection, "{lines}\nring", "Sorry: type ring FLOOR")
 }
 
-fn visit(name: Str, errands: [Errand], quits: Bool) {
+pub fn visit(name: Str, errands: [Errand], quits: Bool) {
   welcome = get_answers(name, "join {name} {hotel}")
   if not welcome.contains("Type start when") { return close(name) }
   var connection: Text = name
@@ -91,6 +91,14 @@ fn visit(name: Str, errands: [Errand], quits: Bool) {
 
   if quits { _ = get_answers(connection, "quit") }
   close(connection)
+}
+
+// Asks to join and to make news on 30 connections in turn, and waits for no answer.
+pub fn hang_up(name: Str) {
+  for _ in 0..30 {
+    _ = write_bytes(name, "join {name} {hotel}\n{hires_and_fires("robot-{name[6..]}", 10)}", 2ms)
+    close(name)
+  }
 }
 
 // Six strangers keep joining until `end`. Each runs the errands, and then quits or just goes.

@@ -1621,6 +1621,26 @@ test "newcomers who have to wait get in in order of arrival" with scenarios {
   })
 }
 
+test "a flood on one connection at a time holds up a join for 2 seconds at most" with scenarios {
+  (errand, arrival) = (each(Errand.nothing, :hires, :rejoins), 5s + 250ms * each(0..4))
+  hangs_up = each(false, true)
+  with_server(() => {
+    _ = flood.join("ann")
+    end = Clock.monotonic() + 9s
+    _ = tasks.all(
+      () => {
+        wait(arrival)
+        reply = write_bytes_until("cy", "join cy {flood.hotel}\n", 2s, _ => false)
+        expect reply.bytes().contains("cy joins")
+      },
+      () => while Clock.monotonic() < end {
+        if hangs_up { flood.hang_up(long_name(0)) }
+        flood.visit(long_name(0), [errand], quits: true)
+      },
+    )
+  })
+}
+
 test "a shutdown says goodbye to those who are waiting their turn" with scenarios {
   with_server(() => {
     _ = flood.join("ann")

@@ -8,7 +8,8 @@ import ./hotel { Refusal, silence_limit }
 import ./state { Member, NotYet, Ticket, TicketNumber }
 
 const max_line_size = 256
-const retry_time = 100ms  // how often a command that's next asks whether its turn has come
+const much_input = 32 << 10  // half of what the listener reads ahead during a wait
+const retry_time = 100ms     // how often a command that's next asks whether its turn has come
 
 pub const options: listener.Options = listener.Options {
   idle_timeout: silence_limit,
@@ -65,12 +66,18 @@ fn get_seat(
   }
 }
 
+// Clients that have hung up mustn't clog the line or fill the server. But a script that has only
+// closed its sending side looks the same, and a close can't be seen behind a lot of unread input.
+// Only writing can tell, so such a client is sent blank lines, and quickly at first.
 fn wait_until_called(edit connection: Connection, ticket: Ticket) {
+  var pause = 100us, may_have_gone = false
   while not ticket.is_called() {
+    if may_have_gone { connection.send("\n") }
     prepare_to_wait(edit connection)
     is_first = ticket.is_first()
-    timeout = if is_first { retry_time } else { 1s }
-    _ = connection.wait_for(ticket.signal(), timeout, () => ticket.is_first() != is_first)
+    pause = min(pause * 4, if is_first or may_have_gone { retry_time } else { 1s })
+    ending = connection.wait_for(ticket.signal(), pause, () => ticket.is_first() != is_first)
+    if ending is :peer_closed or connection.buffered_size() > much_input { may_have_gone = true }
   }
 }
 
@@ -85,6 +92,7 @@ fn play_in_turn(edit connection: Connection, member: Member, move: Move) {
 
 // A read sends the replies so far and notices a shutdown, but other waits do neither.
 fn prepare_to_wait(edit connection: Connection) {
+  connection.mark_idle()
   connection.flush()
   if listener.is_draining() { fail EndReason.draining }
 }
