@@ -10,6 +10,7 @@ import ./state { Member, NotYet, Ticket, TicketNumber }
 const max_line_size = 256
 const much_input = 32 << 10  // half of what the listener reads ahead during a wait
 const retry_time = 100ms     // how often a command that's next asks whether its turn has come
+const shortest_pause = 400us
 
 pub const options: listener.Options = listener.Options {
   idle_timeout: silence_limit,
@@ -68,16 +69,18 @@ fn get_seat(
 
 // Clients that have hung up mustn't clog the line or fill the server. But a script that has only
 // closed its sending side looks the same, and a close can't be seen behind a lot of unread input.
-// Only writing can tell, so such a client is sent blank lines, and quickly at first.
+// Only writing can tell, so such a client is sent blank lines. They come quickly as it joins the
+// line and as it reaches the front, and otherwise slowly, so that a long line costs little.
 fn wait_until_called(edit connection: Connection, ticket: Ticket) {
-  var pause = 100us, may_have_gone = false
+  var pause = shortest_pause, may_have_gone = false
   while not ticket.is_called() {
     if may_have_gone { connection.send("\n") }
     prepare_to_wait(edit connection)
     is_first = ticket.is_first()
-    pause = min(pause * 4, if is_first or may_have_gone { retry_time } else { 1s })
     ending = connection.wait_for(ticket.signal(), pause, () => ticket.is_first() != is_first)
     if ending is :peer_closed or connection.buffered_size() > much_input { may_have_gone = true }
+    longest_pause = if is_first { retry_time } else { 1s }
+    pause = if ending is :condition_met { shortest_pause } else { min(pause * 4, longest_pause) }
   }
 }
 
