@@ -13,8 +13,8 @@ None.
 5. Nobody learns my cards or my plan before the lift runs, and nobody else can change them.
 6. A waiter who stalls or walks out can't hold up the game for the rest of us.
 7. Being quiet, even in mid-line, never costs me planning time that I was told I have.
-8. A `ready` or a `pass` that just misses a deadline never counts for the next round, even of another
-   game.
+8. A `ready` or a `pass` that just misses a deadline never counts for the next round, even of
+   another game.
 9. Somebody who plays alone, or only with robots, can't keep me out of a hotel.
 10. Only my code gives anybody my seat, and nobody else is ever sent it.
 11. Being cut off and coming back changes nobody's cards, plan or tips, and never puts off a
@@ -50,8 +50,8 @@ None.
   ready, unannounced, even after a round that ran out. It has no code, so nobody can `rejoin` as it.
 - Against one person who plays the plain plan, robots average at least 5.2, 3.1 and 2.1 coins a round
   with two, three and four waiters, and more than the person.
-- A round with three robots appears within a tenth of a second, and somebody who races through such
-  games delays other hotels by no more than that.
+- A round with three robots appears within a tenth of a second, and one connection that races
+  through such games delays other hotels by no more than that. Nothing is promised beside several.
 - `ready` is refused while the plan is empty, so that one which arrives late doesn't throw away the
   next round. `pass` sits a round out, and looks the same as `ready` to the others.
 - The 5-second wait after a round runs out belongs to the hotel, even if everybody leaves meanwhile.
@@ -77,9 +77,9 @@ None.
 - `rejoin` takes the seat back, with its cards, plan and readiness. Missed news isn't repeated. If
   the old connection is still open, even between games, it's closed and has no further effect.
 - A wrong name, hotel or code gets the same refusal, even one that couldn't be a name or a code.
-- A `join`, `rejoin`, `hire` or `fire` that has to wait is judged when its turn comes, so a `join` may
-  find that a game has started meanwhile. Later lines on that connection wait behind it. One that
-  would be refused as it arrives is refused at once, and no refusal uses up a turn.
+- A `join`, `rejoin`, `hire` or `fire` that has to wait is judged when its turn comes, so a `join`
+  may find that a game has started meanwhile. Later lines on that connection wait behind it. One
+  that would be refused as it arrives is refused at once, and no refusal uses up a turn.
 - A client that hangs up while its `join` or `rejoin` waits loses its place in line. To tell, the
   server sends blank lines to one that has closed its sending side, or has sent 32 KiB more.
 - The round's table marks a waiter `away`, `left` or `robot` in place of `ready`.

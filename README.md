@@ -34,8 +34,8 @@ connected. Anybody who has your code can take your seat.
 ## Floods
 
 However many connections they use, other people's comings, goings, hirings and firings bring you at
-most 50 KB of news in any 10 seconds, so they can't throw you off a link that carries 20 KB a second.
-Commands that come too fast wait their turn, and aren't refused for that:
+most 50 KB of news in any 10 seconds, so they can't throw you off a link that carries 20 KB a
+second. Commands that come too fast wait their turn, and aren't refused for that:
 
 - Each seat may `rejoin`, `hire` or `fire` 20 times at once, and then five times a second. Nobody
   else can use up those turns.
@@ -153,6 +153,7 @@ tested:
 
 - Reading a command, passing it on under the right name, and ignoring a connection that has lost its
   seat.
+- Making a command wait its turn, and then carrying it out.
 - Writing the text, such as a trip log, a preview, the tips and the winners.
 - Delivering each message, whole, to the right connection.
 - Keeping hotels apart, and closing one, with its robots, only when its last person has gone.
@@ -225,6 +226,10 @@ It's proved that being cut off and coming back change nobody's cards, plan, tips
 put off no deadline. But the game goes on without you: the lift leaves at once if it was only
 waiting for you, and if you were the last person connected, the game ends and your seat goes too.
 
+**Floods.** It's proved that another waiter's commands never use up your seat's turns. The lines in
+which commands wait, the 50 KB, the 2 seconds and the first 20 are only tested, in simulation and by
+test/flood.stet on the built server.
+
 These are checked each time, as the server runs: that no two guests share a floor, that each dish
 is still in the kitchen when it's loaded, that it's a person who starts a game, and that a robot's
 plan loads a dish, plays a card and could be typed.
@@ -241,6 +246,7 @@ The rest is only tested:
 
 In src/, the rules are lift, dessert, trip, hand, deal, outcome and game, none of which does any
 input or output. robot chooses a robot's plan. command reads a line, and view, trip_log and help
-write the text. seat holds one waiter's code and mail, hotel runs one group's games, state shares
-the hotels among connections, and talk handles each connection. secrecy is the part of hotel that
-proves it keeps secrets.
+write the text. seat holds one waiter's code and mail, hotel runs one group's games, and pace says
+how fast its staff may change. state shares the hotels among connections and keeps the lines in
+which they wait, and talk handles each connection. secrecy is the part of hotel that proves it keeps
+secrets.

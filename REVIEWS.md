@@ -1,5 +1,8 @@
 # Reviews
 
+The owner has since decided all ten questions below. 1, 2, 5, 7 and 8 led to changes, which
+README.md and NOTES.md describe. The other five stay as they were.
+
 ## 2027-01-08, after `preview` was added
 
 **No bug was found.**
