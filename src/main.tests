@@ -13,13 +13,56 @@ import ./lift { Floor }
 import ./model { Deed, Model, Robot, Waiter }
 import ./name { Name }
 
-fn with_server(scenario: fn()) {
-  scenarios.run(main, settings: ["--listen", "127.0.0.1:8090"], scenario)
+const address = "127.0.0.1:8090"
+
+pub fn with_server(scenario: fn()) {
+  scenarios.run(main, settings: ["--listen", address], scenario)
 }
 
-fn with_planning_time(seconds: PlanningSeconds, scenario: fn()) {
-  settings: List<Text> = ["--listen", "127.0.0.1:8090", "--planning-seconds", "{seconds}"]
+pub fn with_planning_time(seconds: PlanningSeconds, scenario: fn()) {
+  settings: List<Text> = ["--listen", address, "--planning-seconds", "{seconds}"]
   scenarios.run(main, settings: settings, scenario)
+}
+
+// Each code and each deal uses up the next of the seeds that are coming.
+pub fn with_seeds(coming: [u64], scenario: fn()) {
+  scenarios.run(
+    () => with Random = Seeds { coming } { main() },
+    settings: ["--listen", address],
+    scenario,
+  )
+}
+
+shared type Seeds { coming: List<u64> }
+
+Seeds is Random {
+  fn bytes(edit self, n: Int) -> List<u8> {
+    seed = if @coming.is_empty() { 0 } else { @coming.remove(0) }
+    seed.le_bytes()[..n]
+  }
+
+  forward below
+}
+
+// This server is full once it has two connections.
+pub fn with_room_for_two(scenario: fn()) {
+  scenarios.run(serve_just_two, settings: ["--listen", address], scenario)
+}
+
+fn serve_just_two() -> u8 {
+  options = cli.read<Options>("dessert-lift") catch _ { return 2 }
+  with Shared = state.new(3m) {
+    _ = listener.serve(
+      options.listen.host,
+      scenarios.port,
+      listener.Options { ..talk.options, max_connections: 2 },
+      _ => {},
+      connection => talk.handle_connection(edit connection),
+      talk.send_goodbye,
+    )
+  }
+
+  0
 }
 
 // Connects and joins the default hotel, and then reads all that the players have been sent.
@@ -369,8 +412,7 @@ test "a waiter who is alone has no deadline, short of the idle timeout" with sce
 }
 
 test "a last ready that races the deadline runs the lift once" with scenarios {
-  settings: List<Text> = ["--listen", "127.0.0.1:8090", "--planning-seconds", "10"]
-  scenarios.run(main, settings: settings, () => {
+  with_planning_time(10, () => {
     join_all(["ann", "bob"])
     _ = send("ann", "start\npass")
     _ = send("bob", "load cake")
@@ -399,8 +441,7 @@ test "help and the rules are there before and after joining, and fit a terminal"
 }
 
 test "the longest planning time never outlasts the idle timeout" with scenarios {
-  settings: List<Text> = ["--listen", "127.0.0.1:8090", "--planning-seconds", "600"]
-  scenarios.run(main, settings: settings, () => {
+  with_planning_time(600, () => {
     join_all(["ann", "bob"])
     _ = send("ann", "start\npass")
     wait(1190s)
@@ -571,25 +612,9 @@ test "with no deadline, a silence may last 30 minutes, wherever in a line it com
   })
 }
 
-fn serve_just_two() -> u8 {
-  options = cli.read<Options>("dessert-lift") catch _ { return 2 }
-  with Shared = state.new(3m) {
-    _ = listener.serve(
-      options.listen.host,
-      scenarios.port,
-      listener.Options { ..talk.options, max_connections: 2 },
-      _ => {},
-      connection => talk.handle_connection(edit connection),
-      talk.send_goodbye,
-    )
-  }
-
-  0
-}
-
 test "a full server doesn't make room by dropping a waiter who is thinking" with scenarios {
   typed = each(0..=4)
-  scenarios.run(serve_just_two, settings: ["--listen", "127.0.0.1:8090"], () => {
+  with_room_for_two(() => {
     join_all(["ann", "bob"])
     _ = write_bytes("ann", "pass"[..typed], 0s)
     wait(29m)
@@ -937,26 +962,22 @@ test "a waiter who is away is dealt in, and isn't sent the news that they missed
 
 test "a leader who is cut off in the last round wins, and then leaves" with scenarios {
   coming: List<u64> = [101, 102, 2, 2, 2, 2, 2, 103]  // With these deals, her ice can arrive.
-  scenarios.run(
-    () => with Random = Seeds { coming } { main() },
-    settings: ["--listen", "127.0.0.1:8090"],
-    () => {
-      code = start_game(["ann", "bob"])["ann"]
-      expect plan_ice("ann") == 5
-      for line in ["ready", "pass", "pass"] {
-        _ = send("ann", line)
-        _ = send("bob", "pass")
-      }
+  with_seeds(coming, () => {
+    code = start_game(["ann", "bob"])["ann"]
+    expect plan_ice("ann") == 5
+    for line in ["ready", "pass", "pass"] {
+      _ = send("ann", line)
+      _ = send("bob", "pass")
+    }
 
-      close("ann")
-      expect receive("bob") == "ann was cut off.\n"
-      expect send("bob", "pass")
-        .ends_with("Tips: ann 5, bob 0.\nann wins!\nType start to play again.\nann has left.\n")
-      expect connect("ann", "rejoin ann grand {code}") == no_seat
-      expect read_code(send("ann", "join ann")) != code
-      expect connect("other", "rejoin ann grand {code}") == no_seat
-    },
-  )
+    close("ann")
+    expect receive("bob") == "ann was cut off.\n"
+    expect send("bob", "pass")
+      .ends_with("Tips: ann 5, bob 0.\nann wins!\nType start to play again.\nann has left.\n")
+    expect connect("ann", "rejoin ann grand {code}") == no_seat
+    expect read_code(send("ann", "join ann")) != code
+    expect connect("other", "rejoin ann grand {code}") == no_seat
+  })
 }
 
 test "the waiters who are away leave once nobody is connected" with scenarios {
@@ -1193,25 +1214,21 @@ test "the robots go with the last person, however and whenever that person goes"
 
 test "a waiter whose game a passer-by ends is told the tips so far" with scenarios {
   coming: List<u64> = [0, 45, 3, 31]  // her code, and then the deals
-  scenarios.run(
-    () => with Random = Seeds { coming } { main() },
-    settings: ["--listen", "127.0.0.1:8090"],
-    () => {
-      _ = send("ann", "join ann\nhire otto\nhire pia\nhire rex\nstart")
-      _ = plan_ice("ann")
-      screen = send("ann", "ready\npass\npass")
-      expect screen.contains("== Round 4 of 4 ==")
-      expect read_table(screen) == ["rex 7 robot", "ann 5", "otto 9 robot", "pia 2 robot"]
-      expect not send("zed", "join zed").contains("Tips")
-      expect receive("ann") == """
-        Your game for one is over, because zed has arrived.
-        Tips so far: otto 9, rex 7, ann 5, pia 2.
-        rex makes room for zed.
-        zed joins the staff of hotel grand: ann, otto (robot), pia (robot), zed.
+  with_seeds(coming, () => {
+    _ = send("ann", "join ann\nhire otto\nhire pia\nhire rex\nstart")
+    _ = plan_ice("ann")
+    screen = send("ann", "ready\npass\npass")
+    expect screen.contains("== Round 4 of 4 ==")
+    expect read_table(screen) == ["rex 7 robot", "ann 5", "otto 9 robot", "pia 2 robot"]
+    expect not send("zed", "join zed").contains("Tips")
+    expect receive("ann") == """
+      Your game for one is over, because zed has arrived.
+      Tips so far: otto 9, rex 7, ann 5, pia 2.
+      rex makes room for zed.
+      zed joins the staff of hotel grand: ann, otto (robot), pia (robot), zed.
 
-        """
-    },
-  )
+      """
+  })
 }
 
 type RobotCount = Int where 0 <= it <= 3
@@ -1241,17 +1258,13 @@ test "whenever and however her game ends, a waiter gets the totals, with ties in
 // are for minutes 2, 6 and 10.
 fn with_known_deal(scenario: fn()) {
   coming: List<u64> = [0, 27_250]  // her code, and then the deal
-  scenarios.run(
-    () => with Random = Seeds { coming } { main() },
-    settings: ["--listen", "127.0.0.1:8090"],
-    () => {
-      screen = send("ann", "join ann\nstart")
-      expect screen.contains("\n  ann     3    5        2     0\n")
-      expect screen.contains("ring _ at 2, ring _ at 6, ring _ at 10.")
-      expect screen.ends_with("(preview), and then type ready.\n")
-      scenario()
-    },
-  )
+  with_seeds(coming, () => {
+    screen = send("ann", "join ann\nstart")
+    expect screen.contains("\n  ann     3    5        2     0\n")
+    expect screen.contains("ring _ at 2, ring _ at 6, ring _ at 10.")
+    expect screen.ends_with("(preview), and then type ready.\n")
+    scenario()
+  })
 }
 
 // The rows of the trip in which a dish gets off or the lift reverses, without their pictures.
@@ -1414,16 +1427,12 @@ fn with_cake_planned(is_robot: Bool, scenario: fn()) {
   }) else panic("such a deal is common")
 
   coming = List.filled(3, seed)  // the codes, and then the deal
-  scenarios.run(
-    () => with Random = Seeds { coming } { main() },
-    settings: ["--listen", "127.0.0.1:8090"],
-    () => {
-      join_all(["ann", "bob"][..if is_robot { 1 } else { 2 }])
-      if is_robot { _ = send("ann", "hire otto") }
-      _ = send("ann", "start\nload cake\nring 2 at 2")
-      scenario()
-    },
-  )
+  with_seeds(coming, () => {
+    join_all(["ann", "bob"][..if is_robot { 1 } else { 2 }])
+    if is_robot { _ = send("ann", "hire otto") }
+    _ = send("ann", "start\nload cake\nring 2 at 2")
+    scenario()
+  })
 }
 
 test "against a rival, a preview says that it leaves them out" with scenarios {
@@ -1714,18 +1723,6 @@ test "however people and robots come and go, the staff and the rounds follow the
 
 const staff: List<Name> = ["bob", "ann", "cy", "di"]
 
-// Chooses the server's codes and deals, in order.
-shared type Seeds { coming: List<u64> }
-
-Seeds is Random {
-  fn bytes(edit self, n: Int) -> List<u8> {
-    seed = if @coming.is_empty() { 0 } else { @coming.remove(0) }
-    seed.le_bytes()[..n]
-  }
-
-  forward below
-}
-
 // Searches for two seeds that deal the same guests and the same cards to ann, while every other
 // card differs. It takes a few thousand deals.
 fn twin_seeds(waiters: [Name], first_seed: u32) -> [u64; 2] {
@@ -1834,31 +1831,27 @@ fn heard_in_both_worlds(
   for world, seed in twins {
     codes = people.map(waiter => if waiter == "ann" { u64(0) } else { seed })
     coming = codes + List.filled(round - 1, u64(0)) + [seed]
-    scenarios.run(
-      () => with Random = Seeds { coming } { main() },
-      settings: ["--listen", "127.0.0.1:8090"],
-      () => {
-        join_all(people.map(waiter => waiter[..]))
-        for robot in robots { _ = send("ann", "hire {robot}") }
-        wait_for_millisecond(400)
-        var screen = send("ann", "start")
-        for _ in 1..round {
-          for waiter in people {
-            wait_for_millisecond(400)
-            reply = send(waiter, "pass")
-            if waiter == "ann" { screen.add(reply) }
-          }
+    with_seeds(coming, () => {
+      join_all(people.map(waiter => waiter[..]))
+      for robot in robots { _ = send("ann", "hire {robot}") }
+      wait_for_millisecond(400)
+      var screen = send("ann", "start")
+      for _ in 1..round {
+        for waiter in people {
+          wait_for_millisecond(400)
+          reply = send(waiter, "pass")
+          if waiter == "ann" { screen.add(reply) }
         }
+      }
 
-        seen_by_bob.add(receive("bob"))
-        for event in events {
-          screen.add(event.happen(world))
-          if event is :ann_pries and people.size == 1 { break }  // Her friend has ended the round.
-        }
+      seen_by_bob.add(receive("bob"))
+      for event in events {
+        screen.add(event.happen(world))
+        if event is :ann_pries and people.size == 1 { break }  // Her friend has ended the round.
+      }
 
-        heard[world] = (screen + receive("ann")).cut_text("== Trip log for round {round}").0
-      },
-    )
+      heard[world] = (screen + receive("ann")).cut_text("== Trip log for round {round}").0
+    })
   }
 
   expect seen_by_bob.size == 2 or not people.has("bob")
