@@ -4,13 +4,23 @@ import random
 import sim
 import tasks
 import server/scenarios { checkpoint, close, send_sigterm, wait, write_bytes, write_bytes_until }
-import ./client { connect, no_seat, read_code, read_mark, receive, replaced, send, sit_out_round }
+import ./scenes/helpers/client { connect, receive, send, sit_out_round }
+import ./scenes/helpers/messages {
+  already_joined, already_started, bad_name, empty_plan, hotel_busy, hotel_full, name_taken,
+  no_command, no_deadline, no_room_to_hire, no_such_robot, no_such_seat, not_joined, not_started,
+  replaced, shutting_down, too_long, too_silent, too_soon,
+}
+import ./scenes/helpers/screen {
+  Dealt, read_code, read_deal, read_events, read_mark, read_table, read_tips, read_waiters,
+}
 import ./deal
 import ./dessert { Dessert }
-import ./flood { Errand, hires_and_fires, is_prompt, keep_asking, listen, long_name }
+import ./scenes/helpers/crowd as flood {
+  Errand, hires_and_fires, is_prompt, keep_asking, listen, long_name,
+}
 import ./game { Game }
 import ./lift { Floor }
-import ./model { Deed, Model, Robot, Waiter }
+import ./scenes/helpers/model { Deed, Model, Robot, Waiter }
 import ./name { Name }
 
 const address = "127.0.0.1:8090"
@@ -92,7 +102,7 @@ test "waiters hear who joins and leaves their own hotel, and no other" with scen
 test "a name is free again once its connection drops" with scenarios {
   with_server(() => {
     join_all(["ann"])
-    expect send("other", "join ann").ends_with("Sorry: somebody in that hotel has that name.\n")
+    expect send("other", "join ann").ends_with(name_taken)
     close("ann")
     wait(1s)
     expect send("other", "join ann").starts_with("ann joins the staff of hotel grand: ann.")
@@ -103,19 +113,19 @@ test "of six who join at once, four get in" with scenarios {
   with_server(() => {
     replies = simulate(only: [], () => tasks.map_index(6, i => send("p{i}", "join p{i}")))
     expect replies.count(reply => reply.contains("joins the staff")) == 4
-    expect replies.count(reply => reply.contains("that hotel has four waiters")) == 2
+    expect replies.count(reply => reply.contains(hotel_full)) == 2
   })
 }
 
 test "a typo gets advice, and an endless line ends the connection" with scenarios {
   with_server(() => {
-    expect send("ann", "jion ann").contains("Sorry: that isn't a command.")
+    expect send("ann", "jion ann").contains(no_command)
     join_all(["ann"])
     expect send("ann", "") == ""
-    expect send("ann", "join bob") == "Sorry: you've already joined.\n"
+    expect send("ann", "join bob") == already_joined
 
     reply = write_bytes("ann", "x".repeat(300), 1s)
-    expect reply.bytes() == "Goodbye: that line was too long.\n" and reply.is_closed()
+    expect reply.bytes() == too_long and reply.is_closed()
   })
 }
 
@@ -126,21 +136,8 @@ test "a shutdown says goodbye, and doesn't wait for idle players" with scenarios
     send_sigterm()
     expect since.exit_codes() == [0]
     expect checkpoint().at - since.at < 1000
-    expect receive("ann") == "Goodbye: the server is shutting down.\n"
+    expect receive("ann") == shutting_down
   })
-}
-
-// What a player reads off the screen when a round is dealt.
-data Dealt { ice_floor: Int, first_minute: Int }
-
-fn read_deal(player: Str, screen: Str) -> Dealt {
-  lines = screen.lines()
-  row = lines.last_where(line => line.starts_with("  {player} ")) else panic("no row: {screen}")
-  cards = lines.last_where(line => line.starts_with("Your bell cards:")) else panic("no cards")
-  Dealt {
-    ice_floor: row.words().list()[1].to_int() else panic("no floor"),
-    first_minute: cards.words().list()[6].trim_suffix(",").to_int() else panic("no minute"),
-  }
 }
 
 test "a waiter makes a plan, and the others hear nothing of it" with scenarios {
@@ -165,16 +162,14 @@ test "a waiter makes a plan, and the others hear nothing of it" with scenarios {
 
 test "commands that come too early or too late are refused" with scenarios {
   with_server(() => {
-    expect send("ann", "start").ends_with("Sorry: type join NAME first.\n")
+    expect send("ann", "start").ends_with(not_joined)
     join_all(["ann"])
-    for line in ["load ice", "look", "ready", "pass"] {
-      expect send("ann", line).starts_with("Sorry: no game is running.")
-    }
+    for line in ["load ice", "look", "ready", "pass"] { expect send("ann", line) == not_started }
 
     join_all(["bob"])
     _ = send("ann", "start")
-    expect send("ann", "start") == "Sorry: the game has already started.\n"
-    expect send("cy", "join cy").contains("Sorry: that hotel is in the middle of a game.")
+    expect send("ann", "start") == already_started
+    expect send("cy", "join cy").contains(hotel_busy)
   })
 }
 
@@ -184,7 +179,7 @@ test "waiters who start at once get one game" with scenarios {
     join_all(players)
     replies = simulate(only: [], () => tasks.map(players, player => send(player, "start")))
     expect replies.all(reply => reply.count("== Round 1 of 3 ==") == 1)
-    expect replies.count(reply => reply.contains("already started")) == 2
+    expect replies.count(reply => reply.contains(already_started)) == 2
   })
 }
 
@@ -253,7 +248,7 @@ test "a second ready doesn't throw away the next round" with scenarios {
     join_all(["ann"])
     screen = send("ann", "start\nload ice\nready\nready")
     expect screen.count("== Trip log") == 1
-    expect screen.contains("Sorry: your plan for this round is empty.")
+    expect screen.contains(empty_plan)
   })
 }
 
@@ -288,7 +283,7 @@ test "the lift leaves when the last unready waiter drops out, and nobody gets th
       "bob was cut off.\n\n== Trip log for round 1 ==\nLoaded, front first: bob's cake."
     )
     expect screen.contains("== Round 2 of 4 ==") and read_mark("bob", screen) == "away"
-    expect send("thief", "join bob").contains("in the middle of a game")
+    expect send("thief", "join bob").contains(hotel_busy)
   })
 }
 
@@ -398,12 +393,10 @@ test "a round that ends early doesn't shorten the next" with scenarios {
   })
 }
 
-const too_silent = "Goodbye: you were silent for too long.\n"
-
 test "a waiter who is alone has no deadline, short of the idle timeout" with scenarios {
   with_server(() => {
     join_all(["ann"])
-    expect send("ann", "start").contains("The lift leaves when you type ready.")
+    expect send("ann", "start").contains(no_deadline)
     wait(29m)
     expect receive("ann") == ""
     wait(5m)
@@ -630,9 +623,6 @@ test "a full server doesn't make room by dropping a waiter who is thinking" with
   })
 }
 
-const too_soon = "Sorry: a new round has just begun. Look at it first.\n"
-const no_game = "Sorry: no game is running. Type start when everybody is here.\n"
-
 test "a pass or a ready that just misses the deadline doesn't count for the next round"
     with scenarios {
   with_planning_time(20, () => {
@@ -701,7 +691,7 @@ test "the wait to be ready puts off no deadline" with scenarios {
       expect Clock.monotonic() - began < 4500ms  // The server looks at the clock once a second.
     }
 
-    expect send("ann", "pass").starts_with("Sorry: no game is running.")
+    expect send("ann", "pass") == not_started
     screen = send("ann", "start\npass")
     expect screen.contains("or in 3 seconds.") and screen.ends_with(too_soon)
   })
@@ -722,7 +712,7 @@ test "a pass that just misses a game's last deadline doesn't count in the next g
     reach_last_round()
     sit_out_round("ann")
     ran_out = Clock.monotonic()
-    expect send("ann", "pass") == no_game
+    expect send("ann", "pass") == not_started
     wait(ran_out + 1s - Clock.monotonic())
     expect send("bob", "start").contains("or in 20 seconds.")
     wait(1s)
@@ -775,7 +765,7 @@ test "a newcomer ends a game for one, unless their name is taken" with scenarios
   with_server(() => {
     join_all(["ann"])
     _ = send("ann", "start")
-    expect send("bob", "join ann").ends_with("Sorry: somebody in that hotel has that name.\n")
+    expect send("bob", "join ann").ends_with(name_taken)
     expect send("ann", "look").starts_with("== Round 1 of 3 ==")
 
     expect send("bob", "join bob").starts_with("bob joins the staff of hotel grand: ann, bob.\n")
@@ -784,7 +774,7 @@ test "a newcomer ends a game for one, unless their name is taken" with scenarios
         + "bob joins the staff of hotel grand: ann, bob.\n"
     screen = send("ann", "start")
     expect screen.contains("== Round 1 of 4 ==") and screen.count("  0\n") == 2
-    expect send("cy", "join cy").contains("Sorry: that hotel is in the middle of a game.")
+    expect send("cy", "join cy").contains(hotel_busy)
   })
 }
 
@@ -793,9 +783,7 @@ test "a game that's down to one waiter gives way once a round is dealt to them a
   with_server(() => {
     join_all(["ann", "bob"])
     _ = send("bob", "start\nquit")
-    for name in ["ann", "bob", "cy"] {
-      expect send("cy", "join {name}").contains("in the middle of a game")
-    }
+    for name in ["ann", "bob", "cy"] { expect send("cy", "join {name}").contains(hotel_busy) }
 
     sit_out_round("ann")
     expect send("cy", "join cy\nstart\npass").ends_with(too_soon)
@@ -851,7 +839,7 @@ test "a waiter can rejoin while their old connection is open, until they quit" w
     expect send("ann2", "quit") == "Goodbye.\n"
     expect receive("bob") == "ann has left.\n"
     expect read_mark("ann", send("bob", "look")) == "left"
-    expect connect("ann3", rejoin) == no_seat
+    expect connect("ann3", rejoin) == no_such_seat
   })
 }
 
@@ -860,13 +848,13 @@ test "between games, a waiter can rejoin and keep their place in line, but not a
   with_server(() => {
     rejoin = "rejoin ann grand {read_code(send("ann", "join ann"))}"
     join_all(["bob"])
-    expect send("bob", rejoin) == "Sorry: you've already joined.\n"
+    expect send("bob", rejoin) == already_joined
     expect connect("ann2", rejoin) == "ann is back.\n"
     expect connect("cy", "join cy")
       .starts_with("cy joins the staff of hotel grand: ann, bob, cy.\n")
     close("ann2")
     expect receive("cy") == "ann has left.\n"
-    expect connect("ann3", rejoin) == no_seat
+    expect connect("ann3", rejoin) == no_such_seat
   })
 }
 
@@ -876,14 +864,14 @@ test "a wrong name, hotel or code all get the same answer, and nobody hears of i
     (code, ritz_code) = (codes["ann"], read_code(send("other", "join ann ritz")))
     _ = receive("thief")
     for wrong in [codes["bob"], ritz_code, copy code[..11], "{code}0", "é"] {
-      expect send("thief", "rejoin ann grand {wrong}") == no_seat
+      expect send("thief", "rejoin ann grand {wrong}") == no_such_seat
     }
 
     for wrong in ["bob grand", "cy grand", "ann ritz", "ann savoy", "ann! grand", "ann grand!"] {
-      expect send("thief", "rejoin {wrong} {code}") == no_seat
+      expect send("thief", "rejoin {wrong} {code}") == no_such_seat
     }
 
-    expect send("thief", "look") == "Sorry: type join NAME first.\n"
+    expect send("thief", "look") == not_joined
     for player in ["ann", "bob", "other"] { expect receive(player) == "" }
   })
 }
@@ -931,8 +919,8 @@ test "a waiter who is cut off comes back to the same cards, plan and deadline" w
     close("ann")
     expect receive("bob") == "ann was cut off.\n"
     expect read_mark("ann", send("bob", "look")) == "away"
-    expect connect("ann", "rejoin ann grand {codes["bob"]}") == no_seat
-    expect send("ann", "rejoin ann ritz {codes["ann"]}") == no_seat
+    expect connect("ann", "rejoin ann grand {codes["bob"]}") == no_such_seat
+    expect send("ann", "rejoin ann ritz {codes["ann"]}") == no_such_seat
     expect receive("bob") == ""
 
     wait(started + 60500ms - Clock.monotonic())
@@ -974,9 +962,9 @@ test "a leader who is cut off in the last round wins, and then leaves" with scen
     expect receive("bob") == "ann was cut off.\n"
     expect send("bob", "pass")
       .ends_with("Tips: ann 5, bob 0.\nann wins!\nType start to play again.\nann has left.\n")
-    expect connect("ann", "rejoin ann grand {code}") == no_seat
+    expect connect("ann", "rejoin ann grand {code}") == no_such_seat
     expect read_code(send("ann", "join ann")) != code
-    expect connect("other", "rejoin ann grand {code}") == no_seat
+    expect connect("other", "rejoin ann grand {code}") == no_such_seat
   })
 }
 
@@ -994,7 +982,10 @@ test "the waiters who are away leave once nobody is connected" with scenarios {
     }
 
     _ = receive("cy")
-    for player, code in codes { expect send("cy", "rejoin {player} grand {code}") == no_seat }
+    for player, code in codes {
+      expect send("cy", "rejoin {player} grand {code}") == no_such_seat
+    }
+
     expect send("cy", "join cy").starts_with("cy joins the staff of hotel grand: cy.\n")
   })
 }
@@ -1002,31 +993,9 @@ test "the waiters who are away leave once nobody is connected" with scenarios {
 test "a waiter whom the server disconnects in mid-game can come back too" with scenarios {
   with_server(() => {
     codes = start_game(["ann", "bob"])
-    expect send("ann", "x".repeat(300)) == "Goodbye: that line was too long.\n"
+    expect send("ann", "x".repeat(300)) == too_long
     expect receive("bob") == "ann was cut off.\n"
     expect connect("ann2", "rejoin ann grand {codes["ann"]}").starts_with("ann is back.\n")
-  })
-}
-
-const name_taken = "Sorry: somebody in that hotel has that name.\n"
-const already_started = "Sorry: the game has already started.\n"
-const busy = "Sorry: that hotel is in the middle of a game. Pick another with join NAME HOTEL.\n"
-const no_deadline = "The lift leaves when you type ready.\n"
-
-// Each waiter in the last table on the screen, with their tips and any mark.
-fn read_table(screen: Str) -> List<Text> {
-  rows = screen.lines().map(line => line.words().list())
-  header = rows.find_last_where(row => row.first() == "waiter") else panic("no table: {screen}")
-  count = rows[header + 1..].find_where(row => row[0] == "Your") else panic("no plan: {screen}")
-  rows[header + 1..][..count].map(row => "{row[0]} {row[rows[header].size - 1..].join(" ")}")
-}
-
-fn read_waiters(screen: Str) -> List<Text> { read_table(screen).map(row => "{row.cut(' ').0}") }
-
-// What the trip logs on the screen give the waiter.
-fn read_tips(waiter: Str, screen: Str) -> Int {
-  screen.lines().sum(line => {
-    line.cut_text(", {waiter} +").1.map(coins => coins[..1].to_int() else panic("{line}")) else 0
   })
 }
 
@@ -1061,23 +1030,23 @@ test "hire and fire are refused for the first reason that applies, and nothing c
     join_all(["ann"])
     _ = send("ann", "hire otto")
     expect send("ann", "hire otto\nhire ann") == name_taken.repeat(2)
-    expect send("ann", "fire ann\nfire zed") == "Sorry: no robot here has that name.\n".repeat(2)
+    expect send("ann", "fire ann\nfire zed") == no_such_robot.repeat(2)
     expect send("ann", "hire\nhire a b").count("Sorry: type hire NAME") == 2
     expect send("ann", "fire").starts_with("Sorry: type fire NAME")
-    expect send("ann", "hire o!").starts_with("Sorry: a name has 1 to 16 letters")
+    expect send("ann", "hire o!") == bad_name
 
     expect send("ann", "hire pia\nhire rex")
       .ends_with("grand: ann, otto (robot), pia (robot), rex (robot).\n")
-    expect send("ann", "hire sam") == "Sorry: this hotel already has four waiters.\n"
+    expect send("ann", "hire sam") == no_room_to_hire
     expect send("ann", "hire pia") == name_taken
 
     screen = send("ann", "start")
     expect not screen.contains("cake") and screen.count("ring _") == 2
     expect send("ann", "hire sam\nhire pia\nfire otto\nfire zed") == already_started.repeat(4)
-    expect send("ann", "fire o!").starts_with("Sorry: a name has 1 to 16 letters")
+    expect send("ann", "fire o!") == bad_name
     expect read_waiters(send("ann", "look")) == ["ann", "otto", "pia", "rex"]
 
-    expect connect("new", "hire sam\nfire otto") == "Sorry: type join NAME first.\n".repeat(2)
+    expect connect("new", "hire sam\nfire otto") == not_joined.repeat(2)
     expect send("new", "hire").starts_with("Sorry: type hire NAME")
   })
 }
@@ -1104,7 +1073,7 @@ test "robots make room for newcomers, the last hired first" with scenarios {
       di joins the staff of hotel grand: ann, bob, cy, di.
 
       """
-    expect connect("eve", "join eve").starts_with("Sorry: that hotel has four waiters.")
+    expect connect("eve", "join eve") == hotel_full
   })
 }
 
@@ -1144,7 +1113,7 @@ test "a round for two people and a robot has a deadline, but never waits for the
     join_all(["ann", "bob"])
     expect send("ann", "hire otto\nstart").contains("== Round 1 of 3 ==")
     _ = receive("bob")
-    expect connect("cy", "join cy") == busy and send("cy", "join otto") == busy
+    expect connect("cy", "join cy") == hotel_busy and send("cy", "join otto") == hotel_busy
     expect send("ann", "pass").ends_with("ann is ready. Waiting for bob.\n")
     expect receive("bob") == "ann is ready. Waiting for bob.\n"
 
@@ -1166,7 +1135,7 @@ test "a game gives way to a newcomer once a round is dealt to one person and a r
     join_all(["ann", "bob"])
     _ = send("ann", "hire otto\nstart")
     _ = send("bob", "quit")
-    expect send("ann", "look").ends_with(" seconds.\n") and connect("cy", "join cy") == busy
+    expect send("ann", "look").ends_with(" seconds.\n") and connect("cy", "join cy") == hotel_busy
 
     screen = send("ann", "pass")
     expect screen.contains("== Round 2 of 3 ==") and read_waiters(screen) == ["otto", "ann"]
@@ -1192,12 +1161,15 @@ test "somebody who is away counts as a person, and the robots go once nobody is 
     expect screen.contains("== Round 2 of 3 ==") and screen.ends_with("or in 180 seconds.\n")
     expect read_waiters(screen) == ["bob", "otto", "ann"]
     expect read_mark("bob", screen) == "away" and read_mark("otto", screen) == "robot"
-    expect connect("cy", "join cy") == busy
-    expect send("cy", "rejoin otto grand {codes["ann"]}") == no_seat
+    expect connect("cy", "join cy") == hotel_busy
+    expect send("cy", "rejoin otto grand {codes["ann"]}") == no_such_seat
 
     close("ann")
     wait(1s)
-    for name, code in codes { expect send("cy", "rejoin {name} grand {code}") == no_seat }
+    for name, code in codes {
+      expect send("cy", "rejoin {name} grand {code}") == no_such_seat
+    }
+
     expect send("cy", "join otto").starts_with("otto joins the staff of hotel grand: otto.\n")
   })
 }
@@ -1265,13 +1237,6 @@ fn with_known_deal(scenario: fn()) {
     expect screen.ends_with("(preview), and then type ready.\n")
     scenario()
   })
-}
-
-// The rows of the trip in which a dish gets off or the lift reverses, without their pictures.
-fn read_events(screen: Str) -> List<Text> {
-  screen.lines()
-    .filter(line => line.contains(" to ") or line.contains("reverses"))
-    .map(row => "{row[..3].trim()}: {row[27..]}")
 }
 
 test "a preview has the round, the trip and the tips, and nothing else" with scenarios {
@@ -1353,21 +1318,20 @@ test "an empty plan can be previewed, and is still refused by ready" with scenar
       Your tips would be: 0 coins.
 
       """
-    expect send("ann", "ready").starts_with("Sorry: your plan for this round is empty.")
+    expect send("ann", "ready") == empty_plan
     expect send("ann", "load ice\npreview").contains("\nStill in the lift: ann's ice.\n")
   })
 }
 
 test "outside a game, a preview is refused as look is" with scenarios {
-  no_command = "Sorry: that isn't a command. Type help for a list.\n"
   with_server(() => {
-    expect connect("ann", "preview") == "Sorry: type join NAME first.\n"
+    expect connect("ann", "preview") == not_joined
     expect send("ann", "preview 2") == no_command
     join_all(["ann"])
-    expect send("ann", "preview") == no_game
+    expect send("ann", "preview") == not_started
     expect send("ann", "start\npreview 2").ends_with(no_command)
     expect send("ann", "pass\npass\npass").contains("== Game over ==")
-    expect send("ann", "preview") == no_game
+    expect send("ann", "preview") == not_started
   })
 }
 
@@ -1497,7 +1461,7 @@ test "a flood of rejoins makes none of ann's moves wait, nor her deadline, nor a
     rejoin = flood.join("ann")
     rivals_line = flood.join(long_name(0))
     line = if is_her_seat { "rejoin ann {flood.hotel} 000000000000" } else { rivals_line }
-    answer = if is_her_seat { no_seat } else { " is back." }
+    answer = if is_her_seat { no_such_seat } else { " is back." }
     started = Clock.monotonic()
     _ = send("ann", "start")
     _ = tasks.all(
@@ -1550,9 +1514,7 @@ test "nor do strangers who keep joining and quitting" with scenarios {
       ),
     )
     expect news.size <= 50_000
-    expect replies.all(
-      reply => reply.contains(" joins the staff ") or reply.contains("has four waiters")
-    )
+    expect replies.all(reply => reply.contains(" joins the staff ") or reply.contains(hotel_full))
     expect is_prompt("ann", "start", "== Round 1")
   })
 }
@@ -1579,8 +1541,7 @@ test "commands that wait are all carried out, in order, and the news still comes
     screen = listen("bob", Clock.monotonic() + 10s)
     expect screen.count("bob fires x.\n") == 30 and screen.count("Sorry") == 1
     expect screen.cut_text("cy joins").1 is some(rest) and rest.contains("bob fires x.")
-    expect screen.cut_text("Sorry: no robot here has that name.\n").1 is some(last)
-      and last.starts_with("bob hires y ")
+    expect screen.cut_text(no_such_robot).1 is some(last) and last.starts_with("bob hires y ")
   })
 }
 
@@ -1662,9 +1623,7 @@ test "a shutdown says goodbye to those who are waiting their turn" with scenario
     since = checkpoint()
     send_sigterm()
     expect since.exit_codes() == [0] and checkpoint().at - since.at < 2000
-    for waiter in ["ann", "p59"] {
-      expect receive(waiter).ends_with("Goodbye: the server is shutting down.\n")
-    }
+    for waiter in ["ann", "p59"] { expect receive(waiter).ends_with(shutting_down) }
   })
 }
 

@@ -1,7 +1,11 @@
 // A plain model of who has a seat and which round it is, written from README.md and NOTES.md. It
 // does each deed on the server too, and checks what the waiters then see.
 import server/scenarios { close, wait }
-import ./client { connect, no_seat, read_code, read_mark, receive, replaced, send, sit_out_round }
+import ./client { connect, receive, send, sit_out_round }
+import ./messages {
+  already_started, name_taken, no_room_to_hire, no_such_robot, no_such_seat, not_started, replaced,
+}
+import ./screen { read_code, read_mark }
 
 pub const planning_seconds = 60
 
@@ -102,11 +106,11 @@ fn Model.expect_staff(self, reply: Str) {
 fn Model.hire(edit self, name: Str, connection: Str, robot: Str) {
   reply = send(connection, "hire {robot}")
   if not @dealt.is_empty() {
-    expect reply == "Sorry: the game has already started.\n"
+    expect reply == already_started
   } else if @has_waiter(robot) {
-    expect reply == "Sorry: somebody in that hotel has that name.\n"
+    expect reply == name_taken
   } else if @waiter_count() == 4 {
-    expect reply == "Sorry: this hotel already has four waiters.\n"
+    expect reply == no_room_to_hire
   } else {
     expect reply.starts_with("{name} hires {robot} for ")
     @robots.push(robot)
@@ -117,9 +121,9 @@ fn Model.hire(edit self, name: Str, connection: Str, robot: Str) {
 fn Model.fire(edit self, name: Str, connection: Str, robot: Str) {
   reply = send(connection, "fire {robot}")
   if not @dealt.is_empty() {
-    expect reply == "Sorry: the game has already started.\n"
+    expect reply == already_started
   } else if not @robots.has(robot) {
-    expect reply == "Sorry: no robot here has that name.\n"
+    expect reply == no_such_robot
   } else {
     expect reply == "{name} fires {robot}.\n"
     @robots.retain(other => other != robot)
@@ -149,7 +153,7 @@ fn Model.rejoin(edit self, name: Str, code_owner: Str) {
   code = @codes.get(code_owner) else return
   (connection, reply) = @connect("rejoin {name} grand {code}")
   if name != code_owner or not @seats.has(name) {
-    expect reply == no_seat
+    expect reply == no_such_seat
     return
   }
 
@@ -179,7 +183,7 @@ fn Model.expect_no_other_code(self, name: Str, screen: Str) {
 // These people never ring, and nobody else's bells count in a preview.
 fn Model.expect_preview(self, name: Str, reply: Str) {
   if @dealt.is_empty() {
-    expect reply == "Sorry: no game is running. Type start when everybody is here.\n"
+    expect reply == not_started
     return
   }
 
@@ -201,7 +205,7 @@ fn Model.expect_screen(edit self, name: Str) {
   connection = @seats[name].connection else return
   screen = send(connection, "look")
   @expect_no_other_code(name, screen)
-  expect screen.contains("Sorry: no game is running.") == @dealt.is_empty()
+  expect screen.contains(not_started) == @dealt.is_empty()
   if @dealt.is_empty() { return }
 
   lines = screen.lines()

@@ -1,8 +1,5 @@
-// Plays a client's part in a scenario test, and reads what's on its screen.
+// Plays a client's part in a scenario test.
 import server/scenarios { write_bytes }
-
-pub const no_seat = "Sorry: no seat matches that.\n"
-pub const replaced = "Goodbye: you rejoined from somewhere else.\n"
 
 // Sends a line on the named connection, which stays open, and returns what arrives within a second.
 pub fn send(player: Str, line: Str) -> Text {
@@ -22,16 +19,4 @@ pub fn sit_out_round(player: Str) {
   reply =
     scenarios.write_bytes_until(player, "", 11m, so_far => so_far.bytes().contains("Time is up."))
   expect reply.bytes().contains("Time is up.")
-}
-
-// The player's mark in the last table on the screen, or their tips if they have no mark.
-pub fn read_mark(player: Str, screen: Str) -> Text {
-  row = screen.lines().last_where(line => line.starts_with("  {player} "))
-  row?.words().last() else panic("no row: {screen}")
-}
-
-// The code that a waiter is shown on joining.
-pub fn read_code(screen: Str) -> Text {
-  line = screen.lines().first_where(line => line.starts_with("If you're cut off"))
-  line?.words().last() else panic("no code: {screen}")
 }

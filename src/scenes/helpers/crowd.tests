@@ -1,7 +1,7 @@
 // Plays the people who flood a hotel in a scenario test, and measures the news that it brings ann.
 import tasks
 import server/scenarios { close, wait, write_bytes, write_bytes_until }
-import ./client { read_code }
+import ./screen { read_code }
 
 // The longest names make the most news.
 pub const hotel = "grand-as-can-be-"
