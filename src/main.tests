@@ -4,7 +4,8 @@ import random
 import sim
 import tasks
 import server/scenarios { checkpoint, close, send_sigterm, wait, write_bytes, write_bytes_until }
-import ./scenes/helpers/client { connect, receive, send, sit_out_round }
+import ./scenes/helpers/client { ask, connect, is_prompt, listen, receive, send, stop_reading }
+import ./scenes/helpers/player { PlanningStep, join, join_all, plan_ice, sit_out_round, start_game }
 import ./scenes/helpers/messages {
   already_joined, already_started, bad_name, empty_plan, hotel_busy, hotel_full, name_taken,
   no_command, no_deadline, no_room_to_hire, no_such_robot, no_such_seat, not_joined, not_started,
@@ -14,12 +15,11 @@ import ./scenes/helpers/screen {
   Dealt, read_code, read_deal, read_events, read_mark, read_table, read_tips, read_waiters,
 }
 import ./deal
-import ./dessert { Dessert }
-import ./scenes/helpers/crowd as flood {
-  Errand, hires_and_fires, is_prompt, keep_asking, listen, long_name,
+import ./scenes/helpers/crowd {
+  Errand, expect_little_news, hang_up, hires_and_fires, keep_asking, keep_visiting, long_hotel,
+  long_name, visit,
 }
 import ./game { Game }
-import ./lift { Floor }
 import ./scenes/helpers/model { Deed, Model, Robot, Waiter }
 import ./name { Name }
 
@@ -73,15 +73,6 @@ fn serve_just_two() -> u8 {
   }
 
   0
-}
-
-// Connects and joins the default hotel, and then reads all that the players have been sent.
-fn join_all(players: [Str]) {
-  for player in players {
-    expect send(player, "join {player}").contains("{player} joins")
-  }
-
-  for player in players { _ = receive(player) }
 }
 
 test "waiters hear who joins and leaves their own hotel, and no other" with scenarios {
@@ -181,13 +172,6 @@ test "waiters who start at once get one game" with scenarios {
     expect replies.all(reply => reply.count("== Round 1 of 3 ==") == 1)
     expect replies.count(reply => reply.contains(already_started)) == 2
   })
-}
-
-// Sends the player's ice to its guest with their first card. Returns the tip, if nobody interferes.
-fn plan_ice(player: Str) -> Int {
-  Dealt { ice_floor, first_minute } = read_deal(player, send(player, "look"))
-  _ = send(player, "load ice\nring {ice_floor} at {first_minute}")
-  if first_minute + ice_floor <= 10 { 5 } else { 0 }
 }
 
 test "two waiters play a whole game, and can start another" with scenarios {
@@ -340,7 +324,7 @@ test "no chatter puts off the deadline, however many are playing" with scenarios
   players = ["ann", "bob", "cy", "di"][..each(2..=4)]
   with_server(() => {
     join_all(players)
-    _ = send("cal", "join cal ritz")
+    join("cal", "ritz")
     _ = send("dot", "join dot ritz\nstart")
     _ = send("ann", "start")
     for _ in 0..8 {
@@ -355,9 +339,6 @@ test "no chatter puts off the deadline, however many are playing" with scenarios
   })
 }
 
-// Asks for more than the connection can hold, so that the server has to wait to send it.
-fn stop_reading(player: Str) { _ = write_bytes(player, "rules\n".repeat(300), 0s) }
-
 test "a waiter who stops reading doesn't hold up the others" with scenarios {
   with_server(() => {
     join_all(["ann", "bob"])
@@ -371,13 +352,13 @@ test "a waiter who stops reading doesn't hold up the others" with scenarios {
 
 test "a waiter who falls too far behind the news is told so, and leaves" with scenarios {
   with_server(() => {
-    _ = flood.join("bob")
+    join("bob", long_hotel)
     stop_reading("bob")
-    flood.keep_visiting([:hires], Clock.monotonic() + 40s)
+    keep_visiting([:hires], Clock.monotonic() + 40s)
 
     reply = write_bytes("bob", "", 1s)
     expect reply.bytes().ends_with("\nGoodbye: you fell too far behind.\n") and reply.is_closed()
-    expect send("ann", "join ann {flood.hotel}").contains("hotel {flood.hotel}: ann.")
+    expect send("ann", "join ann {long_hotel}").contains("hotel {long_hotel}: ann.")
   })
 }
 
@@ -644,7 +625,7 @@ test "a pass or a ready that just misses the deadline doesn't count for the next
 }
 
 type Lateness = Int where 0 <= it <= 4800  // in milliseconds, with room for the network's delays
-type LateLines = List<Secret> where it.size <= 3
+type LateLines = List<PlanningStep> where it.size <= 3
 
 test "whatever is sent too late for one round, nobody is ready in the next until it's 5 seconds old" (
   planning_seconds: PlanningSeconds,
@@ -797,7 +778,7 @@ test "a game that's down to one waiter gives way once a round is dealt to them a
 
 test "each join gives a new code, to that waiter alone" with scenarios {
   with_server(() => {
-    _ = send("bob", "join bob ritz")
+    join("bob", "ritz")
     var codes = Set<Text>()
     for i in 0..20 {
       screen = send("p{i}", "join ann ritz\nquit")
@@ -812,15 +793,6 @@ test "each join gives a new code, to that waiter alone" with scenarios {
 
     for at in 0..12 { expect Set.of(codes.map(code => code[at])).size > 6 }
   })
-}
-
-// Starts a game, and reads all that the players have been sent. Returns their codes.
-fn start_game(players: [Str]) -> Map<Text, Text> {
-  var codes = Map<Text, Text>()
-  for player in players { codes[player] = read_code(send(player, "join {player}")) }
-  _ = send(players[0], "start")
-  for player in players { _ = receive(player) }
-  codes
 }
 
 test "a waiter can rejoin while their old connection is open, until they quit" with scenarios {
@@ -846,7 +818,7 @@ test "a waiter can rejoin while their old connection is open, until they quit" w
 test "between games, a waiter can rejoin and keep their place in line, but not after a drop"
     with scenarios {
   with_server(() => {
-    rejoin = "rejoin ann grand {read_code(send("ann", "join ann"))}"
+    rejoin = join("ann").rejoin
     join_all(["bob"])
     expect send("bob", rejoin) == already_joined
     expect connect("ann2", rejoin) == "ann is back.\n"
@@ -963,7 +935,7 @@ test "a leader who is cut off in the last round wins, and then leaves" with scen
     expect send("bob", "pass")
       .ends_with("Tips: ann 5, bob 0.\nann wins!\nType start to play again.\nann has left.\n")
     expect connect("ann", "rejoin ann grand {code}") == no_such_seat
-    expect read_code(send("ann", "join ann")) != code
+    expect join("ann").code != code
     expect connect("other", "rejoin ann grand {code}") == no_such_seat
   })
 }
@@ -1065,7 +1037,7 @@ test "robots make room for newcomers, the last hired first" with scenarios {
       == "{joining}If you're cut off, connect again and type: rejoin bob grand {read_code(screen)}\n"
         + "Type start when everybody is here.\n"
 
-    for name in ["cy", "di"] { _ = send(name, "join {name}") }
+    for name in ["cy", "di"] { join(name) }
     expect receive("bob") == """
       pia makes room for cy.
       cy joins the staff of hotel grand: ann, otto (robot), bob, cy.
@@ -1080,14 +1052,14 @@ test "robots make room for newcomers, the last hired first" with scenarios {
 test "anybody may fire a robot, and one that's hired again is the last hired" with scenarios {
   with_server(() => {
     _ = send("ann", "join ann\nhire otto\nhire pia")
-    _ = send("bob", "join bob")
+    join("bob")
     expect receive("ann")
       == "bob joins the staff of hotel grand: ann, otto (robot), pia (robot), bob.\n"
     expect send("bob", "fire otto") == "bob fires otto.\n" and receive("ann") == "bob fires otto.\n"
 
     hiring = "bob hires otto for hotel grand: ann, pia (robot), bob, otto (robot).\n"
     expect send("bob", "hire otto") == hiring and receive("ann") == hiring
-    _ = send("cy", "join cy")
+    join("cy")
     expect receive("ann")
       == "otto makes room for cy.\ncy joins the staff of hotel grand: ann, pia (robot), bob, cy.\n"
   })
@@ -1141,7 +1113,7 @@ test "a game gives way to a newcomer once a round is dealt to one person and a r
     expect screen.contains("== Round 2 of 3 ==") and read_waiters(screen) == ["otto", "ann"]
     expect screen.count("ring _ at") == 2 + 3 and screen.ends_with(no_deadline)
     wait(20m)
-    _ = send("cy", "join cy")
+    join("cy")
     (ann, otto) = (read_tips("ann", screen), read_tips("otto", screen))
     totals = if ann > otto { "ann {ann}, otto {otto}" } else { "otto {otto}, ann {ann}" }
     expect receive("ann")
@@ -1153,7 +1125,7 @@ test "a game gives way to a newcomer once a round is dealt to one person and a r
 test "somebody who is away counts as a person, and the robots go once nobody is connected"
     with scenarios {
   with_server(() => {
-    codes = Map.of(["ann", "bob"], name => (name, read_code(send(name, "join {name}"))))
+    codes = join_all(["ann", "bob"])
     _ = send("ann", "hire otto\nstart")
     close("bob")
     wait(1s)
@@ -1439,15 +1411,15 @@ test "a waiter who rejoins gets the same preview as before" with scenarios {
 }
 
 test "a rival who keeps rejoining is let in each time, and brings ann little news" with scenarios {
-  crowd = each(1, 20, 100)
+  crowd_size = each(1, 20, 100)
   with_server(() => {
-    _ = flood.join("ann")
-    rejoin = flood.join(long_name(0))
+    join("ann", long_hotel)
+    rejoin = join(long_name(0), long_hotel).rejoin
     _ = send("ann", "start")
     end = Clock.monotonic() + 5s
     (news, replies) = tasks.all(
       () => listen("ann", end),
-      () => keep_asking("rival", crowd, _ => rejoin, " seconds.\n", end),
+      () => keep_asking("rival", crowd_size, _ => rejoin, " seconds.\n", end),
     )
     expect news.size <= 50_000
     expect replies.all(reply => reply.contains("{long_name(0)} is back.\n== Round 1 of 4 =="))
@@ -1456,11 +1428,11 @@ test "a rival who keeps rejoining is let in each time, and brings ann little new
 
 test "a flood of rejoins makes none of ann's moves wait, nor her deadline, nor another hotel"
     with scenarios {
-  (crowd, is_her_seat) = each((1, false), (20, false), (20, true))
+  (crowd_size, is_her_seat) = each((1, false), (20, false), (20, true))
   with_planning_time(10, () => {
-    rejoin = flood.join("ann")
-    rivals_line = flood.join(long_name(0))
-    line = if is_her_seat { "rejoin ann {flood.hotel} 000000000000" } else { rivals_line }
+    rejoin = join("ann", long_hotel).rejoin
+    rivals_line = join(long_name(0), long_hotel).rejoin
+    line = if is_her_seat { "rejoin ann {long_hotel} 000000000000" } else { rivals_line }
     answer = if is_her_seat { no_such_seat } else { " is back." }
     started = Clock.monotonic()
     _ = send("ann", "start")
@@ -1476,21 +1448,21 @@ test "a flood of rejoins makes none of ann's moves wait, nor her deadline, nor a
         expect is_prompt("ann19", "load ice\nready\npass", "Your load: nothing")
         expect is_prompt("ann19", "quit", "Goodbye.")
       },
-      () => keep_asking("rival", crowd, _ => line, answer, started + 18s),
+      () => keep_asking("rival", crowd_size, _ => line, answer, started + 18s),
     )
   })
 }
 
 test "hiring and firing in a flood doesn't cost ann her seat, or keep cy out" with scenarios {
   with_server(() => {
-    for name in ["ann", "bob"] { _ = flood.join(name) }
+    for name in ["ann", "bob"] { join(name, long_hotel) }
     end = Clock.monotonic() + 5s
     _ = tasks.all(
       () => expect listen("ann", end).size <= 50_000,
       () => write_bytes_until("bob", hires_and_fires("x", 5000), 5s, _ => false),
       () => {
         wait(1s)
-        _ = flood.join("cy")
+        join("cy", long_hotel, patience: 2s)
         expect Clock.monotonic() < end - 2s
       },
     )
@@ -1499,16 +1471,16 @@ test "hiring and firing in a flood doesn't cost ann her seat, or keep cy out" wi
 }
 
 test "nor do strangers who keep joining and quitting" with scenarios {
-  crowd = each(20, 200)
+  crowd_size = each(20, 200)
   with_server(() => {
-    _ = flood.join("ann")
+    join("ann", long_hotel)
     end = Clock.monotonic() + 5s
     (news, replies) = tasks.all(
       () => listen("ann", end),
       () => keep_asking(
         "stranger",
-        crowd,
-        i => "join {long_name(i)} {flood.hotel}\nquit",
+        crowd_size,
+        i => "join {long_name(i)} {long_hotel}\nquit",
         "Goodbye.",
         end,
       ),
@@ -1523,21 +1495,18 @@ test "whatever others keep doing, ann is sent little enough for a slow link" wit
   errands = [each(Errand.nothing, :hires, :starts), each(Errand.all)]
   own_lines = each("", "start\npass\n")
   with_planning_time(1, () => {
-    _ = flood.join("ann")
+    join("ann", long_hotel)
     end = Clock.monotonic() + 11s
-    _ = tasks.all(
-      () => flood.expect_little_news(own_lines, end),
-      () => flood.keep_visiting(errands, end),
-    )
+    _ = tasks.all(() => expect_little_news(own_lines, end), () => keep_visiting(errands, end))
   })
 }
 
 test "commands that wait are all carried out, in order, and the news still comes" with scenarios {
   with_server(() => {
-    for name in ["ann", "bob"] { _ = flood.join(name) }
+    for name in ["ann", "bob"] { join(name, long_hotel) }
     _ = write_bytes("bob", "{hires_and_fires("x", 30)}fire x\nhire y\n", 0s)
     wait(2s)
-    _ = flood.join("cy")
+    join("cy", long_hotel, patience: 2s)
     screen = listen("bob", Clock.monotonic() + 10s)
     expect screen.count("bob fires x.\n") == 30 and screen.count("Sorry") == 1
     expect screen.cut_text("cy joins").1 is some(rest) and rest.contains("bob fires x.")
@@ -1547,20 +1516,20 @@ test "commands that wait are all carried out, in order, and the news still comes
 
 test "others' floods don't make ann's own hiring wait, or what she types after it" with scenarios {
   with_server(() => {
-    _ = flood.join("ann")
+    join("ann", long_hotel)
     _ = tasks.all(
       () => {
         wait(5s)
         expect is_prompt("ann", "{hires_and_fires("x", 10)}quit", "Goodbye.")
       },
-      () => flood.keep_visiting([:rejoins], Clock.monotonic() + 6s),
+      () => keep_visiting([:rejoins], Clock.monotonic() + 6s),
     )
   })
 }
 
 test "a waiter can take their seat back from a connection that's still flooding" with scenarios {
   with_server(() => {
-    rejoin = flood.join("ann")
+    rejoin = join("ann", long_hotel).rejoin
     _ = write_bytes("ann", hires_and_fires("x", 500), 1s)
     expect write_bytes_until("ann2", "{rejoin}\n", 400ms, _ => false).bytes().contains("is back.")
     expect receive("ann").ends_with(replaced) and receive("ann2") == ""
@@ -1570,7 +1539,7 @@ test "a waiter can take their seat back from a connection that's still flooding"
 test "a start that was held up behind a flood still leaves 30 minutes" with scenarios {
   with_server(() => {
     join_all(["ann"])
-    _ = flood.ask("ann", "{hires_and_fires("x", 300)}start", "== Round 1")
+    _ = ask("ann", "{hires_and_fires("x", 300)}start", "== Round 1")
     wait(29m + 50s)
     expect receive("ann") == ""
     wait(15s)
@@ -1580,9 +1549,9 @@ test "a start that was held up behind a flood still leaves 30 minutes" with scen
 
 test "newcomers who have to wait get in in order of arrival" with scenarios {
   with_server(() => {
-    _ = flood.join("ann")
+    join("ann", long_hotel)
     for i in 0..60 {
-      _ = write_bytes("p{i}", "join p{i} {flood.hotel}\nquit\n", 5ms)
+      _ = write_bytes("p{i}", "join p{i} {long_hotel}\nquit\n", 5ms)
     }
 
     news = listen("ann", Clock.monotonic() + 10s)
@@ -1595,17 +1564,17 @@ test "a flood on one connection at a time holds up a join for 2 seconds at most"
   (errand, arrival) = (each(Errand.nothing, :hires, :rejoins), 5s + 250ms * each(0..4))
   hangs_up = each(false, true)
   with_server(() => {
-    _ = flood.join("ann")
+    join("ann", long_hotel)
     end = Clock.monotonic() + 9s
     _ = tasks.all(
       () => {
         wait(arrival)
-        reply = write_bytes_until("cy", "join cy {flood.hotel}\n", 2s, _ => false)
+        reply = write_bytes_until("cy", "join cy {long_hotel}\n", 2s, _ => false)
         expect reply.bytes().contains("cy joins")
       },
       () => while Clock.monotonic() < end {
-        if hangs_up { flood.hang_up(long_name(0)) }
-        flood.visit(long_name(0), [errand], quits: true)
+        if hangs_up { hang_up(long_name(0)) }
+        visit(long_name(0), [errand], quits: true)
       },
     )
   })
@@ -1613,10 +1582,10 @@ test "a flood on one connection at a time holds up a join for 2 seconds at most"
 
 test "a shutdown says goodbye to those who are waiting their turn" with scenarios {
   with_server(() => {
-    _ = flood.join("ann")
+    join("ann", long_hotel)
     _ = write_bytes("ann", hires_and_fires("x", 500), 0s)
     for i in 0..60 {
-      _ = write_bytes("p{i}", "join p{i} {flood.hotel}\nquit\n", 0s)
+      _ = write_bytes("p{i}", "join p{i} {long_hotel}\nquit\n", 0s)
     }
 
     wait(500ms)
@@ -1633,7 +1602,7 @@ test "ordinary comings and goings don't wait, and nor do 20 quick games" with sc
     var rejoins = List<Text>()
     for player in players {
       began = Clock.monotonic()
-      rejoins.push(flood.join(player))
+      rejoins.push(join(player, long_hotel).rejoin)
       expect Clock.monotonic() - began < 150ms  // It takes 100 ms to see that a reply has ended.
       if player == "ann" {
         expect is_prompt("ann", "hire x\nhire y\nhire z\nfire x\nfire y\nfire z", "fires z.")
@@ -1707,31 +1676,15 @@ fn twin_seeds(waiters: [Name], first_seed: u32) -> [u64; 2] {
   panic("the guests and ann's own cards give away a rival's card")
 }
 
-// A line that's answered to its sender alone. `ring` plays the card from one of the three periods.
-type Period = Int where 0 <= it < 3
-type Desserts = List<Dessert> where it.size <= 3
-type Secret = load(Desserts) | ring(Floor, Period) | clear | look | preview
-
-fn Secret.lines(self) -> Text {
-  match self {
-    :load(desserts) => "load {desserts.map(dessert => dessert.name).join(" ")}"
-    :ring(floor, period) =>
-      List.filled_by(4, at => "ring {floor} at {period * 4 + at + 1}").join("\n")
-    :clear => "clear"
-    :look => "look"
-    :preview => "preview"
-  }
-}
-
 type Word = ready | pass | start | help | rules
 type Rival = bob | cy | di
 
 // An array has what happens in each world.
 type Event =
-  | ann_plans(Secret)
+  | ann_plans(PlanningStep)
   | ann_says(Word)
   | ann_pries
-  | rival_plans(Rival, [Secret; 2])
+  | rival_plans(Rival, [PlanningStep; 2])
   | rival_is_ready(Rival, by_passing: [Bool; 2])
   | rival_quits(Rival)
   | time_passes

@@ -1,5 +1,5 @@
-// Plays a client's part in a scenario test.
-import server/scenarios { write_bytes }
+// Sends and receives on a named connection, as a client would.
+import server/scenarios { write_bytes, write_bytes_until }
 
 // Sends a line on the named connection, which stays open, and returns what arrives within a second.
 pub fn send(player: Str, line: Str) -> Text {
@@ -14,9 +14,24 @@ pub fn connect(connection: Str, line: Str) -> Text {
   send(connection, line)
 }
 
-// Reads until the player is told that time is up.
-pub fn sit_out_round(player: Str) {
+// Reads until `marker` has arrived or the connection has closed, even through pauses.
+pub fn ask(connection: Str, lines: Str, marker: Str, patience: Duration = 5m) -> Text {
   reply =
-    scenarios.write_bytes_until(player, "", 11m, so_far => so_far.bytes().contains("Time is up."))
-  expect reply.bytes().contains("Time is up.")
+    write_bytes_until(connection, "{lines}\n", patience, so_far => so_far.bytes().contains(marker))
+  reply.bytes().utf8_lossy()
 }
+
+// Returns all that's sent until `end`.
+pub fn listen(connection: Str, end: MonotonicTime) -> Text {
+  reply = write_bytes_until(connection, "", end - Clock.monotonic(), _ => false)
+  expect not reply.is_closed()
+  reply.bytes().utf8_lossy()
+}
+
+// Whether the reply comes at once.
+pub fn is_prompt(connection: Str, lines: Str, marker: Str) -> Bool {
+  ask(connection, lines, marker, patience: 30ms).contains(marker)
+}
+
+// Asks for more than the connection can hold, so that the server has to wait to send it.
+pub fn stop_reading(player: Str) { _ = write_bytes(player, "rules\n".repeat(300), 0s) }

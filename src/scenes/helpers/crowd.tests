@@ -1,23 +1,13 @@
-// Plays the people who flood a hotel in a scenario test, and measures the news that it brings ann.
+// Plays the people who flood a hotel, and measures the news that it brings ann.
 import tasks
 import server/scenarios { close, wait, write_bytes, write_bytes_until }
+import ./client { ask }
 import ./screen { read_code }
 
 // The longest names make the most news.
-pub const hotel = "grand-as-can-be-"
+pub const long_hotel = "grand-as-can-be-"
 
 pub fn long_name(number: Int) -> Text { "waiter-{number.zero_pad(9)}" }
-
-// Reads until `marker` has arrived or the connection has closed, however long that takes.
-pub fn ask(connection: Str, lines: Str, marker: Str) -> Text {
-  reply = write_bytes_until(connection, "{lines}\n", 5m, so_far => so_far.bytes().contains(marker))
-  reply.bytes().utf8_lossy()
-}
-
-// Joins the hotel, and returns the line that takes the seat back.
-pub fn join(name: Str) -> Text {
-  "rejoin {name} {hotel} {read_code(ask(name, "join {name} {hotel}", "Type start"))}"
-}
 
 pub fn hires_and_fires(robot: Str, times: Int) -> Text {
   "hire {robot}\nfire {robot}\n".repeat(times)
@@ -46,20 +36,6 @@ pub fn keep_asking(
   replies.flat_map(own => own)
 }
 
-// Returns all that's sent until `end`.
-pub fn listen(connection: Str, end: MonotonicTime) -> Text {
-  reply = write_bytes_until(connection, "", end - Clock.monotonic(), _ => false)
-  expect not reply.is_closed()
-  reply.bytes().utf8_lossy()
-}
-
-// Whether the reply comes at once.
-pub fn is_prompt(connection: Str, lines: Str, marker: Str) -> Bool {
-  reply =
-    write_bytes_until(connection, "{lines}\n", 30ms, so_far => so_far.bytes().contains(marker))
-  reply.bytes().contains(marker)
-}
-
 // What a stranger does between joining and going.
 pub type Errand = nothing | hires | rejoins | starts | plays
 
@@ -69,7 +45,7 @@ fn get_answers(connection: Str, lines: Str) -> Text {
 }
 
 pub fn visit(name: Str, errands: [Errand], quits: Bool) {
-  welcome = get_answers(name, "join {name} {hotel}")
+  welcome = get_answers(name, "join {name} {long_hotel}")
   if not welcome.contains("Type start when") { return close(name) }
   var connection: Text = name
   for at, errand in errands {
@@ -79,7 +55,7 @@ pub fn visit(name: Str, errands: [Errand], quits: Bool) {
       :starts => _ = get_answers(connection, "start")
       :plays => _ = get_answers(connection, "look\nload ice\nready\npass\n".repeat(10))
       :rejoins => {
-        rejoin = "rejoin {name} {hotel} {read_code(welcome)}"
+        rejoin = "rejoin {name} {long_hotel} {read_code(welcome)}"
         _ = tasks.map_index(19, number => get_answers("{name}-{number}", rejoin))
         close(connection)
         connection = "{name}-back-{at}"
@@ -96,7 +72,11 @@ pub fn visit(name: Str, errands: [Errand], quits: Bool) {
 // Asks to join and to make news on 30 connections in turn, and waits for no answer.
 pub fn hang_up(name: Str) {
   for _ in 0..30 {
-    _ = write_bytes(name, "join {name} {hotel}\n{hires_and_fires("robot-{name[6..]}", 10)}", 2ms)
+    _ = write_bytes(
+      name,
+      "join {name} {long_hotel}\n{hires_and_fires("robot-{name[6..]}", 10)}",
+      2ms,
+    )
     close(name)
   }
 }

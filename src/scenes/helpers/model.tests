@@ -1,10 +1,11 @@
 // A plain model of who has a seat and which round it is, written from README.md and NOTES.md. It
 // does each deed on the server too, and checks what the waiters then see.
 import server/scenarios { close, wait }
-import ./client { connect, receive, send, sit_out_round }
+import ./client { connect, receive, send }
 import ./messages {
   already_started, name_taken, no_room_to_hire, no_such_robot, no_such_seat, not_started, replaced,
 }
+import ./player { sit_out_round }
 import ./screen { read_code, read_mark }
 
 pub const planning_seconds = 60
