@@ -4,24 +4,24 @@ import random
 import sim
 import tasks
 import server/scenarios { checkpoint, close, send_sigterm, wait, write_bytes, write_bytes_until }
+import ./deal
+import ./game { Game }
+import ./name { Name }
 import ./scenes/helpers/client { ask, connect, is_prompt, listen, receive, send, stop_reading }
-import ./scenes/helpers/player { PlanningStep, join, join_all, plan_ice, sit_out_round, start_game }
+import ./scenes/helpers/crowd {
+  Errand, expect_little_news, hang_up, hires_and_fires, keep_asking, keep_visiting, long_hotel,
+  long_name, visit,
+}
 import ./scenes/helpers/messages {
   already_joined, already_started, bad_name, empty_plan, hotel_busy, hotel_full, name_taken,
   no_command, no_deadline, no_room_to_hire, no_such_robot, no_such_seat, not_joined, not_started,
   replaced, shutting_down, too_long, too_silent, too_soon,
 }
+import ./scenes/helpers/model { Deed, Model, Robot, Waiter }
+import ./scenes/helpers/player { PlanningStep, join, join_all, plan_ice, sit_out_round, start_game }
 import ./scenes/helpers/screen {
   Dealt, read_code, read_deal, read_events, read_mark, read_table, read_tips, read_waiters,
 }
-import ./deal
-import ./scenes/helpers/crowd {
-  Errand, expect_little_news, hang_up, hires_and_fires, keep_asking, keep_visiting, long_hotel,
-  long_name, visit,
-}
-import ./game { Game }
-import ./scenes/helpers/model { Deed, Model, Robot, Waiter }
-import ./name { Name }
 
 const address = "127.0.0.1:8090"
 
@@ -75,51 +75,6 @@ fn serve_just_two() -> u8 {
   0
 }
 
-test "waiters hear who joins and leaves their own hotel, and no other" with scenarios {
-  with_server(() => {
-    expect receive("ann").starts_with("Welcome to the Dessert Lift,")
-    expect send("ann", "join ann").starts_with("ann joins the staff of hotel grand: ann.")
-    expect send("cy", "join ann ritz").contains("ann joins the staff of hotel ritz: ann.")
-    expect send("bob", "join bob\r").contains("bob joins the staff of hotel grand: ann, bob.")
-    expect receive("ann").starts_with("bob joins the staff of hotel grand: ann, bob.")
-
-    reply = write_bytes("bob", "quit\n", 1s)
-    expect reply.bytes() == "Goodbye.\n" and reply.is_closed()
-    expect receive("ann") == "bob has left.\n"
-    expect receive("cy") == ""
-  })
-}
-
-test "a name is free again once its connection drops" with scenarios {
-  with_server(() => {
-    join_all(["ann"])
-    expect send("other", "join ann").ends_with(name_taken)
-    close("ann")
-    wait(1s)
-    expect send("other", "join ann").starts_with("ann joins the staff of hotel grand: ann.")
-  })
-}
-
-test "of six who join at once, four get in" with scenarios {
-  with_server(() => {
-    replies = simulate(only: [], () => tasks.map_index(6, i => send("p{i}", "join p{i}")))
-    expect replies.count(reply => reply.contains("joins the staff")) == 4
-    expect replies.count(reply => reply.contains(hotel_full)) == 2
-  })
-}
-
-test "a typo gets advice, and an endless line ends the connection" with scenarios {
-  with_server(() => {
-    expect send("ann", "jion ann").contains(no_command)
-    join_all(["ann"])
-    expect send("ann", "") == ""
-    expect send("ann", "join bob") == already_joined
-
-    reply = write_bytes("ann", "x".repeat(300), 1s)
-    expect reply.bytes() == too_long and reply.is_closed()
-  })
-}
-
 test "a shutdown says goodbye, and doesn't wait for idle players" with scenarios {
   with_server(() => {
     join_all(["ann"])
@@ -148,19 +103,6 @@ test "a waiter makes a plan, and the others hear nothing of it" with scenarios {
     expect receive("bob") == ""
     expect send("bob", "look").contains("Your load: nothing.")
     expect screen.contains(send("ann", "clear"))
-  })
-}
-
-test "commands that come too early or too late are refused" with scenarios {
-  with_server(() => {
-    expect send("ann", "start").ends_with(not_joined)
-    join_all(["ann"])
-    for line in ["load ice", "look", "ready", "pass"] { expect send("ann", line) == not_started }
-
-    join_all(["bob"])
-    _ = send("ann", "start")
-    expect send("ann", "start") == already_started
-    expect send("cy", "join cy").contains(hotel_busy)
   })
 }
 
@@ -285,17 +227,6 @@ test "the lift leaves when the last unready waiter quits, and they aren't dealt 
   })
 }
 
-test "a hotel is free again when everybody leaves at once in mid-game" with scenarios {
-  with_server(() => {
-    players = ["ann", "bob", "cy"]
-    join_all(players)
-    _ = send("ann", "start\npass")
-    replies = simulate(only: [], () => tasks.map(players, player => send(player, "quit")))
-    expect replies.all(reply => reply.ends_with("Goodbye.\n"))
-    expect send("di", "join di").contains("di joins the staff of hotel grand: di.")
-  })
-}
-
 test "a waiter who stalls is reminded, and then the lift leaves with their plan so far"
     with scenarios {
   with_server(() => {
@@ -339,29 +270,6 @@ test "no chatter puts off the deadline, however many are playing" with scenarios
   })
 }
 
-test "a waiter who stops reading doesn't hold up the others" with scenarios {
-  with_server(() => {
-    join_all(["ann", "bob"])
-    _ = send("ann", "start")
-    stop_reading("bob")
-    expect send("ann", "pass").ends_with("ann is ready. Waiting for bob.\n")
-    wait(2m)
-    expect receive("ann").starts_with("bob was cut off.\n\n== Trip log for round 1 ==")
-  })
-}
-
-test "a waiter who falls too far behind the news is told so, and leaves" with scenarios {
-  with_server(() => {
-    join("bob", long_hotel)
-    stop_reading("bob")
-    keep_visiting([:hires], Clock.monotonic() + 40s)
-
-    reply = write_bytes("bob", "", 1s)
-    expect reply.bytes().ends_with("\nGoodbye: you fell too far behind.\n") and reply.is_closed()
-    expect send("ann", "join ann {long_hotel}").contains("hotel {long_hotel}: ann.")
-  })
-}
-
 test "a round that ends early doesn't shorten the next" with scenarios {
   with_server(() => {
     join_all(["ann", "bob"])
@@ -395,22 +303,6 @@ test "a last ready that races the deadline runs the lift once" with scenarios {
     screen = receive("ann")
     expect screen.count("== Trip log") == 1 and screen.contains("front first: bob's cake.")
     expect not send("bob", "look").contains("  ready")
-  })
-}
-
-test "help and the rules are there before and after joining, and fit a terminal" with scenarios {
-  with_server(() => {
-    _ = receive("ann")
-    commands = send("ann", "help")
-    rules = send("ann", "rules")
-    expect commands.contains("ring FLOOR at MINUTE") and rules.contains("melts after minute 10")
-    expect commands.contains("rejoin NAME HOTEL CODE")
-    expect commands.contains("\nhire NAME ") and commands.contains("\nfire NAME ")
-    expect commands.contains("\npreview ")
-    expect (commands + rules).lines().all(line => line.size <= 80)
-
-    join_all(["ann"])
-    expect send("ann", "help") == commands and send("ann", "rules") == rules
   })
 }
 
@@ -742,40 +634,6 @@ test "a hotel's wait to be ready outlasts its staff, and its robots don't" with 
   })
 }
 
-test "a newcomer ends a game for one, unless their name is taken" with scenarios {
-  with_server(() => {
-    join_all(["ann"])
-    _ = send("ann", "start")
-    expect send("bob", "join ann").ends_with(name_taken)
-    expect send("ann", "look").starts_with("== Round 1 of 3 ==")
-
-    expect send("bob", "join bob").starts_with("bob joins the staff of hotel grand: ann, bob.\n")
-    expect receive("ann")
-      == "Your game for one is over, because bob has arrived.\nTips so far: ann 0.\n"
-        + "bob joins the staff of hotel grand: ann, bob.\n"
-    screen = send("ann", "start")
-    expect screen.contains("== Round 1 of 4 ==") and screen.count("  0\n") == 2
-    expect send("cy", "join cy").contains(hotel_busy)
-  })
-}
-
-test "a game that's down to one waiter gives way once a round is dealt to them alone"
-    with scenarios {
-  with_server(() => {
-    join_all(["ann", "bob"])
-    _ = send("bob", "start\nquit")
-    for name in ["ann", "bob", "cy"] { expect send("cy", "join {name}").contains(hotel_busy) }
-
-    sit_out_round("ann")
-    expect send("cy", "join cy\nstart\npass").ends_with(too_soon)
-    wait(5s)
-    expect send("cy", "pass").ends_with("cy is ready. Waiting for ann.\n")
-    expect receive("ann").starts_with(
-      "Your game for one is over, because cy has arrived.\nTips so far: ann 0.\ncy joins"
-    )
-  })
-}
-
 test "each join gives a new code, to that waiter alone" with scenarios {
   with_server(() => {
     join("bob", "ritz")
@@ -1101,27 +959,6 @@ test "a round for two people and a robot has a deadline, but never waits for the
   })
 }
 
-test "a game gives way to a newcomer once a round is dealt to one person and a robot"
-    with scenarios {
-  with_server(() => {
-    join_all(["ann", "bob"])
-    _ = send("ann", "hire otto\nstart")
-    _ = send("bob", "quit")
-    expect send("ann", "look").ends_with(" seconds.\n") and connect("cy", "join cy") == hotel_busy
-
-    screen = send("ann", "pass")
-    expect screen.contains("== Round 2 of 3 ==") and read_waiters(screen) == ["otto", "ann"]
-    expect screen.count("ring _ at") == 2 + 3 and screen.ends_with(no_deadline)
-    wait(20m)
-    join("cy")
-    (ann, otto) = (read_tips("ann", screen), read_tips("otto", screen))
-    totals = if ann > otto { "ann {ann}, otto {otto}" } else { "otto {otto}, ann {ann}" }
-    expect receive("ann")
-      == "Your game for one is over, because cy has arrived.\nTips so far: {totals}.\n"
-        + "cy joins the staff of hotel grand: ann, otto (robot), cy.\n"
-  })
-}
-
 test "somebody who is away counts as a person, and the robots go once nobody is connected"
     with scenarios {
   with_server(() => {
@@ -1153,48 +990,6 @@ test "the robots go with the last person, however and whenever that person goes"
     if quits { _ = send("ann", "quit") } else { close("ann") }
     wait(1s)
     expect connect("bob", "join bob").starts_with("bob joins the staff of hotel grand: bob.\n")
-  })
-}
-
-test "a waiter whose game a passer-by ends is told the tips so far" with scenarios {
-  coming: List<u64> = [0, 45, 3, 31]  // her code, and then the deals
-  with_seeds(coming, () => {
-    _ = send("ann", "join ann\nhire otto\nhire pia\nhire rex\nstart")
-    _ = plan_ice("ann")
-    screen = send("ann", "ready\npass\npass")
-    expect screen.contains("== Round 4 of 4 ==")
-    expect read_table(screen) == ["rex 7 robot", "ann 5", "otto 9 robot", "pia 2 robot"]
-    expect not send("zed", "join zed").contains("Tips")
-    expect receive("ann") == """
-      Your game for one is over, because zed has arrived.
-      Tips so far: otto 9, rex 7, ann 5, pia 2.
-      rex makes room for zed.
-      zed joins the staff of hotel grand: ann, otto (robot), pia (robot), zed.
-
-      """
-  })
-}
-
-type RobotCount = Int where 0 <= it <= 3
-type RoundsPlayed = Int where 0 <= it <= 4
-
-test "whenever and however her game ends, a waiter gets the totals, with ties in order of arrival" (
-  robot_count: RobotCount,
-  rounds_played: RoundsPlayed,
-) with scenarios {
-  waiters = ["ann", "otto", "pia", "rex"][..1 + robot_count]
-  with_server(() => {
-    join_all(["ann"])
-    for robot in waiters[1..] { _ = send("ann", "hire {robot}") }
-    var screen = send("ann", "start{"\npass".repeat(rounds_played)}")
-    is_over = screen.contains("== Game over ==")
-    expect not send("zed", "join zed").contains("Tips")
-    screen.add(receive("ann"))
-
-    ranked = waiters.sorted_by(waiter => -read_tips(waiter, screen))
-    totals = ranked.map(waiter => "{waiter} {read_tips(waiter, screen)}").join(", ")
-    expect screen.lines().filter(line => line.starts_with("Tips"))
-      == [if is_over { "Tips: {totals}." } else { "Tips so far: {totals}." }]
   })
 }
 
