@@ -8,7 +8,7 @@ import ./state { Shared }
 import ./talk
 
 // A waiter who stalls can keep the others waiting this long in each round.
-type PlanningSeconds = Int where 1 <= it <= 600
+pub type PlanningSeconds = Int where 1 <= it <= 600
 
 data Options is cli.Cli {
   listen: net.Address,                      // where players connect

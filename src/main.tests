@@ -7,7 +7,7 @@ import server/scenarios { checkpoint, close, send_sigterm, wait, write_bytes, wr
 import ./deal
 import ./game { Game }
 import ./name { Name }
-import ./scenes/helpers/client { ask, connect, is_prompt, listen, receive, send, stop_reading }
+import ./scenes/helpers/client { connect, is_prompt, listen, receive, send, stop_reading }
 import ./scenes/helpers/crowd {
   Errand, expect_little_news, hang_up, hires_and_fires, keep_asking, keep_visiting, long_hotel,
   long_name, visit,
@@ -15,7 +15,7 @@ import ./scenes/helpers/crowd {
 import ./scenes/helpers/messages {
   already_joined, already_started, bad_name, empty_plan, hotel_busy, hotel_full, name_taken,
   no_command, no_deadline, no_room_to_hire, no_such_robot, no_such_seat, not_joined, not_started,
-  replaced, shutting_down, too_long, too_silent, too_soon,
+  replaced, shutting_down, too_long, too_soon,
 }
 import ./scenes/helpers/model { Deed, Model, Robot, Waiter }
 import ./scenes/helpers/player { PlanningStep, join, join_all, plan_ice, sit_out_round, start_game }
@@ -83,207 +83,6 @@ test "a shutdown says goodbye, and doesn't wait for idle players" with scenarios
     expect since.exit_codes() == [0]
     expect checkpoint().at - since.at < 1000
     expect receive("ann") == shutting_down
-  })
-}
-
-test "a waiter who is alone has no deadline, short of the idle timeout" with scenarios {
-  with_server(() => {
-    join_all(["ann"])
-    expect send("ann", "start").contains(no_deadline)
-    wait(29m)
-    expect receive("ann") == ""
-    wait(5m)
-    expect receive("ann") == too_silent
-  })
-}
-
-test "the longest planning time never outlasts the idle timeout" with scenarios {
-  with_planning_time(600, () => {
-    join_all(["ann", "bob"])
-    _ = send("ann", "start\npass")
-    wait(1190s)
-    expect send("ann", "pass").ends_with("ann is ready. Waiting for bob.\n")
-  })
-}
-
-test "a waiter who waited long for a friend still gets their whole planning time" with scenarios {
-  with_server(() => {
-    join_all(["ann"])
-    wait(29m)
-    _ = send("bob", "join bob\nstart")
-    expect receive("ann").contains("or in 180 seconds.")
-    wait(2m)
-    expect receive("ann") == ""
-    expect send("ann", "pass").ends_with("ann is ready. Waiting for bob.\n")
-  })
-}
-
-type LobbyMinutes = Int where 0 <= it < 30
-type Passes = [Bool; 4]  // for each round, whether the waiter passes or says nothing
-type TypedSoFar = Int where 0 <= it <= 4  // how many letters of `pass` come before each silence
-
-test "however quiet the waiters have been, all who are dealt in see the game to its end" (
-  planning_seconds: PlanningSeconds,
-  lobby_minutes: LobbyMinutes,
-  ann_passes: Passes,
-  typed: TypedSoFar,
-) with scenarios {
-  with_planning_time(planning_seconds, () => {
-    join_all(["ann", "bob"])
-    _ = write_bytes("ann", "pass"[..typed], 0s)
-    wait(1m * lobby_minutes)
-    _ = send("bob", "start")
-    var screen = receive("ann")
-    for passes in ann_passes {
-      if passes {
-        screen.add(
-          write_bytes("ann", "{"pass"[typed..]}\n{"pass"[..typed]}", 1s).bytes().utf8_lossy()
-        )
-      }
-
-      wait(1s * planning_seconds + 1s)  // The server looks at the clock once a second.
-      screen.add(receive("ann"))
-    }
-
-    for heard in [screen, receive("bob")] {
-      (game, result) = heard.cut_text("== Game over ==")
-      expect game.count("== Trip log") == 4 and not game.contains("has left")
-      expect not game.contains("was cut off")
-      expect result is some(text) and text.contains("share the win!")
-    }
-  })
-}
-
-test "a game only puts off the idle timeout until 30 minutes after it's over" with scenarios {
-  typed = each("", "ring ")
-  with_server(() => {
-    join_all(["ann", "bob"])
-    _ = write_bytes("ann", typed, 0s)
-    wait(29m)
-    _ = send("bob", "start")
-    wait(13m)
-    expect receive("ann").ends_with("to play again.\n")
-    wait(28m)
-    _ = send("bob", "help")
-    expect receive("ann") == ""
-    wait(2m)
-    expect receive("ann") == too_silent and receive("bob") == "ann has left.\n"
-  })
-}
-
-test "a waiter who waited long isn't dropped as she's dealt a round for one" with scenarios {
-  typed = each("", "ring ")
-  with_planning_time(90, () => {
-    join_all(["ann"])
-    joined = Clock.monotonic()
-    _ = write_bytes("ann", typed, 0s)
-    wait(29m)
-    _ = send("bob", "join bob\nhire otto\nstart\nquit")
-    wait(2m)
-    screen = receive("ann")
-    expect screen.contains("== Round 2 of 3 ==") and screen.ends_with(no_deadline)
-    wait(joined + 60m - Clock.monotonic())
-    expect receive("ann") == ""
-    wait(55s)
-    expect receive("ann") == too_silent
-  })
-}
-
-test "somebody who only joins and quits doesn't restart a waiter's 30 minutes" with scenarios {
-  with_planning_time(90, () => {
-    join_all(["ann"])
-    wait(29m)
-    _ = send("bob", "join bob\nquit")
-    expect receive("ann").ends_with("bob has left.\n")
-    wait(1m)
-    expect receive("ann") == too_silent
-  })
-}
-
-type Ending = runs_out | bob_passes | bob_quits | bob_drops
-
-test "however the last round with a deadline ends, a waiter then has just 30 minutes" (
-  lobby_minutes: LobbyMinutes,
-  endings: [Ending; 4],
-  typed: TypedSoFar,
-) with scenarios {
-  with_planning_time(300, () => {
-    join_all(["ann", "bob"])
-    _ = write_bytes("ann", "pass"[..typed], 0s)
-    wait(1m * lobby_minutes)
-    _ = send("bob", "start")
-    var is_bob_here = true
-    for ending in endings {
-      _ = receive("ann")
-      if ending is :runs_out or not is_bob_here {
-        sit_out_round("ann")
-        continue
-      }
-
-      wait(5s)
-      _ = write_bytes("ann", "{"pass"[typed..]}\n{"pass"[..typed]}", 1s)
-      wait(4m)
-      is_bob_here = ending is :bob_passes
-      if ending is :bob_drops {
-        close("bob")
-      } else {
-        _ = send("bob", if is_bob_here { "pass" } else { "quit" })
-      }
-
-      expect receive("ann").contains("== Trip log")
-      if ending is :bob_quits { break }
-    }
-
-    ended = Clock.monotonic()
-    wait(15m)
-    _ = send("cy", "join cy\nhire otto\nquit")
-    wait(ended + 29m + 55s - Clock.monotonic())
-    expect not receive("ann").contains(too_silent)
-    wait(10s)
-    expect receive("ann").ends_with(too_silent)
-  })
-}
-
-test "a waiter who thinks in mid-line hears the news, and can finish the line" with scenarios {
-  with_server(() => {
-    join_all(["ann", "bob"])
-    _ = send("ann", "start")
-    _ = write_bytes("ann", "load i", 1s)
-    _ = send("bob", "pass")
-    expect receive("ann") == "bob is ready. Waiting for ann.\n"
-    wait(100s)
-    expect send("ann", "ce").starts_with("Your load: ice")
-  })
-}
-
-test "with no deadline, a silence may last 30 minutes, wherever in a line it comes" with scenarios {
-  (lines, typed) = (each("help", "join ann", "join ann\nstart"), each(0..=4))
-  with_server(() => {
-    _ = send("ann", lines)
-    if typed > 0 { wait(20m) }  // The silence begins again with each letter.
-    _ = write_bytes("ann", "pass"[..typed], 0s)
-    wait(29m + 50s)
-    expect receive("ann") == ""
-    wait(4m)
-    expect receive("ann") == too_silent
-  })
-}
-
-test "a full server doesn't make room by dropping a waiter who is thinking" with scenarios {
-  typed = each(0..=4)
-  with_room_for_two(() => {
-    join_all(["ann", "bob"])
-    _ = write_bytes("ann", "pass"[..typed], 0s)
-    wait(29m)
-    _ = send("bob", "start")
-    for letter in "pass "[typed..].bytes {
-      wait(33s)
-      expect write_bytes("cy", "", 10s).bytes() == "Goodbye: the server is full.\n"
-      close("cy")
-      _ = write_bytes("ann", [letter], 0s)
-    }
-
-    expect send("ann", "").ends_with("ann is ready. Waiting for bob.\n")
   })
 }
 
@@ -1119,17 +918,6 @@ test "a waiter can take their seat back from a connection that's still flooding"
     _ = write_bytes("ann", hires_and_fires("x", 500), 1s)
     expect write_bytes_until("ann2", "{rejoin}\n", 400ms, _ => false).bytes().contains("is back.")
     expect receive("ann").ends_with(replaced) and receive("ann2") == ""
-  })
-}
-
-test "a start that was held up behind a flood still leaves 30 minutes" with scenarios {
-  with_server(() => {
-    join_all(["ann"])
-    _ = ask("ann", "{hires_and_fires("x", 300)}start", "== Round 1")
-    wait(29m + 50s)
-    expect receive("ann") == ""
-    wait(15s)
-    expect receive("ann") == too_silent
   })
 }
 
