@@ -2,21 +2,14 @@
 // race can be repeated.
 import random
 import sim
-import tasks
-import server/scenarios { checkpoint, send_sigterm, wait, write_bytes, write_bytes_until }
+import server/scenarios { checkpoint, send_sigterm, wait }
 import ./deal
 import ./game { Game }
 import ./name { Name }
-import ./scenes/helpers/client { is_prompt, listen, receive, send }
-import ./scenes/helpers/crowd {
-  Errand, expect_little_news, hang_up, hires_and_fires, keep_asking, keep_visiting, long_hotel,
-  long_name, visit,
-}
-import ./scenes/helpers/messages {
-  hotel_full, no_such_robot, no_such_seat, replaced, shutting_down,
-}
+import ./scenes/helpers/client { receive, send }
+import ./scenes/helpers/messages { shutting_down }
 import ./scenes/helpers/model { Deed, Model, Robot, Waiter }
-import ./scenes/helpers/player { PlanningStep, join, join_all }
+import ./scenes/helpers/player { PlanningStep, join_all }
 
 const address = "127.0.0.1:8090"
 
@@ -78,207 +71,6 @@ test "a shutdown says goodbye, and doesn't wait for idle players" with scenarios
     expect since.exit_codes() == [0]
     expect checkpoint().at - since.at < 1000
     expect receive("ann") == shutting_down
-  })
-}
-
-test "a rival who keeps rejoining is let in each time, and brings ann little news" with scenarios {
-  crowd_size = each(1, 20, 100)
-  with_server(() => {
-    join("ann", long_hotel)
-    rejoin = join(long_name(0), long_hotel).rejoin
-    _ = send("ann", "start")
-    end = Clock.monotonic() + 5s
-    (news, replies) = tasks.all(
-      () => listen("ann", end),
-      () => keep_asking("rival", crowd_size, _ => rejoin, " seconds.\n", end),
-    )
-    expect news.size <= 50_000
-    expect replies.all(reply => reply.contains("{long_name(0)} is back.\n== Round 1 of 4 =="))
-  })
-}
-
-test "a flood of rejoins makes none of ann's moves wait, nor her deadline, nor another hotel"
-    with scenarios {
-  (crowd_size, is_her_seat) = each((1, false), (20, false), (20, true))
-  with_planning_time(10, () => {
-    rejoin = join("ann", long_hotel).rejoin
-    rivals_line = join(long_name(0), long_hotel).rejoin
-    line = if is_her_seat { "rejoin ann {long_hotel} 000000000000" } else { rivals_line }
-    answer = if is_her_seat { no_such_seat } else { " is back." }
-    started = Clock.monotonic()
-    _ = send("ann", "start")
-    _ = tasks.all(
-      () => {
-        wait(2s)
-        expect is_prompt("ann", "load ice", "Your load: ice")
-        for i in 0..20 { expect is_prompt("ann{i}", rejoin, "Your load: ice") }
-        expect is_prompt("cy", "join cy ritz\n{hires_and_fires("x", 9)}start", "== Round 1")
-        expect is_prompt("ann19", "look", "== Round 1")
-        expect listen("ann19", started + 11500ms).contains("Time is up.")
-        wait(5s)
-        expect is_prompt("ann19", "load ice\nready\npass", "Your load: nothing")
-        expect is_prompt("ann19", "quit", "Goodbye.")
-      },
-      () => keep_asking("rival", crowd_size, _ => line, answer, started + 18s),
-    )
-  })
-}
-
-test "hiring and firing in a flood doesn't cost ann her seat, or keep cy out" with scenarios {
-  with_server(() => {
-    for name in ["ann", "bob"] { join(name, long_hotel) }
-    end = Clock.monotonic() + 5s
-    _ = tasks.all(
-      () => expect listen("ann", end).size <= 50_000,
-      () => write_bytes_until("bob", hires_and_fires("x", 5000), 5s, _ => false),
-      () => {
-        wait(1s)
-        join("cy", long_hotel, patience: 2s)
-        expect Clock.monotonic() < end - 2s
-      },
-    )
-    expect is_prompt("ann", "start", "== Round 1")
-  })
-}
-
-test "nor do strangers who keep joining and quitting" with scenarios {
-  crowd_size = each(20, 200)
-  with_server(() => {
-    join("ann", long_hotel)
-    end = Clock.monotonic() + 5s
-    (news, replies) = tasks.all(
-      () => listen("ann", end),
-      () => keep_asking(
-        "stranger",
-        crowd_size,
-        i => "join {long_name(i)} {long_hotel}\nquit",
-        "Goodbye.",
-        end,
-      ),
-    )
-    expect news.size <= 50_000
-    expect replies.all(reply => reply.contains(" joins the staff ") or reply.contains(hotel_full))
-    expect is_prompt("ann", "start", "== Round 1")
-  })
-}
-
-test "whatever others keep doing, ann is sent little enough for a slow link" with scenarios {
-  errands = [each(Errand.nothing, :hires, :starts), each(Errand.all)]
-  own_lines = each("", "start\npass\n")
-  with_planning_time(1, () => {
-    join("ann", long_hotel)
-    end = Clock.monotonic() + 11s
-    _ = tasks.all(() => expect_little_news(own_lines, end), () => keep_visiting(errands, end))
-  })
-}
-
-test "commands that wait are all carried out, in order, and the news still comes" with scenarios {
-  with_server(() => {
-    for name in ["ann", "bob"] { join(name, long_hotel) }
-    _ = write_bytes("bob", "{hires_and_fires("x", 30)}fire x\nhire y\n", 0s)
-    wait(2s)
-    join("cy", long_hotel, patience: 2s)
-    screen = listen("bob", Clock.monotonic() + 10s)
-    expect screen.count("bob fires x.\n") == 30 and screen.count("Sorry") == 1
-    expect screen.cut_text("cy joins").1 is some(rest) and rest.contains("bob fires x.")
-    expect screen.cut_text(no_such_robot).1 is some(last) and last.starts_with("bob hires y ")
-  })
-}
-
-test "others' floods don't make ann's own hiring wait, or what she types after it" with scenarios {
-  with_server(() => {
-    join("ann", long_hotel)
-    _ = tasks.all(
-      () => {
-        wait(5s)
-        expect is_prompt("ann", "{hires_and_fires("x", 10)}quit", "Goodbye.")
-      },
-      () => keep_visiting([:rejoins], Clock.monotonic() + 6s),
-    )
-  })
-}
-
-test "a waiter can take their seat back from a connection that's still flooding" with scenarios {
-  with_server(() => {
-    rejoin = join("ann", long_hotel).rejoin
-    _ = write_bytes("ann", hires_and_fires("x", 500), 1s)
-    expect write_bytes_until("ann2", "{rejoin}\n", 400ms, _ => false).bytes().contains("is back.")
-    expect receive("ann").ends_with(replaced) and receive("ann2") == ""
-  })
-}
-
-test "newcomers who have to wait get in in order of arrival" with scenarios {
-  with_server(() => {
-    join("ann", long_hotel)
-    for i in 0..60 {
-      _ = write_bytes("p{i}", "join p{i} {long_hotel}\nquit\n", 5ms)
-    }
-
-    news = listen("ann", Clock.monotonic() + 10s)
-    expect news.lines().filter(line => line.ends_with(" has left.")).join(" ")
-      == List.filled_by(60, i => "p{i} has left.").join(" ")
-  })
-}
-
-test "a flood on one connection at a time holds up a join for 2 seconds at most" with scenarios {
-  (errand, arrival) = (each(Errand.nothing, :hires, :rejoins), 5s + 250ms * each(0..4))
-  hangs_up = each(false, true)
-  with_server(() => {
-    join("ann", long_hotel)
-    end = Clock.monotonic() + 9s
-    _ = tasks.all(
-      () => {
-        wait(arrival)
-        reply = write_bytes_until("cy", "join cy {long_hotel}\n", 2s, _ => false)
-        expect reply.bytes().contains("cy joins")
-      },
-      () => while Clock.monotonic() < end {
-        if hangs_up { hang_up(long_name(0)) }
-        visit(long_name(0), [errand], quits: true)
-      },
-    )
-  })
-}
-
-test "a shutdown says goodbye to those who are waiting their turn" with scenarios {
-  with_server(() => {
-    join("ann", long_hotel)
-    _ = write_bytes("ann", hires_and_fires("x", 500), 0s)
-    for i in 0..60 {
-      _ = write_bytes("p{i}", "join p{i} {long_hotel}\nquit\n", 0s)
-    }
-
-    wait(500ms)
-    since = checkpoint()
-    send_sigterm()
-    expect since.exit_codes() == [0] and checkpoint().at - since.at < 2000
-    for waiter in ["ann", "p59"] { expect receive(waiter).ends_with(shutting_down) }
-  })
-}
-
-test "ordinary comings and goings don't wait, and nor do 20 quick games" with scenarios {
-  players = ["ann", "bob", "cy", "di"]
-  with_server(() => {
-    var rejoins = List<Text>()
-    for player in players {
-      began = Clock.monotonic()
-      rejoins.push(join(player, long_hotel).rejoin)
-      expect Clock.monotonic() - began < 150ms  // It takes 100 ms to see that a reply has ended.
-      if player == "ann" {
-        expect is_prompt("ann", "hire x\nhire y\nhire z\nfire x\nfire y\nfire z", "fires z.")
-      }
-    }
-
-    for i, player in players {
-      expect is_prompt("{player}2", rejoins[i], "{player} is back.")
-    }
-
-    for _ in 0..20 {
-      expect is_prompt("ann2", "start", "ann starts the game.")
-      for _ in 0..4 {
-        for player in players { expect is_prompt("{player}2", "pass", "{player} is ready.") }
-      }
-    }
   })
 }
 

@@ -28,7 +28,7 @@ test "after a quiet minute, the first 20 changes don't wait" (
   }
 }
 
-test "nor do 20 of one kind, but the next does" {
+test "20 changes of one kind don't wait, but the next does" {
   change = each(StaffChange.all)
   var pace = Pace()
   for _ in 0..20 {
