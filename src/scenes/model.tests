@@ -1,20 +1,22 @@
 // A plain model of who has a seat and which round it is, written from README.md and NOTES.md. It
 // does each deed on the server too, and checks what the waiters then see.
+import sim
 import server/scenarios { close, wait }
-import ./client { connect, receive, send }
-import ./messages {
+import ../main { with_planning_time }
+import ./helpers/client { connect, receive, send }
+import ./helpers/messages {
   already_started, name_taken, no_room_to_hire, no_such_robot, no_such_seat, not_started, replaced,
 }
-import ./player { sit_out_round }
-import ./screen { read_code, read_mark }
+import ./helpers/player { sit_out_round }
+import ./helpers/screen { read_code, read_mark }
 
-pub const planning_seconds = 60
+const planning_seconds = 60
 
-pub type Waiter = ann | bob | cy
+type Waiter = ann | bob | cy
 
-pub type Robot = otto | pia | cy  // A person may want that last name too.
+type Robot = otto | pia | cy  // A person may want that last name too.
 
-pub type Deed =
+type Deed =
   | joins
   | rejoins
   | tries_code_of(Waiter)
@@ -34,7 +36,7 @@ data Seat {
   plan: Text = "",  // their cards and load, if they've been shown them in this round
 }
 
-pub type Model {
+type Model {
   seats: Map<Text, Seat> = Map(),  // the people
   robots: List<Text> = [],         // in the order that they were hired
   codes: Map<Text, Text> = Map(),  // the last that each name was given, even if it has left
@@ -45,9 +47,9 @@ pub type Model {
   began: MonotonicTime,
 }
 
-pub fn Model.new() -> Model { Model { began: Clock.monotonic() } }
+fn Model.new() -> Model { Model { began: Clock.monotonic() } }
 
-pub fn Model.act(edit self, waiter: Waiter, deed: Deed) {
+fn Model.act(edit self, waiter: Waiter, deed: Deed) {
   name = waiter.name
   match (deed, copy @seats.get(name)?.connection) {
     (:joins, _) => @join(name)
@@ -227,4 +229,29 @@ fn Model.expect_screen(edit self, name: Str) {
       some(seat) => if seat.is_ready { "ready" } else { "{tips}" }
     }
   }
+}
+
+type Deeds = List<(Waiter, Deed)> where it.size <= 40
+
+test "however waiters come and go, the seats, plans and deadlines follow the model" (deeds: Deeds)
+    with scenarios {
+  with_planning_time(planning_seconds, () => {
+    var hotel = Model()
+    for waiter in Waiter.all[..1 + Sim.below(3)] { hotel.act(waiter, :joins) }
+    hotel.act(:ann, :starts)
+    for (waiter, deed) in deeds { hotel.act(waiter, deed) }
+  })
+}
+
+test "however people and robots come and go, the staff and the rounds follow the model" (
+  deeds: Deeds,
+) with scenarios {
+  with_planning_time(planning_seconds, () => {
+    var hotel = Model()
+    hotel.act(:ann, :joins)
+    for robot in Robot.all[..1 + Sim.below(3)] { hotel.act(:ann, :hires(robot)) }
+    for waiter in Waiter.all[1..1 + Sim.below(3)] { hotel.act(waiter, :joins) }
+    if Sim.below(2) == 0 { hotel.act(:ann, :starts) }
+    for (waiter, deed) in deeds { hotel.act(waiter, deed) }
+  })
 }
