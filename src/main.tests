@@ -1,8 +1,8 @@
 // Starts the server for a scene, and tests how it starts and stops. A scene runs the real main on a
 // simulated network and clock, so a wait takes no time and a race can be repeated. The scenes of
 // every other subject are in scenes/.
-import server/scenarios { checkpoint, send_sigterm }
-import ./scenes/helpers/client { receive }
+import server/scenarios { checkpoint, run_command, send_sigterm }
+import ./scenes/helpers/client { receive, send }
 import ./scenes/helpers/messages { shutting_down }
 import ./scenes/helpers/player { join_all }
 
@@ -56,6 +56,23 @@ fn serve_just_two() -> u8 {
   }
 
   0
+}
+
+test "a bad planning time exits with 2, before listening" with scenarios {
+  seconds = each("0", "601", "x")
+  scenarios.run(main, autostart: false, () => {
+    ended = run_command("--listen {address} --planning-seconds {seconds}")
+    expect ended.exit_code == 2 and not (ended.stdout + ended.stderr).contains("listening on")
+  })
+}
+
+test "an address that's in use exits with 1, and the first server carries on" with scenarios {
+  with_server(() => {
+    join_all(["ann"])
+    ended = run_command("--listen {address}")
+    expect ended.exit_code == 1 and not (ended.stdout + ended.stderr).contains("listening on")
+    expect send("bob", "join bob").contains("bob joins the staff of hotel grand: ann, bob.")
+  })
 }
 
 test "a shutdown says goodbye, and doesn't wait for idle players" with scenarios {

@@ -1,7 +1,7 @@
 // What the server does with a connection's lines, and with one that stops reading.
 import server/scenarios { wait, write_bytes }
 import ../main { with_server }
-import ./helpers/client { receive, send, stop_reading }
+import ./helpers/client { connect, receive, send, stop_reading }
 import ./helpers/crowd { keep_visiting, long_hotel }
 import ./helpers/messages {
   already_joined, already_started, hotel_busy, no_command, not_joined, not_started, too_long,
@@ -69,5 +69,24 @@ test "a waiter who falls too far behind the news is told so, and leaves" with sc
     reply = write_bytes("bob", "", 1s)
     expect reply.bytes().ends_with("\nGoodbye: you fell too far behind.\n") and reply.is_closed()
     expect send("ann", "join ann {long_hotel}").contains("hotel {long_hotel}: ann.")
+  })
+}
+
+test "quitting before joining gets a goodbye, and the connection closes" with scenarios {
+  with_server(() => {
+    _ = receive("ann")
+    reply = write_bytes("ann", "quit\n", 1s)
+    expect reply.bytes() == "Goodbye.\n" and reply.is_closed()
+  })
+}
+
+test "a line may have 256 bytes, which needn't be text, but not 257" with scenarios {
+  with_server(() => {
+    expect connect("ann", "join ann".pad_end(256)).starts_with("ann joins")
+    join_all(["bob"])
+    _ = receive("ann")
+    expect write_bytes("ann", [0xFF, 0xFE, '\n'], 1s).bytes() == no_command
+    expect send("ann", "look".pad_end(257)) == too_long
+    expect receive("bob") == "ann has left.\n"
   })
 }

@@ -1,7 +1,7 @@
 // A round's deadline, and the reminder that comes before it.
 import server/scenarios { wait }
 import ../main { with_planning_time, with_server }
-import ./helpers/client { receive, send }
+import ./helpers/client { listen, receive, send }
 import ./helpers/player { join, join_all }
 
 test "a waiter who stalls is reminded, and then the lift leaves with their plan so far"
@@ -69,5 +69,26 @@ test "a last ready that races the deadline runs the lift once" with scenarios {
     screen = receive("ann")
     expect screen.count("== Trip log") == 1 and screen.contains("front first: bob's cake.")
     expect not send("bob", "look").contains("  ready")
+  })
+}
+
+test "with 31 seconds to plan, only the unready are reminded, almost at once" with scenarios {
+  with_planning_time(31, () => {
+    join_all(["ann", "bob"])
+    _ = send("ann", "start\npass")
+    expect listen("bob", Clock.monotonic() + 2s).ends_with(
+      "Waiting for bob.\nHurry! The lift leaves when all have typed ready, or in 30 seconds.\n"
+    )
+    expect receive("ann") == ""
+  })
+}
+
+test "with 30 seconds to plan, nobody is reminded" with scenarios {
+  with_planning_time(30, () => {
+    join_all(["ann", "bob"])
+    _ = send("ann", "start\npass")
+    expect listen("bob", Clock.monotonic() + 32s).contains(
+      "ann is ready. Waiting for bob.\nTime is up. The lift leaves with the plans as they stand.\n"
+    )
   })
 }

@@ -1,11 +1,11 @@
 // The 5 seconds after a round runs out, in which `ready` and `pass` are refused as too soon.
 import sim
 import tasks
-import server/scenarios { wait }
+import server/scenarios { close, wait }
 import ../main { PlanningSeconds, with_planning_time }
 import ./helpers/client { connect, receive, send }
 import ./helpers/messages { not_started, too_soon }
-import ./helpers/player { PlanningStep, join_all, sit_out_round }
+import ./helpers/player { PlanningStep, join_all, sit_out_round, start_game }
 import ./helpers/screen { read_table }
 
 // ann and bob pass three rounds, and are dealt the last.
@@ -143,5 +143,19 @@ test "a hotel's wait to be ready outlasts its staff, and its robots don't" with 
     expect send("di", "join di ritz\nstart\npass").contains("== Trip log")
     wait(3s)
     expect send("cy", "pass").contains("== Trip log")
+  })
+}
+
+test "a waiter who rejoins just after a round ran out has to wait too" with scenarios {
+  with_planning_time(20, () => {
+    code = start_game(["ann", "bob"])["ann"]
+    close("ann")
+    sit_out_round("bob")
+    ran_out = Clock.monotonic()
+    wait(1s)
+    expect connect("ann", "rejoin ann grand {code}").starts_with("ann is back.\n== Round 2 of 4 ==")
+    expect send("ann", "pass") == too_soon
+    wait(ran_out + 6s - Clock.monotonic())
+    expect send("ann", "pass").ends_with("ann is ready. Waiting for bob.\n")
   })
 }

@@ -4,7 +4,7 @@ import server/scenarios { close }
 import ../main { with_server }
 import ./helpers/client { receive, send }
 import ./helpers/messages { already_started, empty_plan, hotel_busy }
-import ./helpers/player { join_all, plan_ice }
+import ./helpers/player { join_all, plan_ice, start_game }
 import ./helpers/screen { Dealt, read_deal, read_mark }
 
 test "waiters who start at once get one game" with scenarios {
@@ -145,5 +145,31 @@ test "two waiters play a whole game, and can start another" with scenarios {
     expect screen.contains("== Game over ==\nTips: ann {total}, bob 0.\n{verdict}\n")
     expect send("cy", "join cy").contains("cy joins")
     expect send("bob", "start").contains("== Round 1 of 3 ==")
+  })
+}
+
+test "three who tie share the win, and one whose rivals have quit wins alone" with scenarios {
+  with_server(() => {
+    players = ["ann", "bob", "cy"]
+    start_game(players)
+    for _ in 0..3 {
+      for player in players { _ = send(player, "pass") }
+    }
+
+    expect receive("ann").contains("Tips: ann 0, bob 0, cy 0.\nann and bob and cy share the win!\n")
+
+    _ = send("ann", "start")
+    for player in players[1..] { _ = send(player, "quit") }
+    expect send("ann", "pass\npass\npass").contains("Tips: ann 0.\nann wins!\n")
+  })
+}
+
+test "with four waiters there's no cake to load, and asking for it changes nothing" with scenarios {
+  with_server(() => {
+    _ = send("ann", "join ann\nhire otto\nhire pia\nhire rex\nstart")
+    plan = send("ann", "load souffle")
+    expect plan.starts_with("Your load: souffle (for ") and not plan.contains(", then ")
+    expect send("ann", "load ice cake") == "Sorry: none of your guests ordered that.\n"
+    expect send("ann", "look").contains(plan)
   })
 }

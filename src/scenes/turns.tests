@@ -1,10 +1,28 @@
 // Which commands wait their turn, and what becomes of them while they do.
-import server/scenarios { checkpoint, send_sigterm, wait, write_bytes, write_bytes_until }
+import net
+import server/scenarios { checkpoint, close, send_sigterm, wait, write_bytes, write_bytes_until }
 import ../main { with_server }
-import ./helpers/client { is_prompt, listen, receive }
+import ./helpers/client { is_prompt, listen, receive, send }
 import ./helpers/crowd { hires_and_fires, long_hotel }
-import ./helpers/messages { no_such_robot, replaced, shutting_down }
-import ./helpers/player { join }
+import ./helpers/messages {
+  hotel_busy, name_taken, no_such_robot, not_joined, replaced, shutting_down,
+}
+import ./helpers/player { join, join_all }
+
+// 60 strangers, from p0 to p59, each ask to join and quit. Most of them have to wait.
+fn queue_strangers(hotel: Str, gap: Duration = 0s) {
+  for i in 0..60 { _ = write_bytes("p{i}", "join p{i} {hotel}\nquit\n", gap) }
+}
+
+// Sends the lines as a script would, closing just the sending side. Returns all that then arrives.
+fn run_as_script(lines: Str) -> Text {
+  client = net.connect("127.0.0.1", scenarios.port)
+  client.add("{lines}\n".bytes)
+  Net.shutdown(client)
+  var bytes = List<u8>()
+  while client.next() is some(more) { bytes.extend(more) }
+  bytes.utf8_lossy()
+}
 
 test "ordinary comings and goings don't wait, and nor do 20 quick games" with scenarios {
   players = ["ann", "bob", "cy", "di"]
@@ -48,10 +66,7 @@ test "commands that wait are all carried out, in order, and the news still comes
 test "newcomers who have to wait get in in order of arrival" with scenarios {
   with_server(() => {
     join("ann", long_hotel)
-    for i in 0..60 {
-      _ = write_bytes("p{i}", "join p{i} {long_hotel}\nquit\n", 5ms)
-    }
-
+    queue_strangers(long_hotel, gap: 5ms)
     news = listen("ann", Clock.monotonic() + 10s)
     expect news.lines().filter(line => line.ends_with(" has left.")).join(" ")
       == List.filled_by(60, i => "p{i} has left.").join(" ")
@@ -71,14 +86,50 @@ test "a shutdown says goodbye to those who are waiting their turn" with scenario
   with_server(() => {
     join("ann", long_hotel)
     _ = write_bytes("ann", hires_and_fires("x", 500), 0s)
-    for i in 0..60 {
-      _ = write_bytes("p{i}", "join p{i} {long_hotel}\nquit\n", 0s)
-    }
-
+    queue_strangers(long_hotel)
     wait(500ms)
     since = checkpoint()
     send_sigterm()
     expect since.exit_codes() == [0] and checkpoint().at - since.at < 2000
     for waiter in ["ann", "p59"] { expect receive(waiter).ends_with(shutting_down) }
+  })
+}
+
+test "a join is refused at once if it can be, and is otherwise judged when its turn comes"
+    with scenarios {
+  with_server(() => {
+    join_all(["ann", "bob"])
+    for connection in ["cy", "other"] { _ = receive(connection) }
+    queue_strangers("grand")
+    _ = write_bytes("cy", "join cy\nlook\n", 5ms)
+    expect is_prompt("other", "join ann", name_taken)
+    expect receive("cy") == ""
+    _ = send("ann", "start")
+    expect listen("cy", Clock.monotonic() + 2s) == hotel_busy + not_joined
+  })
+}
+
+test "a newcomer who hangs up loses their place, and a script that's still reading keeps its own"
+    with scenarios {
+  with_server(() => {
+    join_all(["ann"])
+    queue_strangers("grand")
+    _ = write_bytes("di", "join di\n", 5ms)
+    close("di")
+    screen = run_as_script("join cy\nquit")
+    expect screen.contains("\n\n\ncy joins the staff of hotel grand: ann, cy.\n")
+    expect screen.ends_with("Goodbye.\n")
+
+    news = receive("ann")
+    expect news.ends_with("cy has left.\n") and not news.contains("di")
+    expect not news.lines().any(line => line.is_blank())
+  })
+}
+
+test "a script whose hirings and firings wait is sent no blank lines" with scenarios {
+  with_server(() => {
+    screen = run_as_script("join ann\n{hires_and_fires("x", 20)}quit")
+    expect screen.count("ann fires x.\n") == 20 and screen.ends_with("Goodbye.\n")
+    expect not screen.lines().any(line => line.is_blank())
   })
 }
