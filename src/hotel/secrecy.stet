@@ -125,13 +125,6 @@ pub fn own_plan_tells_nothing(
   proof_only(in_a == in_b and look_alike(a, b, viewer))
 }
 
-// Whether the waiter was told just who is awaited.
-spec fn heard_own_ready(before: Hotel, after: Hotel, waiter: Name) -> Bool {
-  seat = before.seats.get(waiter) else return after.seats.get(waiter) is none
-  after.game is some(game)
-    and after.seats.get(waiter) == seat.after(view.describe_ready(waiter, game.unready()))
-}
-
 // Says all that a `ready` does, so that the next proof needn't look inside `play`.
 fn Hotel.try_ready(edit self, waiter: Name, now: MonotonicTime) -> Refusal? {
   proved require @game is not none
