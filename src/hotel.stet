@@ -1,4 +1,5 @@
-// One hotel: the waiters who play together, and what each of them has yet to be told.
+// One hotel: the waiters who play together. This file has what always holds of it, and what each
+// move does. Its parts carry the moves out.
 part hotel/mail, hotel/rounds, hotel/secrecy, hotel/staff, hotel/terms, hotel/timing
 
 import random

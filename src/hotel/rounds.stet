@@ -31,22 +31,9 @@ fn Hotel.begin_round(edit self) {
   }
 
   now = Clock.monotonic()
-  @quiet_until = now + silence_limit
-
-  // A person who is alone holds nobody up but robots, and can take their time.
-  if @is_busy() {
-    ends = now + @planning_time
-    @countdown = Countdown { ends, needs_reminder: @planning_time > reminder_time }
-  }
-
+  @start_timers(now)
   @tell_everyone("")
   for waiter in @seats.keys() { @show_round(waiter, now) }
-}
-
-// Leaves the hotel with no game and no deadline.
-fn Hotel.take_game(edit self) -> Game? {
-  if @countdown.take() is not none { @quiet_until = Clock.monotonic() + silence_limit }
-  @game.take()
 }
 
 fn Hotel.look(edit self, waiter: Name, now: MonotonicTime) {
@@ -62,8 +49,7 @@ fn Hotel.show_round(edit self, waiter: Name, now: MonotonicTime) {
 
   game = @game else panic("there's only a round in a game")
   @tell(waiter, view.describe_round(game, waiter))
-  time_left = @countdown.map(countdown => countdown.ends - now)
-  @tell(waiter, view.describe_departure(time_left))
+  @tell(waiter, view.describe_departure(@time_left(now)))
 }
 
 fn Hotel.preview(edit self, waiter: Name) {
@@ -200,7 +186,8 @@ fn Hotel.run_lift(edit self) {
     }
   }
 
-  var game = @take_game() else panic("the lift only runs in a game")
+  @stop_timers()
+  var game = @game.take() else panic("the lift only runs in a game")
   var rng = fresh_rng()
   round = game.round
   outcome = game.finish_round(edit rng)

@@ -43,7 +43,8 @@ fn Hotel.end_game_for_one(edit self, newcomer: Name) {
   claim @seats.keys() == old @seats.keys() and keeps_robots(old self, self)
   claim last_robot(self) == last_robot(old self)
 
-  game = @take_game() else return
+  @stop_timers()
+  game = @game.take() else return
   tips = view.describe_tips_so_far(game)
   @tell_everyone("Your game for one is over, because {newcomer} has arrived.\n{tips}")
 }
