@@ -162,8 +162,7 @@ pub fn Hotel.play(edit self, waiter: Name, move: Move, now: MonotonicTime) {
     :look => @look(waiter, now)
     :preview => @preview(waiter)
     :plan(change) => @change_plan(waiter, change)
-    :ready | :pass if @game is not none and @is_too_soon(now) => fail Refusal.too_soon
-    :ready => @ready(waiter)
-    :pass => @pass(waiter)
+    :ready => @ready(waiter, now)
+    :pass => @pass(waiter, now)
   }
 }

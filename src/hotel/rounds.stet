@@ -88,25 +88,28 @@ fn Hotel.change_plan(edit self, waiter: Name, change: PlanChange) {
 
 // An empty plan is refused, so that a `ready` which arrives just after its round has ended doesn't
 // throw away the next one.
-fn Hotel.ready(edit self, waiter: Name) {
+fn Hotel.ready(edit self, waiter: Name, now: MonotonicTime) {
   claim if succeeds { others_heard_ready(old self, self, waiter) }
 
   game = @game else fail Refusal.not_started
+  if @is_too_soon(now) { fail Refusal.too_soon }
   if not game.hand_of(waiter).has_plan() { fail Refusal.empty_plan }
   @mark_ready(waiter)
 }
 
 // To the others, this looks just like `ready`.
-fn Hotel.pass(edit self, waiter: Name) {
-  claim if old @game is some(was) {
+fn Hotel.pass(edit self, waiter: Name, now: MonotonicTime) {
+  claim if old @game is some(was) and not (old self).is_too_soon(now) {
     succeeds and (@game?.round != was.round) == awaits_only(old self, waiter)
   } else {
     fails and identical(self, old self)
   }
 
   claim if succeeds { others_heard_ready(old self, self, waiter) }
-  claim heard_own_pass(old self, self, waiter)
+  claim if succeeds { heard_own_pass(old self, self, waiter) }
 
+  if @game is none { fail Refusal.not_started }
+  if @is_too_soon(now) { fail Refusal.too_soon }
   @change_plan(waiter, :clear)
   spec cleared = self
   @mark_ready(waiter)
