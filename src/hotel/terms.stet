@@ -28,12 +28,13 @@ spec fn has_its_players(hotel: Hotel) -> Bool {
 
 // A player has a seat unless they've left, and it's a robot's just if they're a robot.
 spec fn matches_seat(hotel: Hotel, player: Player, presence: Presence) -> Bool {
-  is_robot = is_robot_seat(hotel, player.name) else return presence is :left
-  is_robot == player.is_robot
+  if not hotel.seats.has(player.name) { return presence is :left }
+  has_robot(hotel, player.name) == player.is_robot
 }
 
-// This is none if nobody has that name.
-spec fn is_robot_seat(hotel: Hotel, name: Name) -> Bool? { hotel.seats.get(name)?.is_robot() }
+spec fn has_robot(hotel: Hotel, name: Name) -> Bool {
+  hotel.seats.get(name) is some(seat) and seat.is_robot()
+}
 
 // Whether the round, if any, was dealt to two or more people.
 spec fn has_rivals(hotel: Hotel) -> Bool {
@@ -89,15 +90,14 @@ spec fn keeps_seats(before: Hotel, after: Hotel, taker: Name?) -> Bool {
 
 // Whether the same people and the same robots have seats.
 spec fn keeps_robots(before: Hotel, after: Hotel) -> Bool {
-  every name: Name { is_robot_seat(after, name) == is_robot_seat(before, name) }
+  every name: Name {
+    after.seats.has(name) == before.seats.has(name)
+      and has_robot(after, name) == has_robot(before, name)
+  }
 }
 
 spec fn keeps_people(before: Hotel, after: Hotel) -> Bool {
   every name, seat in before.seats { seat.is_robot() or after.seats.has(name) }
-}
-
-spec fn has_robot(hotel: Hotel, name: Name) -> Bool {
-  hotel.seats.get(name) is some(seat) and seat.is_robot()
 }
 
 spec fn last_robot(hotel: Hotel) -> Name? {

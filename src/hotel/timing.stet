@@ -29,6 +29,8 @@ fn Hotel.start_timers(edit self, now: MonotonicTime) {
 
 // However a round ends, this clears its deadline. If it had one, the 30 minutes start again.
 fn Hotel.stop_timers(edit self) {
+  claim @countdown is none
+
   if @countdown.take() is not none { @quiet_until = Clock.monotonic() + silence_limit }
 }
 
