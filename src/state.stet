@@ -1,16 +1,15 @@
 // The hotels, which all connections share. A change runs on a draft, so if it fails or panics, the
 // hotel stays as it was and the other connections carry on.
 import clock
-import shared_state { KeyQueue, SharedState, Table, Visitor }
+import shared_state { SharedState, Table, Visitor }
 import tasks
 import ./name { Name }
 import ./command { Move }
 import ./hotel { Hotel, Refusal }
-import ./pace { Pace, StaffChange }
 import ./seat { Holder, Outbox }
+import ./turns { Request, TicketNumber, Turns }
 
 const hotel_changed = tasks.Notify.new()
-const line_moved = tasks.Notify.new()
 
 pub shared port Shared = SharedState<State>
 
@@ -19,16 +18,13 @@ pub shared port Shared = SharedState<State>
 pub type State {
   planning_time: Duration,
   hotels: Table<Name, Hotel> = Table(),
-  paces: Table<Name, Pace> = Table(),                    // for each hotel that has a person in it
-  lines: Table<Line, KeyQueue<TicketNumber>> = Table(),  // only those that aren't empty
+  pub turns: Turns = Turns(),
   holder_count: Int = 0,
-  ticket_count: Int = 0,
 }
 
 fn State.visit_tables(edit self, edit visitor: Visitor) {
   @hotels.visit(edit visitor)
-  @paces.visit(edit visitor)
-  @lines.visit_with_rows(edit visitor, KeyQueue.visit)
+  @turns.visit_tables(edit visitor)
 }
 
 pub fn new(planning_time: Duration) -> SharedState<State> {
@@ -38,68 +34,6 @@ pub fn new(planning_time: Duration) -> SharedState<State> {
 fn State.new_holder(edit self) -> Holder {
   @holder_count += 1
   Holder(@holder_count)
-}
-
-// A command fails with this if it would have been accepted, but has to wait its turn.
-pub data NotYet { hotel: Name, waiter: Name, change: StaffChange }
-
-// Newcomers wait in one line for the hotel. Each seat has another, which only its code gets into.
-data Line { hotel: Name, seat: Name? }
-
-fn NotYet.line(self) -> Line {
-  Line { hotel: @hotel, seat: if @change is :join { none } else { @waiter } }
-}
-
-pub type TicketNumber = distinct Int
-
-// With no ticket, it's only a command's turn if nobody is in its line.
-fn State.is_turn(self, request: NotYet, ticket: TicketNumber?, now: MonotonicTime) -> Bool {
-  if @lines.get(request.line())?.first() != ticket { return false }
-  pace = @paces.get(request.hotel) else return true
-  pace.allows(request.change, request.waiter, now)
-}
-
-// Call this after making the change, so that one which is refused neither waits nor uses a turn.
-fn State.take_turn(edit self, request: NotYet, ticket: TicketNumber?) {
-  now = Clock.monotonic()
-  if not @is_turn(request, ticket, now) { fail request }
-  @paces.get_or_insert(request.hotel, Pace()).record(request.change, request.waiter, now)
-}
-
-// A place in a line, which is given up when this is dropped.
-pub unique type Ticket { request: NotYet, pub readonly number: TicketNumber }
-  cleanup leave_line(request, number)
-
-pub fn Ticket.new(request: NotYet) -> Ticket {
-  number = shared_state.change(Shared, (state, _) => {
-    state.ticket_count += 1
-    last = TicketNumber(state.ticket_count)
-    state.lines.get_or_insert(request.line(), KeyQueue()).push_back(last)
-    last
-  })
-
-  Ticket { request, number }
-}
-
-fn leave_line(request: NotYet, number: TicketNumber) {
-  shared_state.change(Shared, (state, tx) => {
-    edit line = state.lines.get_to_edit(request.line()) else return
-    line.remove(number)
-    first = line.first() else return state.lines.remove(request.line())
-    tx.wake_all(line_moved.derive(Int(first)))
-  })
-}
-
-// This is woken when the ticket becomes the first in its line.
-pub fn Ticket.signal(self) -> tasks.Notify { line_moved.derive(Int(@number)) }
-
-pub fn Ticket.is_first(self) -> Bool {
-  shared_state.read(Shared, state => state.lines.at(@request.line()).first() == @number)
-}
-
-pub fn Ticket.is_called(self) -> Bool {
-  now = Clock.monotonic()
-  shared_state.read(Shared, state => state.is_turn(@request, @number, now))
 }
 
 // The seat that a connection was given. It may since have gone to another connection, and then its
@@ -113,7 +47,7 @@ fn State.is_held(self, place: Place) -> Bool {
 fn State.close_if_empty(edit self, name: Name, now: MonotonicTime) {
   hotel = @hotels.at(name)
   if hotel.people_count() > 0 { return }
-  @paces.remove(name)
+  @turns.forget_pace(name)
   if hotel.is_too_soon(now) { @hotels.put(name, hotel.emptied()) } else { @hotels.remove(name) }
 }
 
@@ -135,7 +69,7 @@ pub fn join(hotel: Name, waiter: Name, ticket: TicketNumber?) -> Member {
   place = shared_state.change(Shared, (state, tx) => {
     holder = state.new_holder()
     state.hotels.get_or_insert(hotel, Hotel(hotel, state.planning_time)).join(waiter, holder)
-    state.take_turn(NotYet { hotel, waiter, change: :join }, ticket)
+    state.turns.use_turn(Request { hotel, waiter, change: :join }, ticket)
     tx.wake_all(hotel_changed.derive_from_text(hotel))
     Place { hotel, waiter, holder }
   })
@@ -150,7 +84,7 @@ pub fn rejoin(hotel_word: Str, waiter_word: Str, code: Str, ticket: TicketNumber
     if not state.hotels.has(hotel) { fail Refusal.no_such_seat }
     holder = state.new_holder()
     state.hotels.at_to_edit(hotel).rejoin(waiter, code, holder, Clock.monotonic())
-    state.take_turn(NotYet { hotel, waiter, change: :rejoin }, ticket)
+    state.turns.use_turn(Request { hotel, waiter, change: :rejoin }, ticket)
     tx.wake_all(hotel_changed.derive_from_text(hotel))
     Place { hotel, waiter, holder }
   })
@@ -174,8 +108,8 @@ pub fn Member.play(self, move: Move) {
   change_hotel(@place, state => {
     state.hotels.at_to_edit(hotel).play(waiter, move, Clock.monotonic())
     match move {
-      :hire(_) => state.take_turn(NotYet { hotel, waiter, change: :hire }, ticket: none)
-      :fire(_) => state.take_turn(NotYet { hotel, waiter, change: :fire }, ticket: none)
+      :hire(_) => state.turns.use_turn(Request { hotel, waiter, change: :hire })
+      :fire(_) => state.turns.use_turn(Request { hotel, waiter, change: :fire })
       :start | :look | :preview | :plan(_) | :ready | :pass => {}
     }
   })
