@@ -5,7 +5,7 @@
 // when its turn comes, and one that's refused neither waits nor uses a turn.
 import shared_state { KeyQueue, Table, Visitor }
 import tasks
-import server/listener { Connection, EndReason }
+import server/listener { Connection, EndReason, WaitResult }
 import ./hand { PlanError }
 import ./hotel { Refusal }
 import ./name { Name }
@@ -15,6 +15,7 @@ import ./state { Member, Shared }
 const much_input = 32 << 10  // half of what the listener reads ahead during a wait
 const retry_time = 100ms     // how often a command that's next asks whether its turn has come
 const shortest_pause = 400us
+const longest_pause = 1s
 
 const queue_moved = tasks.Notify.new()
 const never_woken = tasks.Notify.new()
@@ -125,21 +126,36 @@ pub fn wait_behind_queue(
   }
 }
 
+fn wait_until_called(edit connection: Connection, ticket: Ticket) {
+  var pause = shortest_pause, probe = Probe {}
+  while not ticket.is_called() {
+    probe.send_if_needed(edit connection)
+    prepare_to_wait(edit connection)
+    was_first = ticket.is_first()
+    ending = connection.wait_for(ticket.signal(), pause, () => ticket.is_first() != was_first)
+    probe.notice(connection, ending)
+    pause = next_pause(pause, was_first, ending)
+  }
+}
+
+// Each pause ends with a look for the ticket's turn, and perhaps a probe. They're short as a client
+// joins the queue and as it reaches the front, and then grow, so that a long queue costs little.
+fn next_pause(pause: Duration, was_first: Bool, ending: WaitResult) -> Duration {
+  if ending is :condition_met { return shortest_pause }
+  min(pause * 4, if was_first { retry_time } else { longest_pause })
+}
+
 // Clients that have hung up mustn't clog the queue or fill the server. But a script that has only
 // closed its sending side looks the same, and a close can't be seen behind a lot of unread input.
-// Only writing can tell, so such a client is sent blank lines. They come quickly as it joins the
-// queue and as it reaches the front, and otherwise slowly, so that a long queue costs little.
-fn wait_until_called(edit connection: Connection, ticket: Ticket) {
-  var pause = shortest_pause, may_have_gone = false
-  while not ticket.is_called() {
-    if may_have_gone { connection.send("\n") }
-    prepare_to_wait(edit connection)
-    is_first = ticket.is_first()
-    ending = connection.wait_for(ticket.signal(), pause, () => ticket.is_first() != is_first)
-    if ending is :peer_closed or connection.buffered_size() > much_input { may_have_gone = true }
-    longest_pause = if is_first { retry_time } else { 1s }
-    pause = if ending is :condition_met { shortest_pause } else { min(pause * 4, longest_pause) }
-  }
+// Only writing can tell, so such a client is sent blank lines. If it has gone, that fails.
+type Probe { may_have_gone: Bool = false }
+
+fn Probe.notice(edit self, connection: Connection, ending: WaitResult) {
+  if ending is :peer_closed or connection.buffered_size() > much_input { @may_have_gone = true }
+}
+
+fn Probe.send_if_needed(self, edit connection: Connection) {
+  if @may_have_gone { connection.send("\n") }
 }
 
 // A read sends the replies so far and notices a shutdown, but other waits do neither.
