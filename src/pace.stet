@@ -13,11 +13,21 @@ const burst = 20  // After a quiet spell, this many changes needn't wait.
 const seat_interval = 200ms
 const news_per_second = 3400
 
-// The most bytes that each can bring another waiter. Going never waits, so a `join` or a `rejoin`
-// pays for that in advance.
+// The most bytes that each can bring another waiter, which is the sum of these messages when every
+// name has 16 letters and the hotel is full. Going never waits, so a `join` or a `rejoin` pays for
+// that in advance.
+//
+// - join: "Your game for one is over", "Tips so far", "makes room for" and "joins the staff", and
+//   then "was cut off" and "has left".
+// - rejoin: "is back", and then "was cut off".
+// - hire: "hires", with the staff.
+// - fire: "fires".
+//
+// In pace.tests, "no change brings more news than it pays for" measures each sum on a real hotel,
+// so it fails if one of those messages changes its length.
 pub table StaffChange | news_size: Int {
-  join                | 417
-  rejoin              | 56
+  join                | 65 + 97 + 50 + 148 + 30 + 27
+  rejoin              | 26 + 30
   hire                | 164
   fire                | 41
 }
