@@ -180,6 +180,16 @@ pub fn Game.preview(self, waiter: Name) -> Outcome {
   outcome.settle(Deal { guests: @deal.guests, hands: [own] })
 }
 
+// After each round, whoever loaded first goes to the back.
+fn next_loading_order(players: [Player]) -> List<Player> { players[1..] + players[..1] }
+
+// The order that the players will be in once the last round is over, if they all stay.
+pub fn Game.final_order(self) -> List<Player> {
+  var players = copy @players
+  for _ in @round..=@round_count { players = next_loading_order(players) }
+  players
+}
+
 // Runs the lift with the plans as they stand, pays the tips, and deals the next round if any.
 pub fn Game.finish_round(edit self, edit rng: Rng) -> Outcome {
   require not @is_over()
@@ -193,7 +203,7 @@ pub fn Game.finish_round(edit self, edit rng: Rng) -> Outcome {
     or any deal_round(players, _) returned dealt { players == @players and dealt == @deal }
 
   settled = outcome.settle(@deal)
-  staying = (@players[1..] + @players[..1]).filter(player => player.presence is not :left)
+  staying = next_loading_order(@players).filter(player => player.presence is not :left)
   @players = staying.map(player => {
     Player { ..player, tips: player.tips + settled.tips(player.name), is_ready: false }
   })

@@ -101,10 +101,9 @@ fn list_totals(players: [Player]) -> Text {
   players.sorted_by(player => -player.tips).map(player => "{player.name} {player.tips}").join(", ")
 }
 
-// Ties are listed as they would be at the end, and the loading order turns once in each round.
+// Ties are listed as they would be at the end.
 pub fn describe_tips_so_far(game: Game) -> Text {
-  first = (game.round_count + 1 - game.round) % game.players.size
-  "Tips so far: {list_totals(game.players[first..] + game.players[..first])}."
+  "Tips so far: {list_totals(game.final_order())}."
 }
 
 pub fn describe_result(game: Game) -> Text {
