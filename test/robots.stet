@@ -1,11 +1,8 @@
 // Runs the built server, to measure how well and how quickly its robots play. It prints what it
 // finds, and README.md quotes that.
-//
-// This starts in an empty folder, with the program's path in PROGRAM and a free port in PORT.
-import exec
 import net
-import settings
 import tasks
+import ./harness { connect, last_line, read_cards, read_numbers, read_through, start_server }
 
 const robot_names = ["otto", "pia", "rex"]
 const desserts = ["ice", "souffle", "cake"]
@@ -21,24 +18,14 @@ const trials = [
   Trial { robot_count: 3, rounds: 3600, least_average: 2.1 },
 ]
 
-// Reads until what has arrived ends with one of the markers, and returns it all.
-fn read_until(client: net.Conn, markers: [Str]) -> Text {
-  var bytes = List<u8>()
-  while not markers.any(marker => bytes.ends_with(marker)) {
-    bytes.extend(client.next() else panic("the connection closed before {markers}"))
-  }
-
-  bytes.utf8_lossy()
-}
-
 // Returns a connection for ann, who has hired her robots.
 fn open_hotel(port: net.Port, hotel: Str, robot_count: Int) -> net.Conn {
-  client = net.connect("127.0.0.1", port)
+  client = connect(port)
   client.add("join ann {hotel}\n".bytes)
-  _ = read_until(client, ["everybody is here.\n"])
+  _ = read_through(client, ["everybody is here.\n"])
   for robot in robot_names[..robot_count] {
     client.add("hire {robot}\n".bytes)
-    _ = read_until(client, ["{robot} (robot).\n"])
+    _ = read_through(client, ["{robot} (robot).\n"])
   }
 
   client
@@ -46,15 +33,7 @@ fn open_hotel(port: net.Port, hotel: Str, robot_count: Int) -> net.Conn {
 
 fn start_game(client: net.Conn) -> Text {
   client.add("start\n".bytes)
-  read_until(client, ["and then type ready.\n"])
-}
-
-fn last_line(screen: Str, prefix: Str) -> Text {
-  screen.lines().last_where(line => line.starts_with(prefix)) else panic("no {prefix} in {screen}")
-}
-
-fn read_numbers(line: Str) -> List<Int> {
-  line.words().filter_map(word => word.trim_chars(ascii_set(",.")).to_int())
+  read_through(client, ["and then type ready.\n"])
 }
 
 // Loads everything, lowest floor first, and rings those floors in that order, earliest card first.
@@ -62,9 +41,7 @@ fn plain_plan(screen: Str) -> Text {
   row = read_numbers(last_line(screen, "  ann "))
   dishes = List.filled_by(row.size - 1, at => (row[at], desserts[at])).sorted()
   var lines = "load {dishes.map(dish => dish.1).join(" ")}\n"
-  for at, minute in read_numbers(last_line(screen, "Your bell cards:")) {
-    lines.add("ring {dishes[at].0} at {minute}\n")
-  }
+  for at, minute in read_cards(screen) { lines.add("ring {dishes[at].0} at {minute}\n") }
 
   lines + "ready\n"
 }
@@ -83,7 +60,7 @@ fn Trial.run(self, port: net.Port) {
   for _ in 0..@rounds {
     sent = Clock.monotonic()
     client.add(plain_plan(screen).bytes)
-    screen = read_until(client, ["when you type ready.\n", "to play again.\n"])
+    screen = read_through(client, ["when you type ready.\n", "to play again.\n"])
     waits.push(Clock.monotonic() - sent)
     if screen.ends_with("to play again.\n") {
       for entry in last_line(screen, "Tips: ").trim_prefix("Tips: ").split_text(", ") {
@@ -105,7 +82,7 @@ fn Trial.run(self, port: net.Port) {
 fn time_a_look(client: net.Conn) -> Duration {
   sent = Clock.monotonic()
   client.add("look\n".bytes)
-  _ = read_until(client, ["when you type ready.\n"])
+  _ = read_through(client, ["when you type ready.\n"])
   Clock.monotonic() - sent
 }
 
@@ -117,7 +94,7 @@ fn race(port: net.Port) {
   racer.add("{"start\npass\npass\npass\npass\n".repeat(games)}quit\n".bytes)
   (waits, news) = tasks.all(
     () => List.filled_by(300, _ => time_a_look(bystander)),
-    () => read_until(racer, ["Goodbye.\n"]),
+    () => read_through(racer, ["Goodbye.\n"]),
   )
 
   if news.count("== Game over ==") != games { panic("the racer's games weren't all played") }
@@ -126,14 +103,8 @@ fn race(port: net.Port) {
 }
 
 fn main() {
-  program = Env.get("PROGRAM") else panic("PROGRAM isn't set")
-  port = settings.port("PORT") else panic("PORT isn't set")
-  command = exec.any_program(program, ["--listen", "127.0.0.1:{port}"])
-  :started(server) = exec.start(command, exec.Start { output: :pipe, error: :inherit })
-    else panic("the server didn't start")
-  if Exec.stream(server, :output)?.next() is none { panic("the server didn't start") }
-
-  for trial in trials { trial.run(port) }
-  race(port)
-  _ = exec.stop(server, :term, 10s)
+  server = start_server()
+  for trial in trials { trial.run(server.port) }
+  race(server.port)
+  _ = server.stop()
 }
