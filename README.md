@@ -1,56 +1,96 @@
 # The Dessert Lift
 
-A card game for one to four waiters who share one small lift, played over plain TCP. Everybody
-secretly loads desserts for their own guests and plays timed bell cards. Then the lift follows its
-habits, and the frontmost dish gets off at every stop, whoever ordered it. The most tips win.
+The Dessert Lift is a card game for one to four players, and this program is its server. You play it
+by typing lines into a plain TCP client.
 
-## Running it
+You're a waiter in a hotel that has one small lift. Everybody secretly loads desserts for their own
+guests, and plays timed bell cards to call the lift. Then the lift follows its habits, and the
+frontmost dish gets off at every stop, whoever ordered it. The waiter with the most tips wins.
+
+## Playing a first game
+
+Build the server and start it:
 
     stet build
     tmp/main --listen 127.0.0.1:7000
 
-A round ends when all are ready, or after `--planning-seconds` (180 by default, 600 at most). If its
-time runs out, nobody in that hotel can type `ready` or `pass` for 5 seconds, so that a late one
-doesn't count in the next round, even of a new game. That round's deadline doesn't move, so with 5
-seconds or less to plan, expect it to run out too. Nothing is saved, and nothing is encrypted.
-
-Each player connects with a line-by-line client, such as `nc 127.0.0.1 7000`, and types:
+In another terminal, connect with a line-by-line client, such as `nc 127.0.0.1 7000`, and type:
 
     join ann
     start
     load ice souffle
-    ring 6 at 2
     ready
 
-In place of `6` and `2`, use the floor that you want and the minute on one of your cards. Wait for
-your friends before `start`, or play alone to practice until somebody arrives. `join ann ritz` joins
-another hotel, which has a game of its own. `help` lists all the commands.
+That plays one round alone. You rang no bell, so the lift delivers nothing, and you're dealt round
+2. Its screen shows the floors that ordered from you, and your bell cards, which vary from deal to
+deal. To play a card, type it with a floor in the blank. If your ice is for floor 6 and you hold
+`ring _ at 2`, type `load ice`, then `ring 6 at 2`, and then `ready`. To sit a round out, type
+`pass`. `help` lists all the commands.
+
+To play with friends, have each of them connect and `join` before anybody types `start`. You all
+arrive in the hotel `grand`, unless you name another, as in `join ann ritz`. Each hotel has a game
+of its own.
+
+## The rules
+
+- **The deal.** The hotel has nine floors above its kitchen, with at most one guest on each. Your
+  three guests order an ice, a souffle and a cake (with four waiters, there's no cake). Everybody
+  sees all the orders. Only you see your bell cards: one from minutes 1 to 4, one from 9 to 12 and,
+  with one or two waiters, one from 5 to 8.
+- **Your plan.** Choose which of your desserts to load, and in what order. Each card can call the
+  lift to any one floor, at the start of its minute. You needn't use everything.
+- **Loading.** The waiters take turns: everybody's first dish, then everybody's second, and so on.
+  The lift holds six, and the rest stay in the kitchen.
+- **The lift** sets off upward, and takes a minute to move a floor or to stop. It stops wherever a
+  call is waiting, never reverses while there's a call ahead, and rests when there are none. Bells
+  that are waiting at the same floor share a stop. Service ends after minute 20.
+- **Tips.** A guest tips their own waiter for a dessert in good condition: in full for the very dish
+  that they ordered, and 1 coin for any other.
+
+  | Dessert | Full tip | It's spoiled |
+  |-|-|-|
+  | ice | 5 | after minute 10 |
+  | souffle | 4 | after minute 15, or once the lift has reversed |
+  | cake | 3 | never |
+- **A game** has three rounds for one or three waiters, and four for two or four, so that everybody
+  loads first equally often.
+
+After each round, everybody gets the trip log:
+
+    Loaded, front first: ann's ice, bob's cake, ann's souffle, bob's ice.
+    min  K 1 2 3 4 5 6 7 8 9   > < moving   O stop   = resting   * call
+      1  = . . . . . . . . .
+      2  . > . * . . . . . .   ann rings 3.
+      3  . . > * . . . . . .
+      4  . . . > * . . . . .   bob rings 4.
+      5  . . . O * . . . . .   ann's ice to 3: as ordered, ann +5.
+      6  . . . . > . . . . .
+      7  . . . . O . . . . .   bob's cake (for 2) to 4: nobody there.
+      8  . * * < . . . . . .   ann rings 1. bob rings 2. The lift reverses with a jolt.
+      9  . * < . . . . . . .
+     10  . * O . . . . . . .   ann's souffle (for 1) to 2: sunk.
+     11  . < . . . . . . . .
+     12  . O . . . . . . . *   ann rings 9. bob's ice (for 7) to 1: melted.
+    Still in the lift: nothing.
+    Still in the kitchen: ann's cake, bob's souffle.
+
+## Running out of time, and being cut off
+
+A round ends when all are ready. With two or more people, it also ends after `--planning-seconds`
+(180 by default, 600 at most). If its time runs out, nobody in that hotel can type `ready` or `pass`
+for 5 seconds, so that a late one doesn't count in the next round, even of a new game. That round's
+deadline doesn't move, so with 5 seconds or less to plan, expect it to run out too.
 
 On joining, you're given a line to keep, such as `rejoin ann grand 7k2m9x0qw4ab`. If you're cut off
 in mid-game, connect again and type it. Meanwhile your plan stands and you keep your tips, but the
 lift doesn't wait for you. Your seat is kept until the game ends, or until nobody in the hotel is
 connected. Anybody who has your code can take your seat.
 
-## Floods
-
-However many connections they use, other people's comings, goings, hirings and firings bring you at
-most 50 KB of news in any 10 seconds, so they can't throw you off a link that carries 20 KB a
-second. Commands that come too fast wait their turn, and aren't refused for that:
-
-- Each seat may `rejoin`, `hire` or `fire` 20 times at once, and then five times a second. Nobody
-  else can use up those turns.
-- A hotel lets 20 people `join` at once, and then about eight a second, in order of arrival. It lets
-  in fewer while its seats are making news too. A flood on one connection at a time holds up your
-  `join` for 2 seconds at most, but one on many connections can make it wait longer.
-
-Nothing else waits for a turn, and each hotel has its own. In one that has been quiet for a minute,
-the first 20 such commands don't wait.
-
 ## Previewing your plan
 
 At any time in a round, `preview` shows you the trip that your plan would make, and what it would
 earn you. It changes nothing, and nobody else sees it. Here ann's cake is for floor 2, but she has
-rung 3:
+rung 3 with her card for minute 2:
 
     load cake
     ring 3 at 2
@@ -102,48 +142,24 @@ one person plays the plain plan and the rest are robots:
 On a four-core machine, a round with three robots usually appeared in 5 ms. Beside somebody who
 raced through such games, a reply in another hotel usually took 5 ms too, and at worst 33 ms.
 
-## The rules
+## Floods
 
-- **The deal.** The hotel has nine floors above its kitchen, with at most one guest on each. Your
-  three guests order an ice, a souffle and a cake (with four waiters, there's no cake). Everybody
-  sees all the orders. Only you see your bell cards: one from minutes 1 to 4, one from 9 to 12 and,
-  with one or two waiters, one from 5 to 8.
-- **Your plan.** Choose which of your desserts to load, and in what order. Each card can call the
-  lift to any one floor, at the start of its minute. You needn't use everything.
-- **Loading.** The waiters take turns: everybody's first dish, then everybody's second, and so on.
-  The lift holds six, and the rest stay in the kitchen.
-- **The lift** sets off upward, and takes a minute to move a floor or to stop. It stops wherever a
-  call is waiting, never reverses while there's a call ahead, and rests when there are none. Bells
-  that are waiting at the same floor share a stop. Service ends after minute 20.
-- **Tips.** A guest tips their own waiter for a dessert in good condition: in full for the very dish
-  that they ordered, and 1 coin for any other.
+However many connections they use, other people's comings, goings, hirings and firings bring you at
+most 50 KB of news in any 10 seconds, so they can't throw you off a link that carries 20 KB a
+second. Commands that come too fast wait their turn, and aren't refused for that:
 
-  | Dessert | Full tip | It's spoiled |
-  |-|-|-|
-  | ice | 5 | after minute 10 |
-  | souffle | 4 | after minute 15, or once the lift has reversed |
-  | cake | 3 | never |
-- **A game** has three rounds for one or three waiters, and four for two or four, so that everybody
-  loads first equally often.
+- Each seat may `rejoin`, `hire` or `fire` 20 times at once, and then five times a second. Nobody
+  else can use up those turns.
+- A hotel lets 20 people `join` at once, and then about eight a second, in order of arrival. It lets
+  in fewer while its seats are making news too. A flood on one connection at a time holds up your
+  `join` for 2 seconds at most, but one on many connections can make it wait longer.
 
-After each round, everybody gets the trip log:
+Nothing else waits for a turn, and each hotel has its own. In one that has been quiet for a minute,
+the first 20 such commands don't wait.
 
-    Loaded, front first: ann's ice, bob's cake, ann's souffle, bob's ice.
-    min  K 1 2 3 4 5 6 7 8 9   > < moving   O stop   = resting   * call
-      1  = . . . . . . . . .
-      2  . > . * . . . . . .   ann rings 3.
-      3  . . > * . . . . . .
-      4  . . . > * . . . . .   bob rings 4.
-      5  . . . O * . . . . .   ann's ice to 3: as ordered, ann +5.
-      6  . . . . > . . . . .
-      7  . . . . O . . . . .   bob's cake (for 2) to 4: nobody there.
-      8  . * * < . . . . . .   ann rings 1. bob rings 2. The lift reverses with a jolt.
-      9  . * < . . . . . . .
-     10  . * O . . . . . . .   ann's souffle (for 1) to 2: sunk.
-     11  . < . . . . . . . .
-     12  . O . . . . . . . *   ann rings 9. bob's ice (for 7) to 1: melted.
-    Still in the lift: nothing.
-    Still in the kitchen: ann's cake, bob's souffle.
+## Limits
+
+- Nothing is saved, and nothing is encrypted.
 
 ## What's proved, and what's tested
 

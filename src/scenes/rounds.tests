@@ -1,11 +1,22 @@
 // Planning, getting ready and playing a game through.
 import tasks
 import server/scenarios { close }
-import ../main { with_server }
+import ../main { with_seeds, with_server }
 import ./helpers/client { receive, send }
 import ./helpers/messages { already_started, empty_plan, hotel_busy }
 import ./helpers/player { join_all, plan_ice, start_game }
 import ./helpers/screen { Dealt, read_deal, read_mark }
+
+const readme: Str = embed "../../README.md"
+
+test "README.md's first example plays a round, whatever the deal" (seed: u64) with scenarios {
+  after_intro = readme.cut_text("and type:\n\n").1 else panic("the example has moved")
+  with_seeds([0, seed], () => {
+    screen = send("ann", after_intro.cut_text("\n\n").0)
+    expect not screen.contains("Sorry")
+    expect screen.contains("The lift delivers nothing.") and screen.contains("== Round 2 of 3 ==")
+  })
+}
 
 test "waiters who start at once get one game" with scenarios {
   with_server(() => {
