@@ -163,106 +163,88 @@ the first 20 such commands don't wait.
 
 ## What's proved, and what's tested
 
-The proofs cover one hotel, from a waiter's move to the messages that the hotel hands over for each
-waiter. They don't rule out a crash. Every rule below also relies on these jobs, which are only
-tested:
+The proofs cover one hotel, from a waiter's move to the messages that it hands over for each waiter.
+They don't rule out a crash.
 
-- Reading a command, passing it on under the right name, and ignoring a connection that has lost its
-  seat.
-- Making a command wait its turn, and then carrying it out.
-- Writing the text, such as a trip log, a preview, the tips and the winners.
-- Delivering each message, whole, to the right connection.
-- Keeping hotels apart, and closing one, with its robots, only when its last person has gone.
+### Proved
 
-**The lift.** It's proved that it never reverses while a call is waiting ahead, stops exactly where
-a call is waiting, and rests only when none is. The bells that ring are just the cards that were
-played.
+- **The lift** never reverses while a call is waiting ahead, stops exactly where one is waiting, and
+  rests only when none is. The bells that ring are just the cards that were played.
+- **Dishes** are loaded in turns from the plans as they stand, up to six, and leave in that order,
+  one at each stop. Each ends the round in the kitchen, in the lift or on exactly one floor.
+- **Tips** and spoiling follow the table above. Unless you quit, you carry exactly what your own
+  guests tipped into the next round, even if you're away. The most tips win. While a person is
+  connected, only a newcomer to a game for one can end a game early.
+- **Your plan** changes just as `load`, `ring` or `clear` asks if your hand allows that, and
+  otherwise nothing changes. Until the lift runs, no rival and no clock touches your cards or plan.
+- **A preview** works at any time in a round, answers only you, changes nothing and never sends the
+  lift. If nobody else has a plan (a robot always has one), the real trip has the same load, route
+  and deliveries.
+- **Secrets.** From a round being shown until its lift runs, nothing that you're sent depends on a
+  rival's cards, plan or code, even a robot's, whatever anybody types and whoever comes or goes. You
+  learn that a rival is ready, but not whether they passed.
+- **The lift waits** only for people who are here and aren't ready, and only your own `ready` or
+  `pass` makes you ready. A round that's dealt to two or more people has a deadline, which nothing
+  moves. The lift leaves when the timer reports it, and no sooner while it's waiting for anybody.
+- **Late moves.** For 5 seconds after a round runs out, `ready` and `pass` are refused as too soon
+  in any round in that hotel, and change nothing. Nothing else starts that wait or cuts it short.
+- **A newcomer** gets in exactly when the name is free, the hotel has fewer than four people, and no
+  round for two or more people is being planned. That ends a game for one. Only the robot that was
+  hired last makes room, and only in a full hotel.
+- **A robot** gets a plan as the round is dealt, from just its own hand, the loading order and the
+  guests. No connection holds its seat. `hire` works exactly when no game is running, the name is
+  free and there's room, and `fire` exactly when none is running and it names a robot. Neither costs
+  a person their seat, or changes anything if it's refused.
+- **Your seat** is yours until you quit or the game ends. `rejoin` works exactly when it has your
+  code, and otherwise changes nothing. Nothing else gives your seat away or changes its code.
+- **Being cut off** and coming back change nobody's cards, plan, tips, readiness or deadline. But the
+  lift leaves if it was only waiting for you, and if you were the last person connected, the game
+  ends and your seat goes.
+- **Your seat's turns** are never used up by another waiter's commands.
 
-**The dishes.** It's proved that the lift is loaded from the plans as they stand, in turns, until it
-holds six or there are no more. Dishes leave in that order, one at each stop until the lift is
-empty. Every dessert ends the round in the kitchen, in the lift or on exactly one floor. That the
-waiters take turns to load first is only tested.
+### Checked each time, as the server runs
 
-**Tips.** It's proved that desserts spoil and earn coins as the table above says. Unless you quit,
-you gain exactly what your own guests tipped, and are dealt into the next round with that total,
-even if you're away. The game goes on to its last round as long as a person is connected, unless a
-newcomer ends a game for one. The winners are those with the most tips. The number of rounds is only
-tested.
+No two guests share a floor, each dish is still in the kitchen when it's loaded, and it's a person
+who starts a game. A robot's plan loads a dish, plays a card and could be typed.
 
-**Your plan.** It's proved that `load`, `ring` and `clear` are accepted whenever your hand allows
-them, and then make just the change that you asked for. If one is refused, nothing changes. Until
-the lift runs, your cards and plan are left alone by a rival's moves, by their leaving and by the
-clock.
+### Only tested
 
-**Previews.** It's proved that `preview` works at any time in a round, answers nobody but you,
-changes nothing and never sends the lift. If nobody else has a plan, the real trip has the same
-load, route and deliveries. That's no promise about a game with a robot, which always has a plan.
+- **What every proof relies on:** reading a command, making it wait its turn and passing it on under
+  the right name; ignoring a connection that has lost its seat; writing all the text, such as logs,
+  previews, the table, totals and winners; delivering each message whole to the right connection;
+  keeping hotels apart; and closing a hotel, with its robots, only once its last person has gone.
+- **The game:** the deal, the number of rounds, that waiters take turns to load first, which refusal
+  you get, and the robots' tips and speed.
+- **Secrets:** that nothing is given away as a round begins, as its lift leaves or as a newcomer ends
+  it; that the guests and your cards don't reveal a rival's; and that your code is new each time, and
+  is sent to nobody else as you join or between rounds.
+- **Time:** the timer, the deadline's length, that a round for one person has none, and that the 5
+  seconds outlast a hotel's last person. A dropped connection is noticed, and a quiet one is kept,
+  even in mid-line, for 30 minutes after a round is dealt or one with a deadline ends.
+- **Crowds:** players who act at once or stop reading, and a flood's queues, 50 KB, 2 seconds and
+  first 20 commands.
 
-**Secrets.** It's proved that once a round has been shown, and until its lift runs, what you're sent
-doesn't depend on a rival's cards, plan or code, whether the rival is a person or a robot. That
-holds whatever anybody types, and whoever leaves, is cut off or comes back. You do learn that a
-rival is ready, but not whether they passed.
-
-It's only tested that nothing is given away as a round begins, as its lift leaves or as a newcomer
-ends it, and that you can't work out a rival's cards from the guests and your own. The tests play a
-round twice, with different secrets, and compare every byte that one waiter is sent. Nothing checks
-whether the time that a reply takes gives anything away.
-
-**Stalling.** It's proved that the lift only waits for people who are here and aren't ready, and
-never for a robot. A round that's dealt to two or more people has a deadline, which nothing moves.
-The lift leaves when the timer reports that deadline, and no sooner unless all the people who are
-here are ready. Only your own `ready` or `pass` makes you ready.
-
-These are only tested: the timer, the deadline's length, that a round for one person has no
-deadline, and that a dropped connection is noticed while a quiet one is kept, even in mid-line, for
-30 minutes after a round is dealt or one with a deadline ends.
-
-**Late moves.** It's proved that when a round runs out, `ready` and `pass` are refused as too soon
-for the next 5 seconds, in any round of any game in that hotel, and that the refusal changes
-nothing. Nothing else starts that wait or cuts it short. That it outlasts a hotel's last person is
-only tested.
-
-**Newcomers.** It's proved that you get in exactly when your name is free, the hotel has fewer than
-four people, and no round for two or more people is being planned. Your arrival ends a game for one.
-Nobody makes room for you but the robot that was hired last, and only in a full hotel.
-
-**Robots.** It's proved that each robot gets a plan as the round is dealt, worked out from nothing
-but its own hand, the loading order and the guests. `hire` works exactly when no game is running,
-the name is free and there's room. `fire` works exactly when no game is running and it names a
-robot. Neither costs a person their seat, or changes anything if it's refused. No connection ever
-holds a robot's seat. Which refusal you get is only tested, and test/robots.stet measures the
-robots' tips and speed.
-
-**Your seat.** It's proved that `rejoin` works exactly when it has the seat's code, and otherwise
-changes nothing. Nothing else gives your seat to another connection or changes its code. Unless you
-quit, you keep your seat until the game ends. That your code is new each time, and that nobody else
-is sent it as you join or between rounds, are only tested.
-
-It's proved that being cut off and coming back change nobody's cards, plan, tips or readiness, and
-put off no deadline. But the game goes on without you: the lift leaves at once if it was only
-waiting for you, and if you were the last person connected, the game ends and your seat goes too.
-
-**Floods.** It's proved that another waiter's commands never use up your seat's turns. The lines in
-which commands wait, the 50 KB, the 2 seconds and the first 20 are only tested, in simulation and by
-test/flood.stet on the built server.
-
-These are checked each time, as the server runs: that no two guests share a floor, that each dish
-is still in the kitchen when it's loaded, that it's a person who starts a game, and that a robot's
-plan loads a dish, plays a card and could be typed.
-
-The rest is only tested:
-
-- Every cell of the public table, and the ranking of the totals, over random games.
-- The deal, and players who act at once or stop reading. Whole conversations run on a simulated
-  network, and test/run.stet plays 100 full games at once against the built server.
-- Random rounds are also compared with a separate model of the rules, and random comings,
-  goings, hirings and firings with a model of the seats.
+Nothing checks whether the time that a reply takes gives a secret away.
 
 ## The code
 
 In src/, the rules are lift, dessert, trip, hand, deal, outcome and game, none of which does any
 input or output. robot chooses a robot's plan. command reads a line, and view, trip_log and help
-write the text. seat holds one waiter's code and mail, hotel runs one group's games, and pace says
-how fast its staff may change. state shares the hotels among connections and keeps the lines in
-which they wait, and talk handles each connection. secrecy is the part of hotel that proves it keeps
-secrets.
+write the text.
+
+hotel runs one group's games, and seat holds one waiter's code and mail. hotel's parts are in
+src/hotel/: staff, rounds, timing and mail do its work, terms defines the words of its claims, and
+secrecy proves that it keeps secrets.
+
+talk handles each connection. state shares the hotels among connections, and its part timer keeps
+their time. turns makes commands wait their turn, and pace says how often turns come.
+
+A module's own tests are in the .tests file beside it. Whole conversations run on a simulated
+network, in src/scenes/, which has a file for each subject. The tests of secrets play a round twice,
+with different secrets, and compare every byte that one waiter is sent. Random rounds are compared
+with a separate model of the rules, random comings and goings with a model of the seats, and random
+games check every cell of the table and the ranking of the totals.
+
+The scripts in test/ run the built server, by way of harness.stet. run.stet plays 100 full games at
+once, flood.stet floods it, and robots.stet measures the robots. `stet prove` proves the claims, and
+`stet test --scripts` runs the tests and the scripts.
