@@ -160,6 +160,17 @@ the first 20 such commands don't wait.
 ## Limits
 
 - Nothing is saved, and nothing is encrypted.
+- Only a round that runs out is followed by the 5-second wait. So a `pass` that arrives just after a
+  rival has sent the lift counts for the next round.
+- A short drop can cost you the whole game, since no seat is kept for a grace period. The others may
+  finish the game at once, and it ends if everybody is cut off together, or if you were playing
+  alone or only with robots.
+- A full server refuses even a `rejoin`, and connections that never join can fill it for 30 minutes.
+- Many robots that plan at once hold up every hotel. The delay was 0.26 seconds beside 100
+  connections that raced through games, and 1.9 seconds when the rounds of 1,000 hotels with two
+  robots each ran out together.
+- Robots can make a shutdown take longer than the 4 seconds that it's given. With 4,000 games of two
+  people and two robots, it took 9.6 seconds.
 
 ## What's proved, and what's tested
 
