@@ -57,14 +57,14 @@
 
 ### Robots
 
-- Any person in a hotel may `hire` a robot or `fire` any robot there. A mistyped line gets its advice
-  first. Then the refusals are, in order: not having joined, a game that has started (even a game for
-  one), a taken name or no such robot, and four waiters.
-- A robot counts as a waiter for the deal, the number of rounds, the loading order, tips and winning.
-  It stays from game to game, until no person in the hotel is connected.
+- Any person in a hotel may `hire` a robot or `fire` any robot there. A mistyped line gets its
+  advice first. Then the refusals are, in order: not having joined, a game that has started (even a
+  game for one), a taken name or no such robot, and four waiters.
+- A robot counts as a waiter for the deal, the number of rounds, the loading order, tips and
+  winning. It stays from game to game, until no person in the hotel is connected.
 - A robot is ready, unannounced, as soon as it has planned, even after a round that ran out.
-- Against one person who plays the plain plan, robots average at least 5.2, 3.1 and 2.1 coins a round
-  with two, three and four waiters, and more than the person.
+- Against one person who plays the plain plan, robots average at least 5.2, 3.1 and 2.1 coins a
+  round with two, three and four waiters, and more than the person.
 - A round with three robots appears within a tenth of a second, and one connection that races
   through such games delays other hotels by no more than that. Nothing is promised beside several.
 
@@ -73,12 +73,12 @@
 - A waiter who quits loses their tips. Their plan stands for that round, and the game's remaining
   rounds are dealt without them, so the others may not load first equally often.
 - A waiter whose connection ends in mid-game in any other way is away, even if the server closed it.
-  They can still earn tips and win, and they count as a person for a round's deadline. Between games,
-  they just leave.
+  They can still earn tips and win, and they count as a person for a round's deadline. Between
+  games, they just leave.
 - A code has 12 letters or digits, and is good while the seat lasts. A wrong name, hotel or code
   gets the same refusal, even one that couldn't be a name or a code.
-- `rejoin` doesn't repeat the news that was missed. If the old connection is still open, even between
-  games, it's closed and has no further effect.
+- `rejoin` doesn't repeat the news that was missed. If the old connection is still open, even
+  between games, it's closed and has no further effect.
 
 ### Connections
 

@@ -206,11 +206,12 @@ They don't rule out a crash.
   guests. No connection holds its seat. `hire` works exactly when no game is running, the name is
   free and there's room, and `fire` exactly when none is running and it names a robot. Neither costs
   a person their seat, or changes anything if it's refused.
-- **Your seat** is yours until you quit or the game ends. `rejoin` works exactly when it has your
-  code, and otherwise changes nothing. Nothing else gives your seat away or changes its code.
-- **Being cut off** and coming back change nobody's cards, plan, tips, readiness or deadline. But the
-  lift leaves if it was only waiting for you, and if you were the last person connected, the game
-  ends and your seat goes.
+- **Your seat** in a game is yours until that ends, unless you quit. `rejoin` works exactly when it
+  has your code, and otherwise changes nothing. Nothing else gives your seat away or changes its
+  code.
+- **Being cut off** and coming back change nobody's cards, plan, tips, readiness or deadline. But
+  the lift leaves if it was only waiting for you, and if you were the last person connected, the
+  game ends and your seat goes.
 - **Your seat's turns** are never used up by another waiter's commands.
 
 ### Checked each time, as the server runs
@@ -226,9 +227,9 @@ who starts a game. A robot's plan loads a dish, plays a card and could be typed.
   keeping hotels apart; and closing a hotel, with its robots, only once its last person has gone.
 - **The game:** the deal, the number of rounds, that waiters take turns to load first, which refusal
   you get, and the robots' tips and speed.
-- **Secrets:** that nothing is given away as a round begins, as its lift leaves or as a newcomer ends
-  it; that the guests and your cards don't reveal a rival's; and that your code is new each time, and
-  is sent to nobody else as you join or between rounds.
+- **Secrets:** that nothing is given away as a round begins, as its lift leaves or as a newcomer
+  ends it; that the guests and your cards don't reveal a rival's; and that your code is new each
+  time, and is sent to nobody else as you join or between rounds.
 - **Time:** the timer, the deadline's length, that a round for one person has none, and that the 5
   seconds outlast a hotel's last person. A dropped connection is noticed, and a quiet one is kept,
   even in mid-line, for 30 minutes after a round is dealt or one with a deadline ends.
