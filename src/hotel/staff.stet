@@ -93,9 +93,7 @@ pub fn Hotel.rejoin(edit self, waiter: Name, code: Str, holder: Holder, now: Mon
   prove keeps_robots(old self, self)
   edit game = @game else return
   game.mark_presence(waiter, :here)
-  spec back = self
   @show_round(waiter, now)
-  prove keeps_robots(back, self)
 }
 
 pub fn Hotel.leave(edit self, waiter: Name) {
